@@ -1,31 +1,106 @@
 // Finds what has to be hidden in a line of a log.
 import addr { Addr }
 import ./address_text { is_alphanumeric_at }
+import ./inventions { Kind }
+import ./name_text { Domain, Span }
 
-pub type Private = address(Addr)
+pub type Private = address(Addr) | name(Kind)
 pub data Find { start: Int, end: Int, what: Private }
 
 const dotted_digits = ascii_set("0123456789.")
 
+// Each `take_` method tries one thing at `at`, and moves past it if it's there.
+type Finder {
+  line: [u8],
+  at: Int = 0,
+  finds: List<Find> = [],
+  no_email_before: Int = 0,  // Without this, a long word would be read again from each letter.
+}
+
 // The finds are in order, and don't overlap.
 pub fn find_all(line: [u8]) -> List<Find> {
-  var finds = List<Find>(), at = 0
-  while at < line.size {
-    starts_word = not is_alphanumeric_at(line, at - 1)
-    if starts_word and address_text.likely_ipv6_at(line, at) is some(found) {
-      finds.push(Find { start: at, end: found.end, what: :address(found.address) })
-      at = found.end
-    } else if starts_word and object_id_end(line, at) is some(end) {
-      at = end
-    } else if address_text.likely_ipv4_at(line, at) is some(found) {
-      finds.push(Find { start: at, end: found.end, what: :address(found.address) })
-      at = found.end
-    } else {
-      at += 1
-    }
+  var finder = Finder { line }
+  while finder.at < line.size {
+    is_taken = finder.take_address() or finder.take_email() or finder.take_lone_domain()
+    if not is_taken { finder.at += line.decode_char(finder.at)?.1 else 1 }
   }
 
-  finds
+  finder.finds
+}
+
+fn Finder.take_address(edit self) -> Bool {
+  starts_word = not is_alphanumeric_at(@line, @at - 1)
+  if starts_word and object_id_end(@line, @at) is some(end) {
+    @at = end
+    return true
+  }
+
+  ipv6 = if starts_word { address_text.likely_ipv6_at(@line, @at) } else { none }
+  found = ipv6 else address_text.likely_ipv4_at(@line, @at) else return false
+  @finds.push(Find { start: @at, end: found.end, what: :address(found.address) })
+  @at = found.end
+  true
+}
+
+fn Finder.take_email(edit self) -> Bool {
+  if @at < @no_email_before { return false }
+
+  if name_text.quoted_username_end(@line, @at) is some(end) {
+    return @take_email_of(Span { start: @at + 1, end: end - 1 }, end)
+  }
+
+  end = name_text.username_end(@line, @at, in_prose: true)
+  @no_email_before = end
+  end > @at and @take_email_of(Span { start: @at, end }, end)
+}
+
+// `sign` is where the @ has to be.
+fn Finder.take_email_of(edit self, username: Span, sign: Int) -> Bool {
+  if @line.get(sign) != '@' { return false }
+
+  found = name_text.domain_at(@line, sign + 1)
+  if found?.has_public_ending != true and is_address_at(@line, sign + 1) {
+    @add_username(username)
+    @at = sign + 1
+    return true
+  }
+
+  domain = found else return false
+  @add_username(username)
+  @add_domain(domain)
+  true
+}
+
+// A domain gives a customer away even with no username, as in ***@acme.com. But a decorator such as
+// @pytest.fixture doesn't.
+fn Finder.take_lone_domain(edit self) -> Bool {
+  if @line[@at] != '@' { return false }
+  domain = name_text.domain_at(@line, @at + 1) else return false
+  if not domain.has_public_ending and not is_alphanumeric_at(@line, @at - 1) { return false }
+  @add_domain(domain)
+  true
+}
+
+fn Finder.add_username(edit self, username: Span) {
+  for part in name_text.username_parts(@line, username) {
+    @finds.push(Find { start: part.start, end: part.end, what: :name(:user) })
+  }
+}
+
+fn Finder.add_domain(edit self, domain: Domain) {
+  for label in domain.labels {
+    @finds.push(Find { start: label.start, end: label.end, what: :name(:label) })
+  }
+
+  @at = domain.end
+}
+
+// An address can take the place of a domain, as in alice@10.0.0.1 or alice@[IPv6:2001:db8::1].
+fn is_address_at(line: [u8], start: Int) -> Bool {
+  var at = start
+  if line.get(at) == '[' { at += 1 }
+  if line[at..].starts_with_no_case_ascii("IPv6:") { at += "IPv6:".size }
+  address_text.ipv4_at(line, at) is not none or address_text.likely_ipv6_at(line, at) is not none
 }
 
 // An object identifier of SNMP or X.509, such as 1.3.6.1.4.1, isn't a string of addresses.

@@ -48,3 +48,49 @@ test "any address that's written out is found again" (address: Addr, has_port: B
   found = address_text.ipv6_at(text + port, 0) else address_text.ipv4_at(text + port, 0)
   expect found == address_text.Found { address, end: text.size }
 }
+
+test "email addresses" {
+  expect_finds("""
+    «alice»@«acme».com <«bob.jones»@«mail».«acme».co.uk>, «a_b-c»@«163».com.
+    «alice»+«news»@«acme».com?email=«bob»@«acme-labs».IO&x=1 /unsubscribe/«bob»@«acme».org/now
+    '«o'brien»@«acme».com' b'«alice»@«acme».com' sending...«alice»@«acme».com --«bob»@«co».uk
+    "«John Smith»"@«acme».com "«alice»@«acme».com" ***@«acme».com «root»@localhost
+    «alice»@«server».«acme» «alice»@«info».com «alice»@«acme».com.1
+    “«josé»@«bücher».de” «иван»@«почта».«рф» 用户«alice»@«acme».com登录 «张三»@«例子».«中国»
+    """)
+}
+
+test "email addresses beside IP addresses" {
+  expect_finds("""
+    «alice»@«10.0.0.1» «alice»@[«10.0.0.1»] «alice»@[IPv6:«2001:db8::1»] «alice»@«2001:db8::1»
+    «10.0.0.1»-«alice»@«acme».com-«10.0.0.2» «2001:db8::1»@«pbx».«acme» «bob»@«acme».ca::200
+    «alice»@«10».«0».«0».«1».«acme».com
+    """)
+}
+
+test "what only looks like an email address" {
+  expect_finds("""
+    lodash@4.17.21 image@sha256:9f86 Object@1b6d3586 @pytest.fixture meet @ 5 a@ @b
+    \{"id":1,"@odata.type":"x"}
+    """)
+}
+
+test "a name needn't be UTF-8" {
+  line = concat(["to jos", [0xe9], "@acme.com"])
+  expect find_all(line).map(find => (find.start, find.end)) == [(3, 7), (8, 12)]
+}
+
+const awkward_pieces: List<Text> = [
+  "a", "bob", "1", "25", "fe80", "com", "é", "张", "“", ".", ":", "::", "@", "+", "-", "_", "'",
+  "\"", " ", "[", "10.0.0.1", "acme.com",
+]
+
+test "the finds are in order, whatever the line holds" (picks: List<u8>, noise: List<u8>) {
+  line =
+    concat([picks.map(pick => awkward_pieces[Int(pick) % awkward_pieces.size]).join(""), noise])
+  var at = 0
+  for find in find_all(line) {
+    expect at <= find.start < find.end <= line.size
+    at = find.end
+  }
+}

@@ -1,0 +1,154 @@
+// Reads usernames and domains in the middle of a line.
+import unicode
+import ./address_text { alphanumeric, is_alphanumeric_at }
+
+pub data Span { start: Int, end: Int }
+
+// The ending of a domain is left as it is, if it's one of these or a country's two letters.
+const generic_endings: List<Text> = [
+  "app", "biz", "com", "dev", "edu", "example", "gov", "info", "int", "internal", "invalid", "lan",
+  "local", "localdomain", "localhost", "mil", "net", "org", "test",
+]
+
+// These are part of the ending where they come before a country, as in acme.co.uk.
+const country_sectors: List<Text> = [
+  "ac", "co", "com", "edu", "go", "gov", "ne", "net", "or", "org",
+]
+
+// Returns the size of the letter or digit here, in any script. A byte that isn't UTF-8 counts as a
+// letter, since it's probably one in an older encoding.
+pub fn letter_size(line: [u8], at: Int) -> Int? {
+  byte = try line.get(at)
+  if byte < 128 {
+    return if alphanumeric.has(byte) { 1 } else { none }
+  }
+
+  (char, size) = line.decode_char(at) else return 1
+  if unicode.category(char).label[0] is 'L' | 'M' | 'N' { size } else { none }
+}
+
+// Chinese and Japanese have no spaces, so an address begins and ends where the script changes.
+fn is_wide_at(line: [u8], at: Int) -> Bool {
+  line.get(at) is some(128..=255)
+    and line.decode_char(at) is some((char, _))
+    and unicode.char_width(char) == 2
+}
+
+// Returns the end of the username that starts here, which is `start` if there's none. With
+// `in_prose`, it also stops where Chinese or Japanese gives way to a Latin letter.
+pub fn username_end(line: [u8], start: Int, in_prose: Bool) -> Int {
+  var at = start
+  while at < line.size {
+    if letter_size(line, at) is some(size) {
+      leaves_prose = in_prose
+        and size > 1
+        and is_wide_at(line, at)
+        and line.get(at + size) is some(next)
+        and next.is_letter()
+      at += size
+      if leaves_prose { break }
+    } else if line[at] == '_' or at > start and joins_username(line, start, at) {
+      at += 1
+    } else {
+      break
+    }
+  }
+
+  at
+}
+
+fn joins_username(line: [u8], start: Int, at: Int) -> Bool {
+  match line[at] {
+    '-' | '+' => true
+    '.' => not line[at..].starts_with("...")
+    '\'' => {
+      is_string_prefix = at == start + 1 and line[start] is 'b' | 'u'  // As in Python's b'alice'.
+      is_possessive = line.get(at + 1) == 's' and not is_alphanumeric_at(line, at + 2)
+      letter_size(line, at + 1) is not none and not is_string_prefix and not is_possessive
+    }
+    else => false
+  }
+}
+
+// Returns the end of a username in quotes, such as the "John Smith" of "John Smith"@acme.com.
+pub fn quoted_username_end(line: [u8], start: Int) -> Int? {
+  if line[start] != '"' { return none }
+
+  var at = start + 1
+  loop {
+    end = username_end(line, at, in_prose: false)
+    if end == at { return none }
+    if line.get(end) != ' ' {
+      return if line.get(end) == '"' { end + 1 } else { none }
+    }
+
+    at = end + 1
+  }
+}
+
+// Splits alice+news into its parts, so that alice is recognizable whatever tag she adds.
+pub fn username_parts(line: [u8], name: Span) -> List<Span> {
+  var parts = List<Span>(), start = name.start
+  for part in line[name.start..name.end].split('+') {
+    size = part.trim_end_chars(".").size  // A last dot is more likely to end a sentence.
+    if size > 0 { parts.push(Span { start, end: start + size }) }
+    start += part.size + 1
+  }
+
+  parts
+}
+
+// `labels` leaves out the public ending.
+pub data Domain { labels: List<Span>, has_public_ending: Bool, end: Int }
+
+// Reads a domain that mail could be sent to, so not the 4.17.21 of lodash@4.17.21.
+pub fn domain_at(line: [u8], start: Int) -> Domain? {
+  var labels = List<Span>(), at = start
+  while letter_size(line, at) is not none {
+    end = label_end(line, at)
+    labels.push(Span { start: at, end })
+    if line.get(end) != '.' { break }
+    at = end + 1
+  }
+
+  labels.truncate(
+    1 + try labels.find_last_where(
+      label => label.end - label.start >= 2 and not line[label.start].is_digit()
+    )
+  )
+  last = labels[labels.size - 1]
+  ending = line[last.start..last.end]
+  if labels.size == 1 and not ending.equals_no_case_ascii("localhost") { return none }
+
+  is_country = ending.size == 2 and ending.all(byte => byte.is_letter())
+  has_public_ending = is_country or is_among(ending, generic_endings)
+  if has_public_ending { labels.truncate(labels.size - 1) }
+  if is_country
+      and labels is [_, .., sector]
+      and is_among(line[sector.start..sector.end], country_sectors) {
+    labels.truncate(labels.size - 1)
+  }
+
+  Domain { labels, has_public_ending, end: last.end }
+}
+
+fn label_end(line: [u8], start: Int) -> Int {
+  var at = start, end = start
+  while at < line.size {
+    if letter_size(line, at) is some(size) {
+      if at > start and line[at - 1].is_letter() and is_wide_at(line, at) { break }
+      at += size
+      end = at
+    } else if line[at] is '-' | '_' and address_text.ipv4_at(line, at + 1) is none {
+      at += 1
+    } else {
+      break
+    }
+  }
+
+  end
+}
+
+fn is_among(word: [u8], choices: [Text]) -> Bool {
+  choices.any(choice => word.equals_no_case_ascii(choice))
+}
