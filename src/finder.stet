@@ -1,6 +1,7 @@
 // Finds what has to be hidden in a line of a log.
 import addr { Addr }
 import ./address_text { is_alphanumeric_at }
+import ./home_text
 import ./inventions { Kind }
 import ./name_text { Domain, Span }
 
@@ -21,7 +22,10 @@ type Finder {
 pub fn find_all(line: [u8]) -> List<Find> {
   var finder = Finder { line }
   while finder.at < line.size {
-    is_taken = finder.take_address() or finder.take_email() or finder.take_lone_domain()
+    is_taken = finder.take_address()
+      or finder.take_email()
+      or finder.take_lone_domain()
+      or finder.take_home()
     if not is_taken { finder.at += line.decode_char(finder.at)?.1 else 1 }
   }
 
@@ -78,6 +82,19 @@ fn Finder.take_lone_domain(edit self) -> Bool {
   domain = name_text.domain_at(@line, @at + 1) else return false
   if not domain.has_public_ending and not is_alphanumeric_at(@line, @at - 1) { return false }
   @add_domain(domain)
+  true
+}
+
+fn Finder.take_home(edit self) -> Bool {
+  home = home_text.home_at(@line, @at) else return false
+  @at = home.start
+
+  // Some systems name the folder after the whole address, as in /home/alice@acme.com.
+  if @at < @line.size and @take_email() { return true }
+
+  end = home_text.name_end(@line, home)
+  @add_username(Span { start: home.start, end })
+  @at = end
   true
 }
 

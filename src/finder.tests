@@ -75,6 +75,30 @@ test "what only looks like an email address" {
     """)
 }
 
+test "home folders on Linux and macOS" {
+  expect_finds("""
+    /home/«alice»/notes.txt /Users/«Bob.Jones»/x /var/home/«a_b-c» (/home2/«josé») /home//«bob»
+    PATH=/home/«alice»:/home/«bob», in /home/«alice». It's /home/«bob»'s disk
+    file:///Users/«alice»/x ~«alice»/bin /home/users/«alice»/x /home/«alice»@«acme».com/x
+    /home/«alice»/logs/«10.0.0.1».log /home/«alice»/home/«bob» /Users/«Alice» Error
+    """)
+}
+
+test "home folders on Windows" {
+  expect_finds(`C:\Users\«alice»\AppData c:\users\«tom» "C:\\Users\\«nancy»\\x" c:/users/«bob»/x`)
+  expect_finds(`C:\Users\«john smith»\x /mnt/c/Users/«John Smith (Work)»/x \\wsl$\u\home\«bob»`)
+  expect_finds(`C:\Documents and Settings\«Bob»\x and C:\Users\«John Smith» is full`)
+  expect_finds(
+    `copy C:\Users\«Alice» D:\x, C:\Users\«Alice» «Bob»@«acme».com, C:\Users\«bob» /home/«eve»`
+  )
+}
+
+test "what only looks like a home folder" {
+  expect_finds("""
+    /api/users/17 /homepage/x /home /home/ /Userspace/x ~/bin ~5/s ~later /home/*/x ~
+    """)
+}
+
 test "a name needn't be UTF-8" {
   line = concat(["to jos", [0xe9], "@acme.com"])
   expect find_all(line).map(find => (find.start, find.end)) == [(3, 7), (8, 12)]
@@ -82,7 +106,7 @@ test "a name needn't be UTF-8" {
 
 const awkward_pieces: List<Text> = [
   "a", "bob", "1", "25", "fe80", "com", "é", "张", "“", ".", ":", "::", "@", "+", "-", "_", "'",
-  "\"", " ", "[", "10.0.0.1", "acme.com",
+  "\"", " ", "[", "10.0.0.1", "acme.com", "/", "\\", "/home/", "C:\\Users\\", "~", "Bob",
 ]
 
 test "the finds are in order, whatever the line holds" (picks: List<u8>, noise: List<u8>) {

@@ -1,0 +1,93 @@
+// Reads the paths of home folders in the middle of a line.
+import unicode
+import ./name_text
+
+const separators = ascii_set("/\\")
+const digits = ascii_set("0123456789")
+
+// None of these is in the name of a Windows profile.
+const profile_enders = ascii_set("/\\\"<>|:;=,+*?[]@\t\r\n")
+const max_profile_words = 4
+
+// Where a home folder's name begins. Only on Windows may that name have spaces.
+pub data Home { start: Int, is_windows: Bool }
+
+// Reads what comes before the username, such as /home/, /Users/, \Users\ or the ~ of ~alice/.
+pub fn home_at(line: [u8], start: Int) -> Home? {
+  if line[start] == '~' {
+    end = name_text.username_end(line, start + 1, in_prose: false)
+    is_path = line.get(end) == '/' and line[start + 1].is_letter()
+    return if is_path { Home { start: start + 1, is_windows: false } } else { none }
+  }
+
+  var home = try parent_at(line, start)
+
+  // As in /home/users/alice.
+  while parent_at(line, home.start - 1) is some(inner) { home = inner }
+  home
+}
+
+// Reads a folder that holds home folders, with the separators on both sides.
+fn parent_at(line: [u8], start: Int) -> Home? {
+  if not separators.has(line[start]) { return none }
+
+  rest = line[start + 1..]
+  is_windows = line[start] == '\\' or follows_drive(line, start)
+  size = if rest.starts_with("home") {
+    rest.skip("home".size, digits)  // Some hosts have a /home2.
+  } else if rest.starts_with("Users") {
+    "Users".size
+  } else if rest.starts_with_no_case_ascii("users") {
+    // Elsewhere this is nearly always a route, as in /api/users/17.
+    if not is_windows and not line[..start].ends_with("/home") { return none }
+    "users".size
+  } else if rest.starts_with_no_case_ascii("Documents and Settings") {
+    "Documents and Settings".size
+  } else {
+    return none
+  }
+
+  end = line.skip(start + 1 + size, separators)
+  if end > start + 1 + size { Home { start: end, is_windows } } else { none }
+}
+
+// As in C:/Users, or /mnt/c/Users.
+fn follows_drive(line: [u8], at: Int) -> Bool {
+  line[..at] is [.., drive, ':'] | [.., '/', drive] and drive.is_letter()
+}
+
+// Returns the end of the folder's name, which is `home.start` if there's none.
+pub fn name_end(line: [u8], home: Home) -> Int {
+  word_end = name_text.username_end(line, home.start, in_prose: false)
+  if not home.is_windows or word_end == home.start { return word_end }
+  profile_end(line, home.start) else capitalized_words_end(line, home.start, word_end)
+}
+
+// In C:\Users\john smith\Desktop, the next separator shows where the name ends.
+fn profile_end(line: [u8], start: Int) -> Int? {
+  size = try line[start..].find_in(profile_enders)
+  name = line[start..start + size]
+  is_name = separators.has(line[start + size])
+    and not name.ends_with(" ")
+    and name.words().count() <= max_profile_words
+  if is_name { start + size } else { none }
+}
+
+// In "C:\Users\John Smith is full", only the capitals do.
+fn capitalized_words_end(line: [u8], start: Int, first_word_end: Int) -> Int {
+  var end = first_word_end
+  if not is_capital_at(line, start) { return end }
+
+  for _ in 1..max_profile_words {
+    if line[end - 1] == '.' or line.get(end) != ' ' or not is_capital_at(line, end + 1) { break }
+    next_end = name_text.username_end(line, end + 1, in_prose: false)
+    if line.get(next_end) is some(':' | '@' | '=') { break }  // That word begins something else.
+    end = next_end
+  }
+
+  end
+}
+
+fn is_capital_at(line: [u8], at: Int) -> Bool {
+  line.decode_char(at) is some((char, _)) and unicode.is_upper(char)
+}
