@@ -1,0 +1,31 @@
+// Rewrites a log with stand-ins.
+import ./address_text
+import ./finder
+import ./mapping { Mapping }
+
+// `text` has to end where a line does.
+pub fn hide(edit mapping: Mapping, text: [u8]) -> List<u8> {
+  var out = List<u8>()
+  for line in text.split_inclusive('\n') { hide_line(edit mapping, line, edit out) }
+  out
+}
+
+fn hide_line(edit mapping: Mapping, line: [u8], edit out: List<u8>) {
+  var copied = 0
+  for find in finder.find_all(line) {
+    stand_in = match find.what {
+      :name(kind) => mapping.name_stand_in(kind, line[find.start..find.end])
+      :address(original) => {
+        address = mapping.address_stand_in(original)
+        if address == original { continue }  // It keeps its spelling too.
+        address_text.write(address, line[find.end..]).into_bytes()
+      }
+    }
+
+    out.extend(line[copied..find.start])
+    out.extend(stand_in)
+    copied = find.end
+  }
+
+  out.extend(line[copied..])
+}

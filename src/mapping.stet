@@ -1,0 +1,47 @@
+// All the stand-ins that have been given out under one key.
+import addr { Addr }
+import ./addresses { SecretKey }
+import ./inventions { Kind }
+import ./names { Names }
+
+pub type Mapping {
+  pub readonly key: SecretKey,
+  pub readonly users: Names = Names.new(),
+  pub readonly labels: Names = Names.new(),
+
+  // The key alone decides these. They're kept so that a reply's other addresses can be left alone.
+  pub readonly addresses: Map<Addr, Addr> = Map(),
+}
+  claim every original, stand_in in @addresses { stand_in == addresses.stand_in(@key, original) }
+
+  // The key and the names' stand-ins never change.
+  claim every method {
+    @key == old @key and @users.keeps(old @users) and @labels.keeps(old @labels)
+  }
+
+pub fn Mapping.new(key: SecretKey) -> Mapping { Mapping { key } }
+
+pub fn Mapping.names(self, kind: Kind) -> read Names {
+  match kind {
+    :user => @users
+    :label => @labels
+  }
+}
+
+pub fn Mapping.name_stand_in(edit self, kind: Kind, original: [u8]) -> List<u8> {
+  claim @names(kind).stand_ins.get(original) == result
+
+  match kind {
+    :user => @users.stand_in(@key, kind, original)
+    :label => @labels.stand_in(@key, kind, original)
+  }
+}
+
+pub fn Mapping.address_stand_in(edit self, original: Addr) -> Addr {
+  claim result == addresses.stand_in(@key, original)
+
+  if @addresses.get(original) is some(known) { return known }
+  stand_in = addresses.stand_in(@key, original)
+  @addresses[original] = stand_in
+  stand_in
+}
