@@ -45,3 +45,18 @@ pub fn Mapping.address_stand_in(edit self, original: Addr) -> Addr {
   @addresses[original] = stand_in
   stand_in
 }
+
+// These two add a pair that an earlier run made. They return false if it's a repeat, or if it
+// contradicts the key or another pair.
+pub fn Mapping.load_name(edit self, kind: Kind, original: [u8], stand_in: [u8]) -> Bool {
+  match kind {
+    :user => @users.add(original, stand_in)
+    :label => @labels.add(original, stand_in)
+  }
+}
+
+pub fn Mapping.load_address(edit self, original: Addr, stand_in: Addr) -> Bool {
+  if @addresses.has(original) or stand_in != addresses.stand_in(@key, original) { return false }
+  @addresses[original] = stand_in
+  true
+}
