@@ -1,0 +1,65 @@
+// Keeps a mapping on the disk, where several runs may be using it at once.
+import arrays
+import crc
+import io
+import system
+import ./hiding
+import ./map_format { Contents, saved_mark }
+
+// Something other than this program changed the file during a run.
+pub data Replaced {}
+
+// Makes a mapping file with a new key, unless there is one. Returns whether it did.
+pub fn create_if_missing(path: Path) -> Bool {
+  system.private_file_modes()
+  if io.exists(path) { return false }
+
+  key = arrays.from_list<16, u8>(Random.bytes(16)) else panic("16 bytes were asked for")
+  io.save_new(path, map_format.new_file(key)) catch io.Error { reason: :exists, .. } {
+    return false
+  }
+
+  true
+}
+
+pub type Writer { path: Path, contents: Contents, bookmark: io.Bookmark? }
+
+pub fn Writer.open(take path: Path) -> Writer {
+  turn = io.open_appender(path)
+  contents = Contents.read(turn.file.read_all())
+  Writer { path, contents, bookmark: turn.into_bookmark() }
+}
+
+// Returns the text with stand-ins, once they're all on the disk. Other runs wait meanwhile, so two
+// of them can't give out the same stand-in.
+pub fn Writer.hide(edit self, text: [u8]) -> List<u8> {
+  var turn = io.open_appender(@path, @bookmark.take())
+  if turn.change is :other {
+    known = turn.file.read_exact(0, @contents.size) else fail Replaced {}
+    if crc.crc32(0, known) != @contents.checksum { fail Replaced {} }
+  }
+
+  read_on(edit @contents, turn.file)
+  turn.cut_to(@contents.size)
+
+  hidden = hiding.hide(edit @contents.mapping, text)
+  lines = @contents.new_lines()
+
+  // A run that was killed may have left good lines that it never synced, and this text may use
+  // them.
+  if not lines.is_empty() or not @contents.ends_saved {
+    for part in [lines[..], saved_mark] {
+      turn.add(part)
+      turn.sync()
+      @contents.advance(part)
+    }
+  }
+
+  @bookmark = turn.into_bookmark()
+  hidden
+}
+
+fn read_on(edit contents: Contents, file: io.File) {
+  size = Size.of(file.size() - contents.size) else fail Replaced {}
+  contents.read_on(file.read_exact(contents.size, size) else fail Replaced {})
+}
