@@ -37,7 +37,7 @@ fn networks(text: Str) -> List<Prefix> {
 }
 
 // An IPv4 address is shuffled as ::ffff:a.b.c.d, so that both forms name the same machine.
-fn mapped(bits: u32) -> u64 { 0xffff_0000_0000 | u64(bits) }
+pub fn mapped(bits: u32) -> u64 { 0xffff_0000_0000 | u64(bits) }
 
 pub fn stand_in(key: SecretKey, address: Addr) -> Addr {
   claim (result is :v4(_)) == (address is :v4(_))

@@ -1,10 +1,12 @@
 // standin hide --map MAP [FILE]
+// standin restore --map MAP [FILE]
 import cli
 import io
 import system
 import ./batches { Batches }
 import ./map_file
 import ./map_format
+import ./restoring { Restorer }
 
 // Replaces the people, email addresses and IP addresses in a log with consistent inventions.
 data Options {
@@ -13,7 +15,8 @@ data Options {
 }
 
 type Command =
-  | hide(file: cli.FileOrDash?)  // print a log with stand-ins, and add them to the mapping file
+  | hide(file: cli.FileOrDash?)     // print a log with stand-ins, and add them to the mapping file
+  | restore(file: cli.FileOrDash?)  // print a reply with the originals back in it
 
 Options is cli.Cli { map as "-m --map MAP", command as "COMMAND" }
 
@@ -35,6 +38,19 @@ fn hide(map: Path, edit input: Batches) {
   while next_batch(edit input) is some(batch) { print(writer.hide(batch)) }
 }
 
+fn restore(map: Path, edit input: Batches) {
+  claim never uses files except [files.read, io.File.lock]
+
+  // In `standin hide | standin restore`, the mapping file is only sure to be there after some
+  // input.
+  var next = next_batch(edit input), contents = map_file.load(map), restorer = Restorer.new()
+  while next is some(batch) {
+    map_file.catch_up(edit contents, map)
+    print(restorer.restore(contents.mapping, batch))
+    next = next_batch(edit input)
+  }
+}
+
 fn next_batch(edit input: Batches) -> List<u8>? {
   input.next() catch e { fail Failure { exit_code: bad_input, message: "{e}" } }
 }
@@ -46,13 +62,18 @@ fn print(text: [u8]) {
 }
 
 fn run(options: Options) {
-  :hide(file) = options.command
+  (:hide(file) | :restore(file)) = options.command
   reader = io.reader_or_stdin(file?.path()) catch e {
     fail Failure { exit_code: bad_input, message: "{e}" }
   }
 
   var input = Batches.new(reader)
-  hide(options.map.path(), edit input) catch e {
+  {
+    match options.command {
+      :hide(_) => hide(options.map.path(), edit input)
+      :restore(_) => restore(options.map.path(), edit input)
+    }
+  } catch e {
     name = options.map.text()
     message = match e {
       Failure(failure) => fail failure

@@ -36,6 +36,26 @@ test "each new mapping file has stand-ins of its own, and keeps them" with scena
   })
 }
 
+test "a reply is translated back" with scenarios {
+  with_tool(() => {
+    _ = run_command("hide -m map log")
+    expect run_command("restore -m map", input: hidden_log) == CommandResult { stdout: log }
+    expect run_command("restore -m x log") == failure(1, `"x": no such file or folder`)
+    expect read_file("x") is none
+  })
+}
+
+test "restore sees the stand-ins that are added while it runs" with scenarios {
+  with_tool(() => {
+    process = start_command("restore -m map")
+    process.type_text("hello\n")
+    expect becomes_true(1s, () => process.stdout() == "hello\n")
+    _ = run_command("hide -m map log")
+    process.type_text(hidden_log)
+    expect becomes_true(1s, () => process.stdout() == "hello\n{log}")
+  })
+}
+
 test "a line is printed as soon as it's whole" with scenarios {
   with_tool(() => {
     process = start_command("hide -m map")

@@ -59,6 +59,20 @@ pub fn Writer.hide(edit self, text: [u8]) -> List<u8> {
   hidden
 }
 
+// A reader needs no permission to write. It waits for a writer's turn to end.
+pub fn load(path: Path) -> Contents {
+  file = io.open(path)
+  file.lock(shared: true)
+  Contents.read(file.read_all())
+}
+
+// Reads what other runs have added since `load`.
+pub fn catch_up(edit contents: Contents, path: Path) {
+  file = io.open(path)
+  file.lock(shared: true)
+  read_on(edit contents, file)
+}
+
 fn read_on(edit contents: Contents, file: io.File) {
   size = Size.of(file.size() - contents.size) else fail Replaced {}
   contents.read_on(file.read_exact(contents.size, size) else fail Replaced {})

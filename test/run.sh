@@ -18,6 +18,8 @@ if grep -E 'alice|bob|acme|81\.2\.69\.142|2a00:1450' hidden; then fail "an origi
 [ "$(ls -l map | cut -c 1-10)" = "-rw-------" ] || fail "others can read the mapping file"
 
 cat log | "$PROGRAM" hide --map map | cmp - hidden
+"$PROGRAM" restore --map map hidden | cmp - log
+"$PROGRAM" hide --map new-map log | "$PROGRAM" restore --map new-map | cmp - log
 
 if [ -c /dev/full ]; then
   code=0
