@@ -1,5 +1,6 @@
 // Rewrites a log with stand-ins.
 import ./address_text
+import ./escapes
 import ./finder
 import ./mapping { Mapping }
 
@@ -11,20 +12,22 @@ pub fn hide(edit mapping: Mapping, text: [u8]) -> List<u8> {
 }
 
 fn hide_line(edit mapping: Mapping, line: [u8], edit out: List<u8>) {
+  decoded = escapes.decode(line)
   var copied = 0
-  for find in finder.find_all(line) {
+  for find in finder.find_all(decoded.text) {
+    (start, end) = (decoded.line_position(find.start), decoded.line_position(find.end))
     stand_in = match find.what {
-      :name(kind) => mapping.name_stand_in(kind, line[find.start..find.end])
+      :name(kind) => mapping.name_stand_in(kind, decoded.text[find.start..find.end])
       :address(original) => {
         address = mapping.address_stand_in(original)
         if address == original { continue }  // It keeps its spelling too.
-        address_text.write(address, line[find.end..]).into_bytes()
+        address_text.write(address, line[end..]).into_bytes()
       }
     }
 
-    out.extend(line[copied..find.start])
+    out.extend(line[copied..start])
     out.extend(stand_in)
-    copied = find.end
+    copied = end
   }
 
   out.extend(line[copied..])

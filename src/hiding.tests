@@ -28,3 +28,33 @@ test "all other bytes are left as they are" {
     == concat([before, "73.48.47.80\r\nend"])
   expect hide(edit mapping, "").is_empty()
 }
+
+test "escapes around a name or an address stay, and don't change its stand-in" {
+  template = each(
+    `to=%3CUSER%40LABEL.com%3E&next=%252Fhome%252FUSER&from=%20IP`,
+    `{"m":"hi\nUSER@LABEL.com\tIP \u003cUSER\u0040LABEL.com\u003e \/home\/USER\n"}`,
+    `{"path":"C:\\Users\\USER\\temp","who":"CORP\\USER@LABEL.com","face":"\ud83d\ude00IP"}`,
+    `"\x22USER@LABEL.com\x22" #012USER@LABEL.com#011IP \u001b[1mUSER@LABEL.com`,
+    "\u{1b}[1;32mUSER@LABEL.com\u{1b}[0m \u{1b}[m\u{1b}[K/home/USER 100%",
+  )
+  expect hidden(
+    template.replace("USER", "alice").replace("LABEL", "acme").replace("IP", "81.2.69.142")
+  )
+    == template
+      .replace("USER", "cora.stanton")
+      .replace("LABEL", "harborbay")
+      .replace("IP", "73.48.47.80")
+}
+
+test "a name is the same however it's escaped" {
+  expect hidden(each(`jos%C3%A9@acme.com`, `jos\u00e9@acme.com`, `jos\xC3\xA9@acme.com`))
+    == hidden("josé@acme.com")
+  expect hidden("2001%3Adb8%3A%3A1") == hidden("2001:db8::1")
+}
+
+test "what only looks like an escape" {
+  tom = hidden("/home/tom").trim_prefix("/home/")
+  expect hidden(`c:\users\tom\mail\tom@localhost`)
+    == `c:\users\` + tom + `\mail\` + tom + "@localhost"
+  expect hidden("fe80::1%41") == hidden("fe80::1") + "%41"
+}

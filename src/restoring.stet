@@ -2,8 +2,9 @@
 // address, so this looks for every stand-in that was given out, wherever it stands.
 import addr { Addr }
 import sorted { SortedMap }
-import ./address_text { alphanumeric, is_alphanumeric_at }
+import ./address_text { alphanumeric }
 import ./addresses
+import ./escapes
 import ./mapping { Mapping }
 import ./names { Names }
 
@@ -13,7 +14,7 @@ type Wide = (u64, u64)
 // An index of one mapping's addresses, by their stand-ins.
 pub type Restorer { originals: SortedMap<Wide, Wide> = SortedMap.new(), indexed_count: Size = 0 }
 
-data Replacement { original: List<u8>, end: Int }
+data Replacement { original: List<u8>, size: Int }
 
 pub fn Restorer.new() -> Restorer { Restorer {} }
 
@@ -25,15 +26,28 @@ pub fn Restorer.restore(edit self, mapping: Mapping, text: [u8]) -> List<u8> {
 
   @indexed_count = mapping.addresses.size
 
-  var out = List<u8>(), at = 0, copied = 0
+  var out = List<u8>(), at = 0, copied = 0, escape_end = 0
   while at < text.size {
-    starts_word = at == copied or not is_alphanumeric_at(text, at - 1)
-    found = if starts_word { @word_at(mapping, text, at) } else { @ipv4_at(text, at) }
+    rest = text[at..]
+    found = if at == copied or at == escape_end or not alphanumeric.has(text[at - 1]) {
+      name_first_in(mapping, rest) else @ipv6_first_in(rest) else @ipv4_first_in(rest)
+    } else if not text[at - 1].is_digit() {
+      @ipv4_first_in(rest)
+    } else {
+      none
+    }
+
     if found is some(replacement) {
       out.extend(text[copied..at])
       out.extend(replacement.original)
-      (at, copied) = (replacement.end, replacement.end)
+      at += replacement.size
+      copied = at
     } else {
+      // An escape isn't skipped, since the \n of C:\Users\nora.holt only looks like one.
+      if escapes.starters.has(text[at]) and escapes.first_escape(rest) is some(escape) {
+        escape_end = at + escape.size
+      }
+
       at += 1
     }
   }
@@ -42,22 +56,18 @@ pub fn Restorer.restore(edit self, mapping: Mapping, text: [u8]) -> List<u8> {
   out
 }
 
-fn Restorer.word_at(self, mapping: Mapping, text: [u8], start: Int) -> Replacement? {
-  name_at(mapping, text, start) else @ipv6_at(text, start) else @ipv4_at(text, start)
-}
+fn name_first_in(mapping: Mapping, text: [u8]) -> Replacement? {
+  if not text[0].is_letter() { return none }
 
-fn name_at(mapping: Mapping, text: [u8], start: Int) -> Replacement? {
-  if not text[start].is_letter() { return none }
-
-  word_end = text.skip(start, alphanumeric)
-  if text.get(word_end) == '.' {
-    end = text.skip(word_end + 1, alphanumeric)
-    if look_up(mapping.users, text[start..end]) is some(original) {
-      return Replacement { original, end }
+  word_size = text.skip(0, alphanumeric)
+  if text.get(word_size) == '.' {
+    size = text.skip(word_size + 1, alphanumeric)
+    if look_up(mapping.users, text[..size]) is some(original) {
+      return Replacement { original, size }
     }
   }
 
-  Replacement { original: try look_up(mapping.labels, text[start..word_end]), end: word_end }
+  Replacement { original: try look_up(mapping.labels, text[..word_size]), size: word_size }
 }
 
 // The vendor may have changed the capitals.
@@ -65,19 +75,19 @@ fn look_up(names: Names, stand_in: [u8]) -> List<u8>? {
   names.originals.get(stand_in) else names.originals.get(stand_in.lower_ascii())
 }
 
-fn Restorer.ipv4_at(self, text: [u8], start: Int) -> Replacement? {
-  @replace_address(text, try address_text.ipv4_at(text, start))
+fn Restorer.ipv4_first_in(self, text: [u8]) -> Replacement? {
+  @replace_address(text, try address_text.ipv4_at(text, 0))
 }
 
-fn Restorer.ipv6_at(self, text: [u8], start: Int) -> Replacement? {
-  @replace_address(text, try address_text.ipv6_at(text, start))
+fn Restorer.ipv6_first_in(self, text: [u8]) -> Replacement? {
+  @replace_address(text, try address_text.ipv6_at(text, 0))
 }
 
 fn Restorer.replace_address(self, text: [u8], found: address_text.Found) -> Replacement? {
   (high, low) = try @originals.get(wide(found.address))
   original = if found.address is :v4(_) { Addr.v6(high, low).unmapped() } else { :v6(high, low) }
   if original == found.address { return none }  // It keeps its spelling too.
-  Replacement { original: address_text.write(original, text[found.end..]).bytes, end: found.end }
+  Replacement { original: address_text.write(original, text[found.end..]).bytes, size: found.end }
 }
 
 fn wide(address: Addr) -> Wide {

@@ -1,0 +1,112 @@
+// Sees through the escapes of URLs, JSON, syslog and terminals. Without this, alice%40acme.com
+// would be missed, and the n of \nalice@acme.com would be taken for part of her name.
+import ./address_text { alphanumeric }
+
+pub const starters = ascii_set("%\\#\u{1b}")
+const color_parameters = ascii_set("0123456789;")
+const escape_byte: u8 = 0x1b
+
+// These are the escapes with a fixed spelling.
+const fixed: List<(Text, u8)> = [
+  (`\n`, '\n'),
+  (`\r`, '\r'),
+  (`\t`, '\t'),
+  (`\\`, '\\'),
+  (`\/`, '/'),
+  (`\"`, '"'),
+  (`\'`, '\''),
+  (`\033`, escape_byte),
+  ("\u{1b}", escape_byte),
+  ("#011", '\t'),
+  ("#012", '\n'),
+  ("#015", '\r'),
+  ("#033", escape_byte),
+]
+
+pub type Meaning = byte(u8) | char(Char)
+pub data Escape { meaning: Meaning, size: Int }
+
+// Reads the escape that `text` starts with. A color code counts as one escape.
+pub fn first_escape(text: [u8]) -> Escape? {
+  escape = try simple_escape(text)
+  if escape.meaning is :byte(escapes.escape_byte) | :char('\u{1b}')
+      and text.get(escape.size) == '[' {
+    end = text.skip(escape.size + 1, color_parameters)
+    if text.get(end) is some('m' | 'K') { return Escape { ..escape, size: end + 1 } }
+  }
+
+  escape
+}
+
+fn simple_escape(text: [u8]) -> Escape? {
+  if text.starts_with("%") { return percent_escape(text) }
+  if text.starts_with(`\x`) {
+    return Escape { meaning: :byte(u8(try hex(text, 2, 2))), size: 4 }
+  }
+
+  if text.starts_with(`\u`) {
+    char = Char.of(u32(try hex(text, 2, 4))) else '\u{fffd}'  // That's half of a surrogate pair.
+    return Escape { meaning: :char(char), size: 6 }
+  }
+
+  (spelling, byte) = try fixed.first_where(((spelling, _)) => text.starts_with(spelling))
+  Escape { meaning: :byte(byte), size: spelling.size }
+}
+
+fn percent_escape(text: [u8]) -> Escape? {
+  // A URL inside another is encoded again, so that %40 becomes %2540.
+  var at = 1
+  while text[at..].starts_with("25") and hex(text, at + 2, 2) is not none { at += 2 }
+  byte = u8(try hex(text, at, 2))
+
+  // Letters and digits aren't encoded, so the %41 of fe80::1%41 names an interface.
+  if alphanumeric.has(byte) { none } else { Escape { meaning: :byte(byte), size: at + 2 } }
+}
+
+fn hex(text: [u8], at: Int, size: Int) -> Int? { (try text.slice(at, at + size)).parse_digits(16) }
+
+// A line without its escapes. `anchors` has the position after each one, in `text` and in the line.
+pub type Decoded { pub readonly text: List<u8>, anchors: List<(Int, Int)> }
+
+pub fn decode(line: [u8]) -> Decoded {
+  has_plain_backslashes = not every_backslash_escapes(line)
+  var decoded = Decoded { text: [], anchors: [] }, at = 0
+  loop {
+    plain_size = line[at..].find_in_or_end(starters)
+    decoded.text.extend(line[at..at + plain_size])
+    at += plain_size
+    if at == line.size { return decoded }
+
+    is_plain = has_plain_backslashes and line[at] == '\\'
+    if not is_plain and first_escape(line[at..]) is some(escape) {
+      match escape.meaning {
+        :byte(byte) => decoded.text.push(byte)
+        :char(char) => decoded.text.extend("{char}")
+      }
+
+      at += escape.size
+      decoded.anchors.push((decoded.text.size, at))
+    } else {
+      decoded.text.push(line[at])
+      at += 1
+    }
+  }
+}
+
+// In C:\Users\tom, the \U isn't an escape, which shows that the \t isn't one either.
+fn every_backslash_escapes(line: [u8]) -> Bool {
+  var at = 0
+  while line[at..].find('\\') is some(distance) {
+    escape = first_escape(line[at + distance..]) else return false
+    at += distance + escape.size
+  }
+
+  true
+}
+
+// Converts a position in `text` to one in the line.
+pub fn Decoded.line_position(self, position: Int) -> Int {
+  passed = @anchors.partition_point(anchor => anchor.0 <= position)
+  (in_text, in_line) = @anchors[..passed].last() else return position
+  in_line + position - in_text
+}
