@@ -84,10 +84,32 @@ fn Restorer.ipv6_first_in(self, text: [u8]) -> Replacement? {
 }
 
 fn Restorer.replace_address(self, text: [u8], found: address_text.Found) -> Replacement? {
-  (high, low) = try @originals.get(wide(found.address))
-  original = if found.address is :v4(_) { Addr.v6(high, low).unmapped() } else { :v6(high, low) }
+  rest = text[found.end..]
+  original = @original_of(found.address) else try @original_subnet(found.address, rest)
   if original == found.address { return none }  // It keeps its spelling too.
-  Replacement { original: address_text.write(original, text[found.end..]).bytes, size: found.end }
+  Replacement { original: address_text.write(original, rest).bytes, size: found.end }
+}
+
+fn Restorer.original_of(self, stand_in: Addr) -> Addr? {
+  in_form_of(stand_in, try @originals.get(wide(stand_in)))
+}
+
+// A vendor who sees neighbors may answer with their subnet, as in 73.48.47.0/24. Any stand-in
+// inside it will do to translate it, since their originals share that many bits too.
+fn Restorer.original_subnet(self, first: Addr, rest: [u8]) -> Addr? {
+  digits = try rest.strip_prefix("/")
+  length = try digits[..digits.skip(0, alphanumeric)].parse_digits(10)
+  subnet = try addr.Net.new(first, length)
+  if subnet.first != first { return none }
+
+  var inside = @originals.iter().at_least(wide(first)).at_most(wide(subnet.last()))
+  member = try inside.next()
+  addr.Net.new(in_form_of(first, member.value), length)?.first
+}
+
+fn in_form_of(model: Addr, address: Wide) -> Addr {
+  ipv6 = Addr.v6(address.0, address.1)
+  if model is :v4(_) { ipv6.unmapped() } else { ipv6 }
 }
 
 fn wide(address: Addr) -> Wide {

@@ -28,6 +28,15 @@ test "what was never given out is left alone" {
   expect restored(sample_log, reply) == reply
 }
 
+test "a subnet is translated if it holds a stand-in" {
+  expect restored(sample_log, "73.48.47.0/24, 73.48.0.0/14 and 73.48.47.80/32")
+    == "81.2.69.0/24, 81.0.0.0/14 and 81.2.69.142/32"
+  expect restored("2001:db8::1", "3f13:5709::/32") == "2001:db8::/32"
+
+  others = "73.48.46.0/24 73.48.47.0/26 73.48.47.1/24 73.48.47.0/33 73.48.47.0/24h 0.0.0.0/0 ::/0"
+  expect restored(sample_log, others) == others
+}
+
 test "a log comes back as it was" {
   expect_round_trip(
     each(
