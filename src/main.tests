@@ -1,7 +1,10 @@
 // These tests run the real main on a simulated machine.
+import tasks
 import server/scenarios {
-  CommandResult, becomes_true, read_file, run_command, start_command, write_file,
+  CommandResult, check_concurrent, power_loss, becomes_true, read_file, run_command, start_command,
+  write_file,
 }
+import ./mapping { Mapping }
 
 const log = "alice@acme.com from 81.2.69.142\n"
 const hidden_log = "cora.stanton@harborbay.com from 73.48.47.80\n"
@@ -94,5 +97,84 @@ test "a reader that goes away ends the tool with 141" with scenarios {
     process = start_command("hide -m map log")
     process.close_output()
     expect process.wait_for_exit(1m) == 141
+  })
+}
+
+test "whatever fails, what was printed can be translated back" with scenarios {
+  map = each("map", "new")
+  with_tool(() => {
+    // The second run may build on what the first one left half done.
+    printed = simulate(() => [0, 1].map(_ => run_command("hide -m {map} log").stdout))
+    power_loss()
+    for text in printed {
+      if text.ends_with("\n") {
+        expect run_command("restore -m {map}", input: text).stdout == log
+      }
+    }
+
+    again = run_command("hide -m {map} log")
+    expect again.exit_code == 0 and printed.all(text => again.stdout.starts_with(text))
+  })
+}
+
+test "a torn end is cut off before more is added" with scenarios {
+  with_tool(() => {
+    write_file("map", map_format.new_file([7; 16]) + "user bob ida.h")
+    expect run_command("hide -m map log") == CommandResult { stdout: hidden_log }
+    expect run_command("restore -m map", input: hidden_log) == CommandResult { stdout: log }
+  })
+}
+
+// Returns two users who would each get the same stand-in if they came first.
+fn rivals() -> (Text, Text) {
+  var seen = Map<List<u8>, Text>(), number = 0
+  loop {
+    var alone = Mapping.new([7; 16])
+    user = "user{number}"
+    if seen.put(alone.name_stand_in(:user, user), user) is some(rival) { return (rival, user) }
+    number += 1
+  }
+}
+
+test "two runs at once never give out the same stand-in" with scenarios {
+  (a, b) = rivals()
+  second = each("hide -m map", "restore -m map")
+  with_tool(() => {
+    check_concurrent("hide -m map", second, first_input: "/home/{a}", second_input: "/home/{b}")
+  })
+}
+
+test "a long run sees what another has given out meanwhile" with scenarios {
+  (a, b) = rivals()
+  with_tool(() => {
+    process = start_command("hide -m map")
+    process.type_text("\n")
+    expect becomes_true(1s, () => process.stdout() == "\n")
+    other = run_command("hide -m map", input: "/home/{a}\n").stdout
+    process.type_text("/home/{b}\n")
+    process.close_input()
+    expect process.wait_for_exit(1s) == 0
+    expect run_command("restore -m map", input: other + process.stdout()).stdout
+      == "/home/{a}\n\n/home/{b}\n"
+  })
+}
+
+test "runs that start a mapping file at once agree on its key" with scenarios {
+  with_tool(() => {
+    results = simulate(only: [], () => tasks.map_index(3, _ => run_command("hide -m new log")))
+    expect results.all(result => result.exit_code == 0 and result.stdout == results[0].stdout)
+  })
+}
+
+test "a run stops if its mapping file is replaced" with scenarios {
+  with_tool(() => {
+    _ = run_command("hide -m other", input: "{log}bob@globex.com")
+    process = start_command("hide -m map")
+    process.type_text(log)
+    expect becomes_true(1s, () => process.stdout() == hidden_log)
+    write_file("map", each(read_file("other") else "", map_format.new_file([7; 16])))
+    process.type_text(log)
+    expect process.wait_for_exit(1s) == 1 and process.stdout() == hidden_log
+    expect process.stderr() == "standin: map was replaced or edited during the run\n"
   })
 }
