@@ -4,6 +4,7 @@ import cli
 import io
 import system
 import ./batches { Batches }
+import ./hiding
 import ./map_file
 import ./map_format
 import ./restoring { Restorer }
@@ -34,8 +35,18 @@ fn hide(map: Path, edit input: Batches) {
     io.print_error("standin: started a new mapping file. Keep it private.")
   }
 
-  var writer = map_file.Writer.open(map)
-  while next_batch(edit input) is some(batch) { print(writer.hide(batch)) }
+  var writer = map_file.Writer.open(map), is_first = true
+  while next_batch(edit input) is some(batch) {
+    if is_first and hiding.unreadable_format(batch) is some(format) {
+      fail Failure {
+        exit_code: bad_input,
+        message: "the log is {format}, so convert it to UTF-8 text first",
+      }
+    }
+
+    is_first = false
+    print(writer.hide(batch))
+  }
 }
 
 fn restore(map: Path, edit input: Batches) {

@@ -84,6 +84,16 @@ test "a file that isn't a sound mapping is refused, and left alone" with scenari
   })
 }
 
+test "a log that can't be searched is refused" with scenarios {
+  with_tool(() => {
+    utf16 = concat([[0xff, 0xfe], log.bytes.flat_map(byte => [byte, 0])])
+    expect run_command("hide -m map", input: utf16)
+      == failure(2, "the log is UTF-16, so convert it to UTF-8 text first")
+    expect run_command("hide -m map", input: [0x1f, 0x8b, 8, 0])
+      == failure(2, "the log is gzip, so convert it to UTF-8 text first")
+  })
+}
+
 test "a mistake on the command line makes no mapping file" with scenarios {
   with_tool(() => {
     expect run_command("hide -m new x") == failure(2, `"x": no such file or folder`)
