@@ -4,6 +4,7 @@ import addr { Addr }
 const digits = ascii_set("0123456789")
 const hex_digits = ascii_set("0123456789abcdefABCDEF")
 const ipv6_characters = ascii_set("0123456789abcdefABCDEF:.")
+pub const letters = ascii_set_where(c => c is 'a'..='z' | 'A'..='Z')
 pub const alphanumeric = ascii_set_where(c => c is 'a'..='z' | 'A'..='Z' | '0'..='9')
 
 const longest_ipv6 = "ffff:ffff:ffff:ffff:ffff:ffff:255.255.255.255".size
@@ -36,10 +37,12 @@ pub fn ipv4_at(line: [u8], start: Int) -> Found? {
 
 // Reads the longest IPv6 address that starts here and doesn't end in the middle of a word.
 pub fn ipv6_at(line: [u8], start: Int) -> Found? {
+  if line.get(line.skip(start, hex_digits)) != ':' { return none }
+
   window = line[start..].first_items(longest_ipv6)
   run = window[..window.skip(0, ipv6_characters)]
 
-  // Most runs are numbers or times, and this rules them out quickly.
+  // Most runs are times, and this rules them out quickly.
   if not run.contains("::") and run.count(byte => byte == ':') < 6 { return none }
 
   for size in reverse 2..=run.size {

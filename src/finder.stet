@@ -26,10 +26,19 @@ pub fn find_all(line: [u8]) -> List<Find> {
       or finder.take_email()
       or finder.take_lone_domain()
       or finder.take_home()
-    if not is_taken { finder.at += line.decode_char(finder.at)?.1 else 1 }
+    if not is_taken { finder.pass_over() }
   }
 
   finder.finds
+}
+
+// Nothing starts in the middle of a character, or of a run of letters.
+fn Finder.pass_over(edit self) {
+  if @line[@at].is_letter() {
+    @at = @line.skip(@at, address_text.letters)
+  } else {
+    @at += @line.decode_char(@at)?.1 else 1
+  }
 }
 
 fn Finder.take_address(edit self) -> Bool {
@@ -122,6 +131,7 @@ fn is_address_at(line: [u8], start: Int) -> Bool {
 
 // An object identifier of SNMP or X.509, such as 1.3.6.1.4.1, isn't a string of addresses.
 fn object_id_end(line: [u8], start: Int) -> Int? {
+  if line[start] is not '1' | '2' { return none }
   if not ["1.3.6.1.", "1.2.840.", "2.16.840."].any(root => line[start..].starts_with(root)) {
     return none
   }
