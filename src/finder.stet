@@ -96,15 +96,20 @@ fn Finder.take_lone_domain(edit self) -> Bool {
 
 fn Finder.take_home(edit self) -> Bool {
   home = home_text.home_at(@line, @at) else return false
+  @take_home_name(home)
+  if home_text.home_in_domain(@line, home, @at) is some(inner) { @take_home_name(inner) }
+  true
+}
+
+fn Finder.take_home_name(edit self, home: home_text.Home) {
   @at = home.start
 
   // Some systems name the folder after the whole address, as in /home/alice@acme.com.
-  if @at < @line.size and @take_email() { return true }
+  if @at < @line.size and @take_email() { return }
 
   end = home_text.name_end(@line, home)
   @add_username(Span { start: home.start, end })
   @at = end
-  true
 }
 
 fn Finder.add_username(edit self, username: Span) {

@@ -93,6 +93,12 @@ test "home folders on Windows" {
   )
 }
 
+test "usernames that other systems have dressed up" {
+  expect_finds("to=«bounce»+«alice»=«acme.com»@«lists».org")
+  expect_finds(`/home/«CORP»/«alice»/x /home/«CORP»\«alice»/x /home/«CORP»/ /home/«Alice»/x`)
+  expect_finds(`C:\Users\«ALICEJ~1»\x C:\Users\«ALICEJ~1» /home/«CORP»/home/«bob»`)
+}
+
 test "what only looks like a home folder" {
   expect_finds("""
     /api/users/17 /homepage/x /home /home/ /Userspace/x ~/bin ~5/s ~later /home/*/x ~

@@ -63,6 +63,20 @@ pub fn name_end(line: [u8], home: Home) -> Int {
   profile_end(line, home.start) else capitalized_words_end(line, home.start, word_end)
 }
 
+// A Linux machine in a Windows domain has /home/CORP/alice or /home/CORP\alice. Given the first
+// name, this returns where the second would be.
+pub fn home_in_domain(line: [u8], home: Home, end: Int) -> Home? {
+  name = line[home.start..end]
+  is_domain =
+    not home.is_windows and name.size > 1 and name[0].is_letter() and name.upper_ascii() == name
+  start = line.skip(end, separators)
+  if is_domain and start > end and parent_at(line, start - 1) is none {
+    Home { ..home, start }
+  } else {
+    none
+  }
+}
+
 // In C:\Users\john smith\Desktop, the next separator shows where the name ends.
 fn profile_end(line: [u8], start: Int) -> Int? {
   size = try line[start..].find_in(profile_enders)

@@ -15,6 +15,8 @@ const country_sectors: List<Text> = [
   "ac", "co", "com", "edu", "go", "gov", "ne", "net", "or", "org",
 ]
 
+const tag_separators = ascii_set("+=")
+
 // Returns the size of the letter or digit here, in any script. A byte that isn't UTF-8 counts as a
 // letter, since it's probably one in an older encoding.
 pub fn letter_size(line: [u8], at: Int) -> Int? {
@@ -37,7 +39,7 @@ fn is_wide_at(line: [u8], at: Int) -> Bool {
 // Returns the end of the username that starts here, which is `start` if there's none. With
 // `in_prose`, it also stops where Chinese or Japanese gives way to a Latin letter.
 pub fn username_end(line: [u8], start: Int, in_prose: Bool) -> Int {
-  var at = start
+  var at = start, has_tag = false
   while at < line.size {
     if letter_size(line, at) is some(size) {
       leaves_prose = in_prose
@@ -47,7 +49,8 @@ pub fn username_end(line: [u8], start: Int, in_prose: Bool) -> Int {
         and next.is_letter()
       at += size
       if leaves_prose { break }
-    } else if line[at] == '_' or at > start and joins_username(line, start, at) {
+    } else if line[at] == '_' or at > start and joins_username(line, start, at, has_tag) {
+      if line[at] == '+' { has_tag = true }
       at += 1
     } else {
       break
@@ -57,9 +60,11 @@ pub fn username_end(line: [u8], start: Int, in_prose: Bool) -> Int {
   at
 }
 
-fn joins_username(line: [u8], start: Int, at: Int) -> Bool {
+fn joins_username(line: [u8], start: Int, at: Int, has_tag: Bool) -> Bool {
   match line[at] {
     '-' | '+' => true
+    '=' => has_tag  // It's part of bounce+alice=acme.com@lists.org, but not of to=alice@acme.com.
+    '~' => line.get(at + 1) is some('1'..='9')  // As in the ALICEJ~1 of Windows.
     '.' => not line[at..].starts_with("...")
     '\'' => {
       is_string_prefix = at == start + 1 and line[start] is 'b' | 'u'  // As in Python's b'alice'.
@@ -89,7 +94,7 @@ pub fn quoted_username_end(line: [u8], start: Int) -> Int? {
 // Splits alice+news into its parts, so that alice is recognizable whatever tag she adds.
 pub fn username_parts(line: [u8], name: Span) -> List<Span> {
   var parts = List<Span>(), start = name.start
-  for part in line[name.start..name.end].split('+') {
+  for part in line[name.start..name.end].split_in(tag_separators) {
     size = part.trim_end_chars(".").size  // A last dot is more likely to end a sentence.
     if size > 0 { parts.push(Span { start, end: start + size }) }
     start += part.size + 1
