@@ -5,9 +5,12 @@
   spec lists email addresses, network addresses and home folders, so only those are replaced.
 - **Is a MAC address a network address?** The spec speaks of subnets, so it's taken to mean IPv4
   and IPv6.
+- **May a stand-in show what kind of address it is?** It does, to stay believable. The price is that
+  an address keeps its leading bits for as long as they match a special network's, and one more. So
+  11.x.x.x stays in 11.0.0.0/8, beside the private 10.0.0.0/8.
 
 ## Rules that must always hold
-1. No email address, IP address or home folder's username reaches the vendor as it was, and the
+1. Every email address, IP address and home folder's username is replaced by its stand-in, and the
    rest of the log is untouched.
 2. One original always gets the same stand-in, in every run that uses the same mapping file.
 3. Two originals never share a stand-in.
@@ -16,3 +19,29 @@
    a domain.
 6. Whatever has been printed can be translated back, even after a crash.
 7. Only its owner can read the mapping file.
+
+## Other rules
+- 0.0.0.0/8, 127.0.0.0/8, 224.0.0.0/24, 240.0.0.0/4 (which has the usual netmasks), ::/112 and
+  ff02::/112 stand in for themselves. Private, link-local and multicast addresses stay in their
+  ranges, where one may be its own stand-in by chance (1 in 65,536 for 192.168.0.0/16).
+- An IPv4 address and its ::ffff: form are the same machine.
+- The address of a subnet in a log is replaced like any other, so 10.1.2.0/24 may become
+  10.77.13.91/24.
+- v1.2.3.4, object identifiers such as 1.3.6.1.4.1, fingerprints, and IPv6 lookalikes with no
+  decimal digit, such as Face::add, aren't addresses.
+- Names that differ only in their capitals get stand-ins that differ only in theirs, or by a number
+  once those run out.
+- Each part of alice+news, and each part of a domain, is replaced by itself. So mail.acme.com stays
+  under acme.com.
+- An email's domain needs a dot, unless it's localhost or an IP address. A domain with no username,
+  as in ***@acme.com, is replaced too.
+- A home folder is the name after /home/, /home2/, /Users/, \Users\ or \Documents and Settings\, or
+  in ~alice/. On Windows it may have up to four words. After a name in capitals, as in
+  /home/CORP/alice, the next name is replaced too.
+- Backslashes count as escapes only in a line where all of them can be.
+- `hide` refuses a log that starts as UTF-16 or a common compressed format does.
+- `restore` translates only the stand-ins that were given out, and subnets that hold one. It does so
+  wherever they stand, and in any capitals.
+- `restore` writes an address in its standard form, and a name without escapes.
+- A mapping file that's damaged, empty or of another kind is refused and left as it is. An end that
+  a crash tore is dropped.
