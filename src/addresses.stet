@@ -8,7 +8,15 @@
 import addr { Addr }
 import siphash
 
-pub type SecretKey = [u8; 16]
+pub const key_size = 16
+pub type SecretKey = [u8; key_size]
+
+pub fn key_from(bytes: [u8]) -> SecretKey? {
+  if bytes.size != key_size { return none }
+  var key = [u8(0); key_size]
+  key.copy_from(bytes)
+  key
+}
 
 // An address is shuffled as two 64-bit words, and the second one's flips depend on the first.
 type Half = first | second(after: u64)

@@ -1,8 +1,8 @@
 // Keeps a mapping on the disk, where several runs may be using it at once.
-import arrays
 import crc
 import io
 import system
+import ./addresses
 import ./hiding
 import ./map_format { Contents, saved_mark }
 
@@ -14,7 +14,7 @@ pub fn create_if_missing(path: Path) -> Bool {
   system.private_file_modes()
   if io.exists(path) { return false }
 
-  key = arrays.from_list<16, u8>(Random.bytes(16)) else panic("16 bytes were asked for")
+  key = addresses.key_from(Random.bytes(addresses.key_size)) else panic("the size is a key's")
   io.save_new(path, map_format.new_file(key)) catch io.Error { reason: :exists, .. } {
     return false
   }

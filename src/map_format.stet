@@ -10,7 +10,6 @@
 // after it was torn by a crash, before its stand-ins were printed, and can be dropped. Any other
 // bad line is damage, and dropping it could give its stand-in to somebody else.
 import addr
-import arrays
 import codec
 import crc
 import ./addresses { SecretKey }
@@ -59,7 +58,7 @@ pub fn Contents.read(file: [u8]) -> Contents {
 
 fn read_key(header: [u8]) -> SecretKey? {
   [_, hex] = try fields(header) else return none
-  arrays.from_list(try codec.from_hex(hex))
+  addresses.key_from(try codec.from_hex(hex))
 }
 
 // Reads `rest`, which is all that the file holds after `size`.
