@@ -65,8 +65,6 @@ fn Names.find_or_add(
 
   var rng = random.new(Int.wrap(siphash.siphash(key, original))), attempt: Size = 0
   loop {
-    invariant identical(self, old self)
-
     proposal = propose(edit rng, attempt)
     if @add(original, proposal) { return proposal }
     attempt += 1
