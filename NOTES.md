@@ -43,5 +43,7 @@
 - `restore` translates only the stand-ins that were given out, and subnets that hold one. It does so
   wherever they stand, and in any capitals.
 - `restore` writes an address in its standard form, and a name without escapes.
+- `hide` refuses a mapping file whose mode gives its group or others any right, even if that
+  happens during a run. So it can't keep one on a disk without modes. `restore` warns and goes on.
 - A mapping file that's damaged, empty or of another kind is refused and left as it is. An end that
   a crash tore is dropped.

@@ -55,6 +55,10 @@ fn restore(map: Path, edit input: Batches) {
   // In `standin hide | standin restore`, the mapping file is only sure to be there after some
   // input.
   var next = next_batch(edit input), contents = map_file.load(map), restorer = Restorer.new()
+  if not map_file.is_private_at(map) {
+    io.print_error("standin: the mapping file isn't private. Make it so with chmod 600.")
+  }
+
   while next is some(batch) {
     map_file.catch_up(edit contents, map)
     print(restorer.restore(contents.mapping, batch))
@@ -92,6 +96,7 @@ fn run(options: Options) {
       map_format.Unreadable(:not_a_mapping_file) => "{name} isn't a mapping file"
       map_format.Unreadable(:damaged(line)) => "{name} is damaged at line {line}"
       map_file.Replaced(_) => "{name} was replaced or edited during the run"
+      map_file.NotPrivate(_) => "{name} isn't private, so run chmod 600 on it first"
     }
 
     fail Failure { exit_code: bad_mapping, message }

@@ -1,18 +1,31 @@
 // These tests run the real main on a simulated machine.
+import file_details
 import tasks
 import server/scenarios {
-  CommandResult, check_concurrent, power_loss, becomes_true, read_file, run_command, start_command,
-  write_file,
+  CommandResult, check_concurrent, power_loss, becomes_true, main_host, read_file, run_command,
+  start_command, write_file,
 }
 import ./mapping { Mapping }
 
 const log = "alice@acme.com from 81.2.69.142\n"
 const hidden_log = "cora.stanton@harborbay.com from 73.48.47.80\n"
+const not_private = "map isn't private, so run chmod 600 on it first"
 
 // The machine starts with a log, and an empty mapping whose key is known.
 fn with_tool(scene: fn()) {
   empty_map = map_format.new_file([7; 16])
-  scenarios.run(main, autostart: false, files: [("log", log), ("map", empty_map[..])], scene)
+  scenarios.run(main, autostart: false, files: [("log", log), ("map", empty_map[..])], () => {
+    set_mode("map", 0o600)
+    scene()
+  })
+}
+
+// The change is synced, so that a power cut doesn't undo it.
+fn set_mode(path: Path, mode: Int) {
+  main_host().run_function(() => {
+    file_details.chmod(path, mode)
+    io.sync(path)
+  })
 }
 
 fn failure(exit_code: Int, message: Str) -> CommandResult {
@@ -81,6 +94,41 @@ test "a file that isn't a sound mapping is refused, and left alone" with scenari
     write_file("map", damaged)
     expect run_command("hide -m map log") == failure(1, "map is damaged at line 3")
     expect read_file("map") == damaged
+  })
+}
+
+test "hide refuses a mapping file that isn't private, and restore warns of it" with scenarios {
+  mode = each(0o644, 0o640, 0o604, 0o620, 0o602)
+  with_tool(() => {
+    _ = run_command("hide -m map log")
+    saved = read_file("map")
+    set_mode("map", mode)
+    for input in ["bob@globex.com\n", log, ""] {
+      expect run_command("hide -m map", input: input) == failure(1, not_private)
+    }
+
+    expect run_command("restore -m map", input: hidden_log) == CommandResult {
+      stdout: log,
+      stderr: "standin: the mapping file isn't private. Make it so with chmod 600.\n",
+    }
+
+    expect read_file("map") == saved
+
+    set_mode("map", 0o600)
+    expect run_command("hide -m map log") == CommandResult { stdout: hidden_log }
+  })
+}
+
+test "a run stops if its mapping file is opened to others" with scenarios {
+  with_tool(() => {
+    process = start_command("hide -m map")
+    process.type_text(log)
+    expect becomes_true(1s, () => process.stdout() == hidden_log)
+    saved = read_file("map")
+    set_mode("map", 0o644)
+    process.type_text("bob@globex.com\n")
+    expect process.wait_for_exit(1s) == 1 and process.stdout() == hidden_log
+    expect process.stderr() == "standin: {not_private}\n" and read_file("map") == saved
   })
 }
 

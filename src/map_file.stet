@@ -1,5 +1,6 @@
 // Keeps a mapping on the disk, where several runs may be using it at once.
 import crc
+import file_details
 import io
 import system
 import ./addresses
@@ -8,6 +9,15 @@ import ./map_format { Contents, saved_mark }
 
 // Something other than this program changed the file during a run.
 pub data Replaced {}
+
+// The file's mode gives rights to somebody besides its owner.
+pub data NotPrivate {}
+
+const group_and_others = 0o077
+
+fn is_private(file: io.File) -> Bool { (mode_of(file) & group_and_others) == 0 }
+
+fn mode_of(file: io.File) -> Int { file_details.metadata_of(file).mode }
 
 // Makes a mapping file with a new key, unless there is one. Returns whether it did.
 pub fn create_if_missing(path: Path) -> Bool {
@@ -27,12 +37,18 @@ pub type Writer { path: Path, contents: Contents, bookmark: io.Bookmark? }
 pub fn Writer.open(take path: Path) -> Writer {
   turn = io.open_appender(path)
   contents = Contents.read(turn.file.read_all())
+  if not is_private(turn.file) { fail NotPrivate {} }
   Writer { path, contents, bookmark: turn.into_bookmark() }
 }
 
 // Returns the text with stand-ins, once they're all on the disk. Other runs wait meanwhile, so two
 // of them can't give out the same stand-in.
 pub fn Writer.hide(edit self, text: [u8]) -> List<u8> {
+  // Nothing is added to a file that its group or anyone else can read.
+  claim before io.Appender.add(log, _) {
+    last mode_of(file) returned mode and file.name == log.file.name and (mode & 0o044) == 0
+  }
+
   var turn = io.open_appender(@path, @bookmark.take())
   if turn.change is :other {
     known = turn.file.read_exact(0, @contents.size) else fail Replaced {}
@@ -40,6 +56,7 @@ pub fn Writer.hide(edit self, text: [u8]) -> List<u8> {
   }
 
   read_on(edit @contents, turn.file)
+  if not is_private(turn.file) { fail NotPrivate {} }  // The mode may have changed since `open`.
   turn.cut_to(@contents.size)
 
   hidden = hiding.hide(edit @contents.mapping, text)
@@ -65,6 +82,8 @@ pub fn load(path: Path) -> Contents {
   file.lock(shared: true)
   Contents.read(file.read_all())
 }
+
+pub fn is_private_at(path: Path) -> Bool { is_private(io.open(path)) }
 
 // Reads what other runs have added since `load`.
 pub fn catch_up(edit contents: Contents, path: Path) {

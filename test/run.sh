@@ -21,6 +21,13 @@ cat log | "$PROGRAM" hide --map map | cmp - hidden
 "$PROGRAM" restore --map map hidden | cmp - log
 "$PROGRAM" hide --map new-map log | "$PROGRAM" restore --map new-map | cmp - log
 
+cp map open-map
+chmod 644 open-map
+code=0
+echo eve@globex.com | "$PROGRAM" hide --map open-map > refused || code=$?
+[ "$code" = 1 ] && [ ! -s refused ] || fail "a mapping file that others can read was used"
+cmp map open-map
+
 if [ -c /dev/full ]; then
   code=0
   "$PROGRAM" hide --map map log > /dev/full || code=$?
