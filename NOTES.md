@@ -8,6 +8,9 @@
 - **May a stand-in show what kind of address it is?** It does, to stay believable. The price is that
   an address keeps its leading bits for as long as they match a special network's, and one more. So
   11.x.x.x stays in 11.0.0.0/8, beside the private 10.0.0.0/8.
+- **Does a mapping file that has lost its end have to be noticed?** It looks just like an older
+  copy, or one that a crash tore, so it's accepted, and the stand-ins that it lost aren't translated.
+  Noticing that would take a record outside the file.
 
 ## Rules that must always hold
 1. Every email address, IP address and home folder's username is replaced by its stand-in, and the
@@ -45,5 +48,7 @@
 - `restore` writes an address in its standard form, and a name without escapes.
 - `hide` refuses a mapping file whose mode gives its group or others any right, even if that
   happens during a run. So it can't keep one on a disk without modes. `restore` warns and goes on.
-- A mapping file that's damaged, empty or of another kind is refused and left as it is. An end that
-  a crash tore is dropped.
+- A mapping file that's damaged, empty or of another kind is refused and left as it is. That
+  includes one with a whole line missing, repeated or moved. An end that a crash tore is dropped.
+- A mapping file whose `saved` lines have no checksums still works. A missing line is noticed in it
+  from the next `hide` on, after which the release that made it can't read it.

@@ -95,6 +95,9 @@ fn run(options: Options) {
       io.Error(error) => "{error}"
       map_format.Unreadable(:not_a_mapping_file) => "{name} isn't a mapping file"
       map_format.Unreadable(:damaged(line)) => "{name} is damaged at line {line}"
+      map_format.Unreadable(:changed_above(line)) => {
+        "{name} is damaged: a line above line {line} is missing or out of place"
+      }
       map_file.Replaced(_) => "{name} was replaced or edited during the run"
       map_file.NotPrivate(_) => "{name} isn't private, so run chmod 600 on it first"
     }

@@ -97,6 +97,19 @@ test "a file that isn't a sound mapping is refused, and left alone" with scenari
   })
 }
 
+test "a mapping file that has lost a line is refused, and left alone" with scenarios {
+  command = each("hide", "restore")
+  with_tool(() => {
+    _ = run_command("hide -m map log")
+    _ = run_command("hide -m map", input: "bob@globex.com")
+    damaged = (read_file("map") else "").replace("user alice cora.stanton f2a495e5\n", "")
+    write_file("map", damaged)
+    expect run_command("{command} -m map", input: hidden_log)
+      == failure(1, "map is damaged: a line above line 4 is missing or out of place")
+    expect read_file("map") == damaged
+  })
+}
+
 test "hide refuses a mapping file that isn't private, and restore warns of it" with scenarios {
   mode = each(0o644, 0o640, 0o604, 0o620, 0o602)
   with_tool(() => {

@@ -5,7 +5,7 @@ import io
 import system
 import ./addresses
 import ./hiding
-import ./map_format { Contents, saved_mark }
+import ./map_format { Contents }
 
 // Something other than this program changed the file during a run.
 pub data Replaced {}
@@ -65,15 +65,19 @@ pub fn Writer.hide(edit self, text: [u8]) -> List<u8> {
   // A run that was killed may have left good lines that it never synced, and this text may use
   // them.
   if not lines.is_empty() or not @contents.ends_saved {
-    for part in [lines[..], saved_mark] {
-      turn.add(part)
-      turn.sync()
-      @contents.advance(part)
-    }
+    append(edit turn, edit @contents, lines)
+    mark = @contents.saved_mark()
+    append(edit turn, edit @contents, mark)
   }
 
   @bookmark = turn.into_bookmark()
   hidden
+}
+
+fn append(edit turn: io.Appender, edit contents: Contents, lines: [u8]) {
+  turn.add(lines)
+  turn.sync()
+  contents.advance(lines)
 }
 
 // A reader needs no permission to write. It waits for a writer's turn to end.

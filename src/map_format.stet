@@ -4,11 +4,12 @@
 //     user alice cora.stanton CHECKSUM
 //     label acme harborbay CHECKSUM
 //     address 81.2.69.142 73.48.47.80 CHECKSUM
-//     saved
+//     saved CHECKSUM-OF-ALL-ABOVE CHECKSUM
 //
 // "saved" is written once the lines above it are safely on the disk. So a bad line with no "saved"
 // after it was torn by a crash, before its stand-ins were printed, and can be dropped. Any other
-// bad line is damage, and dropping it could give its stand-in to somebody else.
+// bad line is damage, and dropping it could give its stand-in to somebody else. So could a line
+// that has gone whole, which only the checksum of all the lines shows.
 import addr
 import codec
 import crc
@@ -17,16 +18,22 @@ import ./inventions { Kind }
 import ./mapping { Mapping }
 
 const signature = "standin-map-1"
-pub const saved_mark = "saved\n"
+const mark_size = "saved 00000000 00000000\n".size
 
-pub type Unreadable = not_a_mapping_file | damaged(line_number: Int)
+// Earlier releases wrote this. It shows that the lines above it were saved, but not which lines.
+const bare_mark = "saved\n"
+
+pub type Unreadable =
+  | not_a_mapping_file
+  | damaged(line_number: Int)
+  | changed_above(line_number: Int)  // Each line is sound, but one is missing, extra or moved.
 
 // A mapping, and how much of its file has been read or written.
 pub type Contents {
   pub mapping: Mapping,
-  pub readonly size: Size = 0,     // This leaves out a torn end.
-  pub readonly checksum: u32 = 0,  // Of the first `size` bytes.
-  pub readonly ends_saved: Bool = true,
+  pub readonly size: Size = 0,           // This leaves out a torn end.
+  pub readonly checksum: u32 = 0,        // Of the first `size` bytes.
+  pub readonly ends_saved: Bool = true,  // A bare mark doesn't count.
   line_count: Int = 0,
   in_file: Counts = Counts {},
 }
@@ -66,9 +73,11 @@ pub fn Contents.read_on(edit self, rest: [u8]) {
   var at = 0
   while at < rest.size {
     line = rest[at..].first_items(rest[at..].find_or_end('\n') + 1)
-    if line != saved_mark.bytes {
+    if is_mark(line) {
+      if line != @saved_mark().bytes { fail Unreadable.changed_above(@line_count + 1) }
+    } else if line != bare_mark.bytes {
       pair = fields(line) else {
-        if rest[at..].contains(saved_mark) { fail Unreadable.damaged(@line_count + 1) }
+        if has_mark(rest[at..]) { fail Unreadable.damaged(@line_count + 1) }
         break
       }
 
@@ -78,6 +87,15 @@ pub fn Contents.read_on(edit self, rest: [u8]) {
     @advance(line)
     at += line.size
   }
+}
+
+fn is_mark(line: [u8]) -> Bool { line.starts_with("saved ") and fields(line) is some([_, _]) }
+
+fn ends_with_mark(lines: [u8]) -> Bool { is_mark(lines.last_items(mark_size)) }
+
+// Damage may have taken the newline before a mark, so it needn't start its line.
+fn has_mark(lines: [u8]) -> Bool {
+  lines.split_inclusive('\n').any(line => ends_with_mark(line) or line.ends_with(bare_mark))
 }
 
 fn load_pair(edit mapping: Mapping, pair: [[u8]]) -> Bool {
@@ -111,11 +129,14 @@ pub fn Contents.new_lines(self) -> Text {
   lines
 }
 
+// Returns the line that vouches for the file so far.
+pub fn Contents.saved_mark(self) -> Text { sealed("saved {Int(@checksum).hex(8)}") }
+
 // Notes that the file goes on with these lines, which bring it up to date with the mapping.
 pub fn Contents.advance(edit self, lines: [u8]) {
   @size += lines.size
   @checksum = crc.crc32(@checksum, lines)
-  @ends_saved = lines.ends_with(saved_mark)
+  @ends_saved = ends_with_mark(lines)
   @line_count += lines.count(byte => byte == '\n')
   @in_file = counts(@mapping)
 }

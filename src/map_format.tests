@@ -7,9 +7,11 @@ fn sample() -> (List<u8>, Mapping) {
     _ = contents.mapping.name_stand_in(:user, name)
     _ = contents.mapping.name_stand_in(:label, "acme")
     _ = contents.mapping.address_stand_in(:v4(0x5102_458e))
-    lines = contents.new_lines() + saved_mark
+    lines = contents.new_lines()
     contents.advance(lines)
-    file.add(lines)
+    mark = contents.saved_mark()
+    contents.advance(mark)
+    file.add(lines + mark)
   }
 
   (file.into_bytes(), contents.mapping)
@@ -21,12 +23,37 @@ test "the format of version 1" {
     user alice cora.stanton f2a495e5
     label acme harborbay 47ba506d
     address 81.2.69.142 73.48.47.80 457c1772
-    saved
+    saved 4ff34a62 8283d018
     user jos%C3%A9%20smith stefan.schafer a4335892
     user Jos%C3%A9%20Smith Stefan.Schafer 86a4940f
-    saved
+    saved 7587fc13 87f35e80
 
     """
+}
+
+// The same sample, as earlier releases wrote it.
+const earlier_file = """
+  standin-map-1 07070707070707070707070707070707 1f429070
+  user alice cora.stanton f2a495e5
+  label acme harborbay 47ba506d
+  address 81.2.69.142 73.48.47.80 457c1772
+  saved
+  user jos%C3%A9%20smith stefan.schafer a4335892
+  user Jos%C3%A9%20Smith Stefan.Schafer 86a4940f
+  saved
+
+  """
+
+test "an earlier release's file is read, and is covered by the next mark" {
+  contents = Contents.read(earlier_file)
+  expect contents.mapping == sample().1 and contents.size == earlier_file.size
+  expect not contents.ends_saved
+
+  marked = earlier_file + contents.saved_mark()
+  expect Contents.read(marked).ends_saved
+  expect Contents.read(
+    marked.replace("user alice cora.stanton f2a495e5\n", "")
+  ) fails :changed_above(8)
 }
 
 test "what's written reads back" (
@@ -45,13 +72,21 @@ test "what's written reads back" (
 
 test "a torn end is left out" {
   (file, mapping) = sample()
-  torn = each("user bob", "user bob ida.holt 00000000\n", "\0\0\0\nuser b", "sav")
+  torn = each(
+    "user bob",
+    "user bob ida.holt 00000000\n",
+    "\0\0\0\nuser b",
+    "sav",
+    "saved 1f42",
+    "saved 1f42\0\0\0\0\0\0\0\0\09070\n",
+  )
   contents = Contents.read(concat([file, torn]))
   expect contents.mapping == mapping and contents.size == file.size
 }
 
 test "a changed byte is either refused or harmless" {
-  (file, mapping) = sample()
+  (latest_file, mapping) = sample()
+  file = each(latest_file, copy earlier_file.bytes)
   for at in 0..file.size {
     for byte in [u8(0), '\n', ' ', file[at] ^ 1] {
       var changed = copy file
@@ -60,6 +95,24 @@ test "a changed byte is either refused or harmless" {
       expect contents.mapping == mapping
     }
   }
+}
+
+test "no bytes or lines can go unnoticed from above the last mark" {
+  file = sample().0
+  last_mark = file.size - mark_size
+  for start in 0..last_mark {
+    for end in start + 1..=last_mark {
+      expect Contents.read(concat([file[..start], file[end..]])) fails Unreadable(_)
+    }
+  }
+}
+
+test "a line that's repeated or moved is refused" {
+  lines = sample().0.split_inclusive('\n').map(line => copy line)
+  (from, to) = (each(0..lines.size - 1), each(0..lines.size - 1))
+  var changed = copy lines
+  if from == to { changed.insert(to, lines[from]) } else { changed.swap(from, to) }
+  expect Contents.read(changed.join([])) fails Unreadable(_)
 }
 
 test "a pair that contradicts the rest is refused" {
