@@ -19,6 +19,8 @@ const first_names = words("""
   wanda xavier yara yusuf zara
   """)
 
+pub const longest_first_name: Int = first_names.map(name => name.size).max() else 0
+
 const last_names = words("""
   abbott acosta adler akande alvarez archer ashby banerjee barlow becker bellamy bergstrom bianchi
   blake brandt calloway cardoso castillo chandra chavez conway costa crowley dalton delgado demir

@@ -71,6 +71,11 @@ fn Names.find_or_add(
   }
 }
 
+// Returns the original that was given this stand-in. A vendor may have changed its capitals.
+pub fn Names.original_of(self, stand_in: [u8]) -> List<u8>? {
+  @originals.get(stand_in) else @originals.get(stand_in.lower_ascii())
+}
+
 fn lower_case(name: [u8]) -> List<u8> {
   text = name.utf8() else return name.lower_ascii()
   unicode.nfc(unicode.lower(text)).into_bytes()

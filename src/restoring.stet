@@ -6,7 +6,7 @@ import ./address_text { alphanumeric }
 import ./addresses
 import ./escapes
 import ./mapping { Mapping }
-import ./names { Names }
+import ./seams
 
 // An address in its IPv6 form, so that a reply can use either form of an IPv4 one.
 type Wide = (u64, u64)
@@ -26,7 +26,13 @@ pub fn Restorer.restore(edit self, mapping: Mapping, text: [u8]) -> List<u8> {
 
   @indexed_count = mapping.addresses.size
 
-  var out = List<u8>(), at = 0, copied = 0, escape_end = 0
+  var out = List<u8>()
+  for piece in seams.split(mapping.users, text) { @restore_piece(mapping, piece, edit out) }
+  out
+}
+
+fn Restorer.restore_piece(self, mapping: Mapping, text: [u8], edit out: List<u8>) {
+  var at = 0, copied = 0, escape_end = 0
   while at < text.size {
     rest = text[at..]
     found = if at == copied or at == escape_end or not alphanumeric.has(text[at - 1]) {
@@ -53,7 +59,6 @@ pub fn Restorer.restore(edit self, mapping: Mapping, text: [u8]) -> List<u8> {
   }
 
   out.extend(text[copied..])
-  out
 }
 
 fn name_first_in(mapping: Mapping, text: [u8]) -> Replacement? {
@@ -62,17 +67,12 @@ fn name_first_in(mapping: Mapping, text: [u8]) -> Replacement? {
   word_size = text.skip(0, alphanumeric)
   if text.get(word_size) == '.' {
     size = text.skip(word_size + 1, alphanumeric)
-    if look_up(mapping.users, text[..size]) is some(original) {
+    if mapping.users.original_of(text[..size]) is some(original) {
       return Replacement { original, size }
     }
   }
 
-  Replacement { original: try look_up(mapping.labels, text[..word_size]), size: word_size }
-}
-
-// The vendor may have changed the capitals.
-fn look_up(names: Names, stand_in: [u8]) -> List<u8>? {
-  names.originals.get(stand_in) else names.originals.get(stand_in.lower_ascii())
+  Replacement { original: try mapping.labels.original_of(text[..word_size]), size: word_size }
 }
 
 fn Restorer.ipv4_first_in(self, text: [u8]) -> Replacement? {

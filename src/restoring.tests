@@ -26,6 +26,9 @@ test "a stand-in is translated wherever it stands" {
 test "what was never given out is left alone" {
   reply = "support@vendor.com, 8.8.8.8, 73.48.47.81, 173.48.47.80, decora.stanton, cora.stantons"
   expect restored(sample_log, reply) == reply
+
+  longer_names = "to decora.stanton@vendor.com, x.decora.stanton, x.cora.stantons@vendor.com"
+  expect restored(sample_log, longer_names) == longer_names
 }
 
 test "a subnet is translated if it holds a stand-in" {
@@ -47,4 +50,10 @@ test "a log comes back as it was" {
       "::ffff:10.0.0.1:8080 0:0:0:0:0:0:0:1 127.0.0.1",
     )
   )
+}
+
+test "a username comes back even if its stand-in runs into what's before it" {
+  before = each("127.0.0.1", "::1", "2001:db8::1", "1.3.6.1.4.1", "bob@acme.com", "bob@db.acme")
+  email = each("_alice@acme.com", "张三@acme.com", "张三+news@acme.com", "张三.%40acme.com")
+  expect_round_trip(before + email)
 }
