@@ -31,12 +31,23 @@ fn hide(map: Path, edit input: Batches) {
   // Nothing is printed but text whose stand-ins have been put in and saved.
   claim before print(text) { last map_file.Writer.hide returned hidden and text == hidden }
 
+  // Each batch is hidden as it was read, and none is left out.
+  claim before map_file.Writer.hide(_, text) {
+    last next_batch returned some(batch) and text == batch
+  }
+
+  claim if succeeds {
+    last next_batch returned none and print.calls.size == next_batch.calls.size - 1
+  }
+
   if map_file.create_if_missing(map) {
     io.print_error("standin: started a new mapping file. Keep it private.")
   }
 
   var writer = map_file.Writer.open(map), is_first = true
   while next_batch(edit input) is some(batch) {
+    invariant print.calls.size == next_batch.calls.size
+
     if is_first and hiding.unreadable_format(batch) is some(format) {
       fail Failure {
         exit_code: bad_input,
@@ -71,6 +82,8 @@ fn next_batch(edit input: Batches) -> List<u8>? {
 }
 
 fn print(text: [u8]) {
+  claim if succeeds { io.printed() == text }
+
   io.with_stdout(add => add(text)) catch e {
     fail Failure { exit_code: lost_output, message: "the output is incomplete: {e.text()}" }
   }

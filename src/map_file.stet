@@ -44,6 +44,9 @@ pub fn Writer.open(take path: Path) -> Writer {
 // Returns the text with stand-ins, once they're all on the disk. Other runs wait meanwhile, so two
 // of them can't give out the same stand-in.
 pub fn Writer.hide(edit self, text: [u8]) -> List<u8> {
+  claim @contents.mapping.keeps(old @contents.mapping)
+  claim if succeeds { hiding.hidden_text(@contents.mapping, text) == result }
+
   // Nothing is added to a file that its group or anyone else can read.
   claim before io.Appender.add(log, _) {
     last mode_of(file) returned mode and file.name == log.file.name and (mode & 0o044) == 0
@@ -97,6 +100,8 @@ pub fn catch_up(edit contents: Contents, path: Path) {
 }
 
 fn read_on(edit contents: Contents, file: io.File) {
+  claim contents.mapping.keeps(old contents.mapping)
+
   size = Size.of(file.size() - contents.size) else fail Replaced {}
   contents.read_on(file.read_exact(contents.size, size) else fail Replaced {})
 }

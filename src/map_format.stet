@@ -70,8 +70,12 @@ fn read_key(header: [u8]) -> SecretKey? {
 
 // Reads `rest`, which is all that the file holds after `size`.
 pub fn Contents.read_on(edit self, rest: [u8]) {
+  claim @mapping.keeps(old @mapping)
+
   var at = 0
   while at < rest.size {
+    invariant @mapping.keeps(old @mapping)
+
     line = rest[at..].first_items(rest[at..].find_or_end('\n') + 1)
     if is_mark(line) {
       if line != @saved_mark().bytes { fail Unreadable.changed_above(@line_count + 1) }
@@ -99,6 +103,8 @@ fn has_mark(lines: [u8]) -> Bool {
 }
 
 fn load_pair(edit mapping: Mapping, pair: [[u8]]) -> Bool {
+  claim mapping.keeps(old mapping)
+
   [word, original, stand_in] = pair else return false
   if word == "address".bytes {
     return addr.parse(original) is some(from)

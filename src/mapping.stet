@@ -14,10 +14,15 @@ pub type Mapping {
 }
   claim every original, stand_in in @addresses { stand_in == addresses.stand_in(@key, original) }
 
-  // The key and the names' stand-ins never change.
-  claim every method {
-    @key == old @key and @users.keeps(old @users) and @labels.keeps(old @labels)
-  }
+  // The key never changes, and no pair is changed or forgotten.
+  claim every method { @keeps(old self) }
+
+pub spec fn Mapping.keeps(self, earlier: Mapping) -> Bool {
+  @key == earlier.key
+    and @users.keeps(earlier.users)
+    and @labels.keeps(earlier.labels)
+    and every original, stand_in in earlier.addresses { @addresses.get(original) == stand_in }
+}
 
 pub fn Mapping.new(key: SecretKey) -> Mapping { Mapping { key } }
 
@@ -39,6 +44,7 @@ pub fn Mapping.name_stand_in(edit self, kind: Kind, original: [u8]) -> List<u8> 
 
 pub fn Mapping.address_stand_in(edit self, original: Addr) -> Addr {
   claim result == addresses.stand_in(@key, original)
+  claim @addresses.get(original) == result
 
   if @addresses.get(original) is some(known) { return known }
   stand_in = addresses.stand_in(@key, original)
