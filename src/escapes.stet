@@ -28,6 +28,10 @@ pub data Escape { meaning: Meaning, size: Int }
 
 // Reads the escape that `text` starts with. A color code counts as one escape.
 pub fn first_escape(text: [u8]) -> Escape? {
+  claim if result is some(escape) {
+    escape.size >= if escape.meaning is :char(_) { 4 } else { 1 }
+  }
+
   escape = try simple_escape(text)
   if escape.meaning is :byte(escapes.escape_byte) | :char('\u{1b}')
       and text.get(escape.size) == '[' {
@@ -67,11 +71,29 @@ fn hex(text: [u8], at: Int, size: Int) -> Int? { (try text.slice(at, at + size))
 
 // A line without its escapes. `anchors` has the position after each one, in `text` and in the line.
 pub type Decoded { pub readonly text: List<u8>, anchors: List<(Int, Int)> }
+  // No escape is shorter than what it means, so the line only ever gains on the text.
+  claim every anchor in @anchors { anchor.0 <= anchor.1 and anchor.0 <= @text.size }
+  claim every j, later in @anchors {
+    every earlier in @anchors[..j] {
+      earlier.0 <= later.0 and earlier.1 - earlier.0 <= later.1 - later.0
+    }
+  }
 
 pub fn decode(line: [u8]) -> Decoded {
+  // A line with no escapes is searched as it is.
+  claim if every byte in line { not starters.has(byte) } {
+    result.text == line and every at in 0..=line.size { result.line_position(at) == at }
+  }
+
   has_plain_backslashes = not every_backslash_escapes(line)
   var decoded = Decoded { text: [], anchors: [] }, at = 0
   loop {
+    invariant decoded.text.size <= at
+    invariant every anchor in decoded.anchors { anchor.1 - anchor.0 <= at - decoded.text.size }
+    invariant if every byte in line { not starters.has(byte) } {
+      at == 0 and decoded.text.is_empty() and decoded.anchors.is_empty()
+    }
+
     plain_size = line[at..].find_in_or_end(starters)
     decoded.text.extend(line[at..at + plain_size])
     at += plain_size
@@ -109,4 +131,10 @@ pub fn Decoded.line_position(self, position: Int) -> Int {
   passed = @anchors.partition_point(anchor => anchor.0 <= position)
   (in_text, in_line) = @anchors[..passed].last() else return position
   in_line + position - in_text
+}
+
+// What's in order in the text is in order in the line.
+pub proof fn keeps_order(decoded: Decoded, a: Int, b: Int) {
+  require a <= b
+  claim decoded.line_position(a) <= decoded.line_position(b)
 }

@@ -18,10 +18,22 @@ type Finder {
   no_email_before: Int = 0,  // Without this, a long word would be read again from each letter.
 }
 
-// The finds are in order, and don't overlap.
+// Whether the finds are in order, don't overlap, and end by `limit`.
+pub spec fn are_in_order(finds: [Find], limit: Int) -> Bool {
+  0 <= limit
+    and (every find in finds { 0 <= find.start <= find.end <= limit })
+    and (every i in 1..finds.size { finds[i - 1].end <= finds[i].start })
+}
+
+spec fn Finder.is_sound(self) -> Bool { are_in_order(@finds, @at) and @at <= @line.size }
+
 pub fn find_all(line: [u8]) -> List<Find> {
+  claim are_in_order(result, line.size)
+
   var finder = Finder { line }
   while finder.at < line.size {
+    invariant finder.is_sound() and finder.line == line
+
     is_taken = finder.take_address()
       or finder.take_email()
       or finder.take_lone_domain()
@@ -42,6 +54,8 @@ fn Finder.pass_over(edit self) {
 }
 
 fn Finder.take_address(edit self) -> Bool {
+  claim if old @is_sound() { @is_sound() }
+
   starts_word = not is_alphanumeric_at(@line, @at - 1)
   if starts_word and object_id_end(@line, @at) is some(end) {
     @at = end
@@ -56,6 +70,8 @@ fn Finder.take_address(edit self) -> Bool {
 }
 
 fn Finder.take_email(edit self) -> Bool {
+  claim if old @is_sound() { @is_sound() }
+
   if @at < @no_email_before { return false }
 
   if name_text.quoted_username_end(@line, @at) is some(end) {
@@ -69,6 +85,8 @@ fn Finder.take_email(edit self) -> Bool {
 
 // `sign` is where the @ has to be.
 fn Finder.take_email_of(edit self, username: Span, sign: Int) -> Bool {
+  claim if old @is_sound() and old @at <= username.start <= username.end <= sign { @is_sound() }
+
   if @line.get(sign) != '@' { return false }
 
   found = name_text.domain_at(@line, sign + 1)
@@ -80,6 +98,10 @@ fn Finder.take_email_of(edit self, username: Span, sign: Int) -> Bool {
 
   domain = found else return false
   @add_username(username)
+  prove if old @is_sound() and old @at <= username.start <= username.end <= sign {
+    are_in_order(@finds, sign + 1)
+  }
+
   @add_domain(domain)
   true
 }
@@ -87,6 +109,8 @@ fn Finder.take_email_of(edit self, username: Span, sign: Int) -> Bool {
 // A domain gives a customer away even with no username, as in ***@acme.com. But a decorator such as
 // @pytest.fixture doesn't.
 fn Finder.take_lone_domain(edit self) -> Bool {
+  claim if old @is_sound() { @is_sound() }
+
   if @line[@at] != '@' { return false }
   domain = name_text.domain_at(@line, @at + 1) else return false
   if not domain.has_public_ending and not is_alphanumeric_at(@line, @at - 1) { return false }
@@ -95,6 +119,8 @@ fn Finder.take_lone_domain(edit self) -> Bool {
 }
 
 fn Finder.take_home(edit self) -> Bool {
+  claim if old @is_sound() { @is_sound() }
+
   home = home_text.home_at(@line, @at) else return false
   @take_home_name(home)
   if home_text.home_in_domain(@line, home, @at) is some(inner) { @take_home_name(inner) }
@@ -102,6 +128,8 @@ fn Finder.take_home(edit self) -> Bool {
 }
 
 fn Finder.take_home_name(edit self, home: home_text.Home) {
+  claim if old @is_sound() and old @at <= home.start <= @line.size { @is_sound() }
+
   @at = home.start
 
   // Some systems name the folder after the whole address, as in /home/alice@acme.com.
@@ -113,12 +141,22 @@ fn Finder.take_home_name(edit self, home: home_text.Home) {
 }
 
 fn Finder.add_username(edit self, username: Span) {
+  claim if are_in_order(old @finds, username.start) and username.start <= username.end {
+    are_in_order(@finds, username.end)
+  }
+
   for part in name_text.username_parts(@line, username) {
     @finds.push(Find { start: part.start, end: part.end, what: :name(:user) })
   }
 }
 
 fn Finder.add_domain(edit self, domain: Domain) {
+  claim every start: Int {
+    if are_in_order(old @finds, start) and name_text.are_within(domain.labels, start, domain.end) {
+      are_in_order(@finds, domain.end)
+    }
+  }
+
   for label in domain.labels {
     @finds.push(Find { start: label.start, end: label.end, what: :name(:label) })
   }

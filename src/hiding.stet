@@ -66,6 +66,7 @@ fn hide_line(edit mapping: Mapping, line: [u8], edit out: List<u8>) {
     }
 
     (start, end) = (decoded.line_position(find.start), decoded.line_position(find.end))
+    proof escapes.keeps_order(decoded, find.start, find.end)
     out.extend(line[copied..start])
     match find.what {
       :name(kind) => out.extend(mapping.name_stand_in(kind, decoded.text[find.start..find.end]))
@@ -97,10 +98,16 @@ spec fn hidden_lines(mapping: Mapping, lines: [[u8]]) -> [u8]? {
 }
 
 spec fn hidden_line(mapping: Mapping, line: [u8]) -> [u8]? {
-  decoded = escapes.decode(line)
-  finds = finder.find_all(decoded.text)
+  (decoded, finds) = try search(line)
   (try hidden_through(mapping, line, decoded, finds))
     + (try line.slice(end_of(decoded, finds), line.size))
+}
+
+// This is optional only so that a proof needn't show that it returns.
+fn search(line: [u8]) -> (Decoded, List<Find>)? {
+  decoded = escapes.decode(line)
+  finds = finder.find_all(decoded.text)
+  (decoded, finds)
 }
 
 // The start of the hidden line, up to the end of the last of these finds.
@@ -114,6 +121,7 @@ spec fn hidden_through(mapping: Mapping, line: [u8], decoded: Decoded, finds: [F
 
 spec fn written_for(mapping: Mapping, line: [u8], decoded: Decoded, find: Find) -> [u8]? {
   (start, end) = (decoded.line_position(find.start), decoded.line_position(find.end))
+  spelling = try line.slice(start, end)
   match find.what {
     :name(kind) => {
       original = try decoded.text.slice(find.start, find.end)
@@ -121,7 +129,7 @@ spec fn written_for(mapping: Mapping, line: [u8], decoded: Decoded, find: Find) 
     }
     :address(original) => {
       stand_in = try mapping.addresses.get(original)
-      if stand_in == original { return line.slice(start, end) }
+      if stand_in == original { return spelling }
       address_text.write(stand_in, try line.slice(end, line.size)).bytes
     }
   }

@@ -14,6 +14,8 @@ pub data Home { start: Int, is_windows: Bool }
 
 // Reads what comes before the username, such as /home/, /Users/, \Users\ or the ~ of ~alice/.
 pub fn home_at(line: [u8], start: Int) -> Home? {
+  claim if result is some(home) { start < home.start <= line.size }
+
   if line[start] == '~' {
     end = name_text.username_end(line, start + 1, in_prose: false)
     is_path = line.get(end) == '/' and line[start + 1].is_letter()
@@ -29,6 +31,8 @@ pub fn home_at(line: [u8], start: Int) -> Home? {
 
 // Reads a folder that holds home folders, with the separators on both sides.
 fn parent_at(line: [u8], start: Int) -> Home? {
+  claim if result is some(home) { start < home.start <= line.size }
+
   if not separators.has(line[start]) { return none }
 
   rest = line[start + 1..]
@@ -58,6 +62,8 @@ fn follows_drive(line: [u8], at: Int) -> Bool {
 
 // Returns the end of the folder's name, which is `home.start` if there's none.
 pub fn name_end(line: [u8], home: Home) -> Int {
+  claim home.start <= result <= max(home.start, line.size)
+
   word_end = name_text.username_end(line, home.start, in_prose: false)
   if not home.is_windows or word_end == home.start { return word_end }
   profile_end(line, home.start) else capitalized_words_end(line, home.start, word_end)

@@ -4,6 +4,15 @@ import ./address_text { alphanumeric, is_alphanumeric_at }
 
 pub data Span { start: Int, end: Int }
 
+// Whether the spans are in order between `start` and `end`, and don't overlap.
+pub spec fn are_within(spans: [Span], start: Int, end: Int) -> Bool {
+  start <= end
+    and (every span in spans { start <= span.start <= span.end <= end })
+    and (every j in 0..spans.size {
+      every i in 0..j { spans[i].end <= spans[j].start }
+    })
+}
+
 // The ending of a domain is left as it is, if it's one of these or a country's two letters.
 const generic_endings: List<Text> = [
   "app", "biz", "com", "dev", "edu", "example", "gov", "info", "int", "internal", "invalid", "lan",
@@ -39,6 +48,8 @@ fn is_wide_at(line: [u8], at: Int) -> Bool {
 // Returns the end of the username that starts here, which is `start` if there's none. With
 // `in_prose`, it also stops where Chinese or Japanese gives way to a Latin letter.
 pub fn username_end(line: [u8], start: Int, in_prose: Bool) -> Int {
+  claim start <= result <= max(start, line.size)
+
   var at = start, has_tag = false
   while at < line.size {
     if letter_size(line, at) is some(size) {
@@ -77,6 +88,8 @@ fn joins_username(line: [u8], start: Int, at: Int, has_tag: Bool) -> Bool {
 
 // Returns the end of a username in quotes, such as the "John Smith" of "John Smith"@acme.com.
 pub fn quoted_username_end(line: [u8], start: Int) -> Int? {
+  claim if result is some(end) { start + 2 <= end <= line.size }
+
   if line[start] != '"' { return none }
 
   var at = start + 1
@@ -93,8 +106,16 @@ pub fn quoted_username_end(line: [u8], start: Int) -> Int? {
 
 // Splits alice+news into its parts, so that alice is recognizable whatever tag she adds.
 pub fn username_parts(line: [u8], name: Span) -> List<Span> {
+  claim if name.start <= name.end { are_within(result, name.start, name.end) }
+
   var parts = List<Span>(), start = name.start
-  for part in line[name.start..name.end].split_in(tag_separators) {
+  while start < name.end {
+    invariant if name.start <= name.end {
+      name.start <= start and are_within(parts, name.start, min(start, name.end))
+    }
+
+    rest = line[start..name.end]
+    part = rest[..rest.find_in_or_end(tag_separators)]
     size = part.trim_end_chars(".").size  // A last dot is more likely to end a sentence.
     if size > 0 { parts.push(Span { start, end: start + size }) }
     start += part.size + 1
@@ -108,8 +129,15 @@ pub data Domain { labels: List<Span>, has_public_ending: Bool, end: Int }
 
 // Reads a domain that mail could be sent to, so not the 4.17.21 of lodash@4.17.21.
 pub fn domain_at(line: [u8], start: Int) -> Domain? {
+  claim if result is some(domain) {
+    are_within(domain.labels, start, domain.end) and domain.end <= line.size
+  }
+
   var labels = List<Span>(), at = start
   while letter_size(line, at) is not none {
+    invariant are_within(labels, start, at)
+    invariant every label in labels { label.end <= line.size }
+
     end = label_end(line, at)
     labels.push(Span { start: at, end })
     if line.get(end) != '.' { break }
@@ -138,6 +166,8 @@ pub fn domain_at(line: [u8], start: Int) -> Domain? {
 }
 
 fn label_end(line: [u8], start: Int) -> Int {
+  claim start <= result <= max(start, line.size)
+
   var at = start, end = start
   while at < line.size {
     if letter_size(line, at) is some(size) {
