@@ -47,6 +47,16 @@ fn networks(text: Str) -> List<Prefix> {
 // An IPv4 address is shuffled as ::ffff:a.b.c.d, so that both forms name the same machine.
 pub fn mapped(bits: u32) -> u64 { 0xffff_0000_0000 | u64(bits) }
 
+// An address in its IPv6 form, which is the same for both forms of an IPv4 one.
+pub type Wide = (u64, u64)
+
+pub fn wide(address: Addr) -> Wide {
+  match address {
+    :v4(bits) => (0, mapped(bits))
+    :v6(high, low) => (high, low)
+  }
+}
+
 pub fn stand_in(key: SecretKey, address: Addr) -> Addr {
   claim (result is :v4(_)) == (address is :v4(_))
 
@@ -154,6 +164,53 @@ pub proof fn never_shared(key: SecretKey, a: Addr, b: Addr) {
   claim if a != b { stand_in(key, a) != stand_in(key, b) }
 
   keeps_shared_bits(key, a, b, if a is :v4(_) { 32 } else { 128 })
+}
+
+// That holds between an IPv4 address and an IPv6 one too, and both forms of one machine get the two
+// forms of one stand-in.
+pub proof fn keeps_machines(key: SecretKey, a: Addr, b: Addr) {
+  claim (wide(stand_in(key, a)) == wide(stand_in(key, b))) == (wide(a) == wide(b))
+
+  either_form(key, a)
+  either_form(key, b)
+  never_shared(key, :v6(wide(a).0, wide(a).1), :v6(wide(b).0, wide(b).1))
+}
+
+proof fn either_form(key: SecretKey, address: Addr) {
+  claim wide(stand_in(key, :v6(wide(address).0, wide(address).1))) == wide(stand_in(key, address))
+
+  if address is :v4(bits) {
+    keeps_ipv4_marker(key, :first, 0, 64)
+    keeps_ipv4_marker(key, :second(0), mapped(bits), 32)
+    spec shuffled = shuffle_word(key, :second(0), mapped(bits))
+    prove if leading(shuffled, 32) == leading(mapped(bits), 32) {
+      mapped(u32.wrap(shuffled)) == shuffled
+    } by bits
+  }
+}
+
+// The first 96 bits of ::ffff:a.b.c.d are never flipped, since 0.0.0.0/8 starts with them.
+proof fn keeps_ipv4_marker(key: SecretKey, half: Half, word: u64, count: BitCount) {
+  require half == :first and word == 0
+    or half == :second(0) and (word >> 32) == 0xffff and count <= 32
+  claim leading(shuffle_word(key, half, word), count) == leading(word, count)
+
+  if count > 0 {
+    keeps_ipv4_marker(key, half, word, count - 1)
+    prove unchanged_networks[0] == Prefix { high: 0, low: 0xffff_0000_0000, length: 104 }
+    if half == :first {
+      prove leading(word, count - 1) == 0 by bits
+      prove Prefix { high: 0, low: 0, length: count - 1 }.overlaps(unchanged_networks[0])
+    } else {
+      prove (leading(word, count - 1) ^ 0xffff_0000_0000).leading_zeros() >= count - 1 by bits
+      prove Prefix { high: 0, low: leading(word, count - 1), length: 63 + count }.overlaps(
+        unchanged_networks[0]
+      )
+    }
+
+    prove not flips_next_bit(key, half, leading(word, count - 1), count - 1)
+    one_more_bit(shuffle_word(key, half, word), word, count - 1)
+  }
 }
 
 proof fn word_keeps_shared_bits(key: SecretKey, half: Half, a: u64, b: u64, count: BitCount) {

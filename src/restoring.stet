@@ -3,13 +3,10 @@
 import addr { Addr }
 import sorted { SortedMap }
 import ./address_text { alphanumeric }
-import ./addresses
+import ./addresses { Wide, wide }
 import ./escapes
 import ./mapping { Mapping }
 import ./seams
-
-// An address in its IPv6 form, so that a reply can use either form of an IPv4 one.
-type Wide = (u64, u64)
 
 // An index of one mapping's addresses, by their stand-ins.
 pub type Restorer { originals: SortedMap<Wide, Wide> = SortedMap.new(), indexed_count: Size = 0 }
@@ -110,11 +107,4 @@ fn Restorer.original_subnet(self, first: Addr, rest: [u8]) -> Addr? {
 fn in_form_of(model: Addr, address: Wide) -> Addr {
   ipv6 = Addr.v6(address.0, address.1)
   if model is :v4(_) { ipv6.unmapped() } else { ipv6 }
-}
-
-fn wide(address: Addr) -> Wide {
-  match address {
-    :v4(bits) => (0, addresses.mapped(bits))
-    :v6(high, low) => (high, low)
-  }
 }
