@@ -73,7 +73,20 @@ fn Names.find_or_add(
 
 // Returns the original that was given this stand-in. A vendor may have changed its capitals.
 pub fn Names.original_of(self, stand_in: [u8]) -> List<u8>? {
+  claim (result is not none) == @knows(stand_in)
+  claim if result is some(original) { @translates(stand_in, original) }
+
   @originals.get(stand_in) else @originals.get(stand_in.lower_ascii())
+}
+
+pub spec fn Names.knows(self, word: [u8]) -> Bool {
+  @originals.has(word) or @originals.has(word.lower_ascii())
+}
+
+// Whether the original was given this very word, or else nobody was and it was given the word in
+// lower case.
+pub spec fn Names.translates(self, word: [u8], original: [u8]) -> Bool {
+  @stand_ins.get(original) == if @originals.has(word) { word } else { word.lower_ascii() }
 }
 
 fn lower_case(name: [u8]) -> List<u8> {

@@ -13,19 +13,70 @@ pub type Restorer { originals: SortedMap<Wide, Wide> = SortedMap.new(), indexed_
 
 data Replacement { original: List<u8>, size: Int }
 
+// Whether a word is replaced by a name that the mapping holds for it.
+spec fn is_right_name(mapping: Mapping, text: [u8], replacement: Replacement) -> Bool {
+  word = text.slice(0, replacement.size) else return false
+  not address_text.is_alphanumeric_at(text, replacement.size)
+    and (mapping.users.translates(word, replacement.original)
+      or mapping.labels.translates(word, replacement.original))
+}
+
+// Whether the text starts with a word, or two with a dot between, that was given out.
+spec fn starts_with_name(mapping: Mapping, text: [u8]) -> Bool {
+  end = text.skip(0, alphanumeric)
+  text.get(0) is some(first)
+    and first.is_letter()
+    and (mapping.labels.knows(text[..end])
+      or text.get(end) == '.' and mapping.users.knows(text[..text.skip(end + 1, alphanumeric)]))
+}
+
+// Whether the mapping holds this pair of machines, in either form of an IPv4 address.
+spec fn is_pair(mapping: Mapping, original: Wide, stand_in: Wide) -> Bool {
+  any from, to in mapping.addresses { wide(from) == original and wide(to) == stand_in }
+}
+
+// Whether it has indexed this mapping, or one that has since grown into it.
+pub spec fn Restorer.is_for(self, mapping: Mapping) -> Bool {
+  @originals.is_valid()
+    and @indexed_count <= mapping.addresses.size
+    and (every i in 0..@indexed_count {
+      @originals.get(wide(mapping.addresses.value_at(i))) == wide(mapping.addresses.key_at(i))
+    })
+    and every stand_in: Wide {
+      if @originals.get(stand_in) is some(original) { is_pair(mapping, original, stand_in) }
+    }
+}
+
+spec fn Restorer.covers(self, mapping: Mapping) -> Bool {
+  @is_for(mapping) and @indexed_count == mapping.addresses.size
+}
+
 pub fn Restorer.new() -> Restorer { Restorer {} }
 
-// `mapping` has to be the same one in each call, though it may have grown.
 pub fn Restorer.restore(edit self, mapping: Mapping, text: [u8]) -> List<u8> {
-  for i in @indexed_count..mapping.addresses.size {
-    _ = @originals.put(wide(mapping.addresses.value_at(i)), wide(mapping.addresses.key_at(i)))
-  }
-
-  @indexed_count = mapping.addresses.size
-
+  @index(mapping)
   var out = List<u8>()
   for piece in seams.split(mapping.users, text) { @restore_piece(mapping, piece, edit out) }
   out
+}
+
+fn Restorer.index(edit self, mapping: Mapping) {
+  claim if old @is_for(mapping) { @covers(mapping) }
+
+  while @indexed_count < mapping.addresses.size {
+    invariant if old @is_for(mapping) { @is_for(mapping) }
+
+    original = mapping.addresses.key_at(@indexed_count)
+    stand_in = mapping.addresses.value_at(@indexed_count)
+    prove every other, given in mapping.addresses {
+      if wide(given) == wide(stand_in) { wide(other) == wide(original) }
+    } by {
+      addresses.keeps_machines(mapping.key, other, original)
+    }
+
+    _ = @originals.put(wide(stand_in), wide(original))
+    @indexed_count += 1
+  }
 }
 
 fn Restorer.restore_piece(self, mapping: Mapping, text: [u8], edit out: List<u8>) {
@@ -59,6 +110,9 @@ fn Restorer.restore_piece(self, mapping: Mapping, text: [u8], edit out: List<u8>
 }
 
 fn name_first_in(mapping: Mapping, text: [u8]) -> Replacement? {
+  claim (result is not none) == starts_with_name(mapping, text)
+  claim if result is some(replacement) { is_right_name(mapping, text, replacement) }
+
   if not text[0].is_letter() { return none }
 
   word_size = text.skip(0, alphanumeric)
@@ -88,6 +142,17 @@ fn Restorer.replace_address(self, text: [u8], found: address_text.Found) -> Repl
 }
 
 fn Restorer.original_of(self, stand_in: Addr) -> Addr? {
+  claim every mapping: Mapping {
+    if @covers(mapping) {
+      (if result is some(original) { is_pair(mapping, wide(original), wide(stand_in)) })
+        and every from, to in mapping.addresses {
+          if wide(to) == wide(stand_in) {
+            result is some(original) and wide(original) == wide(from)
+          }
+        }
+    }
+  }
+
   in_form_of(stand_in, try @originals.get(wide(stand_in)))
 }
 
