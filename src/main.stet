@@ -63,6 +63,16 @@ fn hide(map: Path, edit input: Batches) {
 fn restore(map: Path, edit input: Batches) {
   claim never uses files except [files.read, io.File.lock]
 
+  // Nothing is printed but the translation of the batch that was just read.
+  claim before print(text) { last Restorer.restore returned restored and text == restored }
+  claim before Restorer.restore(_, _, text) {
+    last next_batch returned some(batch) and text == batch
+  }
+
+  claim if succeeds {
+    last next_batch returned none and print.calls.size == next_batch.calls.size - 1
+  }
+
   // In `standin hide | standin restore`, the mapping file is only sure to be there after some
   // input.
   var next = next_batch(edit input), contents = map_file.load(map), restorer = Restorer.new()
@@ -71,7 +81,13 @@ fn restore(map: Path, edit input: Batches) {
   }
 
   while next is some(batch) {
+    invariant restorer.is_for(contents.mapping)
+    invariant last next_batch returned latest and latest == next
+    invariant print.calls.size == next_batch.calls.size - 1
+
+    spec earlier = contents.mapping
     map_file.catch_up(edit contents, map)
+    proof restoring.stays_for(restorer, earlier, contents.mapping)
     print(restorer.restore(contents.mapping, batch))
     next = next_batch(edit input)
   }

@@ -94,6 +94,8 @@ pub fn is_private_at(path: Path) -> Bool { is_private(io.open(path)) }
 
 // Reads what other runs have added since `load`.
 pub fn catch_up(edit contents: Contents, path: Path) {
+  claim contents.mapping.keeps(old contents.mapping)
+
   file = io.open(path)
   file.lock(shared: true)
   read_on(edit contents, file)

@@ -21,7 +21,8 @@ pub spec fn Mapping.keeps(self, earlier: Mapping) -> Bool {
   @key == earlier.key
     and @users.keeps(earlier.users)
     and @labels.keeps(earlier.labels)
-    and every original, stand_in in earlier.addresses { @addresses.get(original) == stand_in }
+    and (every original, stand_in in earlier.addresses { @addresses.get(original) == stand_in })
+    and earlier.addresses.entry_list().is_prefix_of(@addresses.entry_list())
 }
 
 pub fn Mapping.new(key: SecretKey) -> Mapping { Mapping { key } }

@@ -1,8 +1,10 @@
 // Translates a vendor's reply back. People write "Cora.Stanton's login" where the log had an email
 // address, so this looks for every stand-in that was given out, wherever it stands.
+part restoring_rules
+
 import addr { Addr }
 import sorted { SortedMap }
-import ./address_text { alphanumeric }
+import ./address_text { Found, alphanumeric }
 import ./addresses { Wide, wide }
 import ./escapes
 import ./mapping { Mapping }
@@ -12,28 +14,6 @@ import ./seams
 pub type Restorer { originals: SortedMap<Wide, Wide> = SortedMap.new(), indexed_count: Size = 0 }
 
 data Replacement { original: List<u8>, size: Int }
-
-// Whether a word is replaced by a name that the mapping holds for it.
-spec fn is_right_name(mapping: Mapping, text: [u8], replacement: Replacement) -> Bool {
-  word = text.slice(0, replacement.size) else return false
-  not address_text.is_alphanumeric_at(text, replacement.size)
-    and (mapping.users.translates(word, replacement.original)
-      or mapping.labels.translates(word, replacement.original))
-}
-
-// Whether the text starts with a word, or two with a dot between, that was given out.
-spec fn starts_with_name(mapping: Mapping, text: [u8]) -> Bool {
-  end = text.skip(0, alphanumeric)
-  text.get(0) is some(first)
-    and first.is_letter()
-    and (mapping.labels.knows(text[..end])
-      or text.get(end) == '.' and mapping.users.knows(text[..text.skip(end + 1, alphanumeric)]))
-}
-
-// Whether the mapping holds this pair of machines, in either form of an IPv4 address.
-spec fn is_pair(mapping: Mapping, original: Wide, stand_in: Wide) -> Bool {
-  any from, to in mapping.addresses { wide(from) == original and wide(to) == stand_in }
-}
 
 // Whether it has indexed this mapping, or one that has since grown into it.
 pub spec fn Restorer.is_for(self, mapping: Mapping) -> Bool {
@@ -51,13 +31,25 @@ spec fn Restorer.covers(self, mapping: Mapping) -> Bool {
   @is_for(mapping) and @indexed_count == mapping.addresses.size
 }
 
-pub fn Restorer.new() -> Restorer { Restorer {} }
+pub fn Restorer.new() -> Restorer {
+  claim every mapping: Mapping { result.is_for(mapping) }
+
+  Restorer {}
+}
+
+pub proof fn stays_for(restorer: Restorer, earlier: Mapping, later: Mapping) {
+  require restorer.is_for(earlier), later.keeps(earlier)
+  claim restorer.is_for(later)
+}
 
 pub fn Restorer.restore(edit self, mapping: Mapping, text: [u8]) -> List<u8> {
+  proved require @is_for(mapping)
+  claim @is_for(mapping)
+  claim is_translation(mapping, text, result)
+
   @index(mapping)
-  var out = List<u8>()
-  for piece in seams.split(mapping.users, text) { @restore_piece(mapping, piece, edit out) }
-  out
+  restored = seams.split(mapping.users, text).map(piece => @restore_piece(mapping, piece))
+  restored.flat_map(piece => piece)
 }
 
 fn Restorer.index(edit self, mapping: Mapping) {
@@ -79,19 +71,29 @@ fn Restorer.index(edit self, mapping: Mapping) {
   }
 }
 
-fn Restorer.restore_piece(self, mapping: Mapping, text: [u8], edit out: List<u8>) {
-  var at = 0, copied = 0, escape_end = 0
+fn Restorer.restore_piece(self, mapping: Mapping, text: [u8]) -> List<u8> {
+  proved require @covers(mapping)
+  claim is_restored(mapping, text, result)
+
+  var out = List<u8>(), at = 0, copied = 0, escape_end = 0
+  spec var edits = List<Edit>()
   while at < text.size {
+    invariant 0 <= copied <= at and copied == end_of(edits) and edited_through(text, edits) == out
+    invariant edits.size <= min(at, text.size)
+    invariant are_right(mapping, text, edits)
+    invariant miss_nothing(mapping, text, edits, at)
+
     rest = text[at..]
     found = if at == copied or at == escape_end or not alphanumeric.has(text[at - 1]) {
-      name_first_in(mapping, rest) else @ipv6_first_in(rest) else @ipv4_first_in(rest)
+      @stand_in_first_in(mapping, rest)
     } else if not text[at - 1].is_digit() {
-      @ipv4_first_in(rest)
+      @ipv4_first_in(mapping, rest)
     } else {
       none
     }
 
     if found is some(replacement) {
+      spec edits = edits + [Edit { at, replacement }]
       out.extend(text[copied..at])
       out.extend(replacement.original)
       at += replacement.size
@@ -107,6 +109,19 @@ fn Restorer.restore_piece(self, mapping: Mapping, text: [u8], edit out: List<u8>
   }
 
   out.extend(text[copied..])
+  prove edited(text, edits) == out
+  out
+}
+
+fn Restorer.stand_in_first_in(self, mapping: Mapping, text: [u8]) -> Replacement? {
+  proved require @covers(mapping)
+  claim if result is some(replacement) {
+    is_right(mapping, text, replacement)
+  } else {
+    not starts_with_stand_in(mapping, text)
+  }
+
+  name_first_in(mapping, text) else @ipv6_first_in(mapping, text) else @ipv4_first_in(mapping, text)
 }
 
 fn name_first_in(mapping: Mapping, text: [u8]) -> Replacement? {
@@ -126,15 +141,39 @@ fn name_first_in(mapping: Mapping, text: [u8]) -> Replacement? {
   Replacement { original: try mapping.labels.original_of(text[..word_size]), size: word_size }
 }
 
-fn Restorer.ipv4_first_in(self, text: [u8]) -> Replacement? {
+fn Restorer.ipv4_first_in(self, mapping: Mapping, text: [u8]) -> Replacement? {
+  proved require @covers(mapping)
+  claim if result is some(replacement) {
+    is_right(mapping, text, replacement)
+  } else {
+    not was_given(mapping, address_text.ipv4_at(text, 0))
+  }
+
   @replace_address(text, try address_text.ipv4_at(text, 0))
 }
 
-fn Restorer.ipv6_first_in(self, text: [u8]) -> Replacement? {
+fn Restorer.ipv6_first_in(self, mapping: Mapping, text: [u8]) -> Replacement? {
+  proved require @covers(mapping)
+  claim if result is some(replacement) {
+    is_right(mapping, text, replacement)
+  } else {
+    not was_given(mapping, address_text.ipv6_at(text, 0))
+  }
+
   @replace_address(text, try address_text.ipv6_at(text, 0))
 }
 
-fn Restorer.replace_address(self, text: [u8], found: address_text.Found) -> Replacement? {
+fn Restorer.replace_address(self, text: [u8], found: Found) -> Replacement? {
+  claim every mapping: Mapping {
+    if @covers(mapping) {
+      if result is some(replacement) {
+        is_right_address(mapping, text, found, replacement)
+      } else {
+        not was_given(mapping, found)
+      }
+    }
+  }
+
   rest = text[found.end..]
   original = @original_of(found.address) else try @original_subnet(found.address, rest)
   if original == found.address { return none }  // It keeps its spelling too.
