@@ -57,3 +57,31 @@ test "a username comes back even if its stand-in runs into what's before it" {
   email = each("_alice@acme.com", "张三@acme.com", "张三+news@acme.com", "张三.%40acme.com")
   expect_round_trip(before + email)
 }
+
+test "a subnet is translated to the one that its stand-in came from" (
+  key: addresses.SecretKey,
+  originals: List<Addr>,
+  size: u8,
+) {
+  var mapping = Mapping.new(key), restorer = Restorer.new()
+  stand_ins = originals.map(original => mapping.address_stand_in(original))
+  for at, original in originals {
+    length = Int(size) % if original is :v4(_) { 33 } else { 129 }
+    real = addr.Net.new(original, length) else panic("the length fits")
+    shown = addr.Net.new(stand_ins[at], length) else panic("the length fits")
+    reply = restorer.restore(mapping, "block {shown.first}/{length}.").utf8_lossy()
+
+    // If a subnet starts at a stand-in, that's translated, so the reply has bits after the prefix.
+    (text, rest) = reply.trim_prefix("block ").cut('/')
+    address = addr.parse(text) else panic("{text} isn't an address")
+    expect rest == "{length}." and addr.Net.new(address, length) == real
+  }
+}
+
+test "an address that's added after the first reply is translated in the next" {
+  var mapping = Mapping.new([7; 16]), restorer = Restorer.new()
+  for log in ["81.2.69.142", "2001:db8::1 81.2.69.7", "81.2.69.142 ::ffff:81.2.69.7"] {
+    hidden = hiding.hide(edit mapping, log)
+    expect restorer.restore(mapping, hidden).utf8_lossy() == log
+  }
+}
