@@ -12,8 +12,7 @@ const unreadable_formats: List<(List<u8>, Text)> = [
   (['P', 'K', 3, 4], "zip"),
   ([0x28, 0xb5, 0x2f, 0xfd], "zstd"),
   ([0xfd, '7', 'z', 'X', 'Z', 0], "xz"),
-  (['B', 'Z', 'h', '9', '1', 'A', 'Y'], "bzip2"),
-]
+] + List.filled_by(9, level => (concat(["BZh{level + 1}1AY"]), "bzip2"))
 
 // Returns the name of the format, if a log that starts like this can't be searched.
 pub fn unreadable_format(start: [u8]) -> Text? {
