@@ -30,6 +30,7 @@ const lost_output = 3
 fn hide(map: Path, edit input: Batches) {
   // Nothing is printed but text whose stand-ins have been put in and saved.
   claim before print(text) { last map_file.Writer.hide returned hidden and text == hidden }
+  claim never uses Stdout except [print]
 
   // Each batch is hidden as it was read, and none is left out.
   claim before map_file.Writer.hide(_, text) {
@@ -65,6 +66,7 @@ fn restore(map: Path, edit input: Batches) {
 
   // Nothing is printed but the translation of the batch that was just read.
   claim before print(text) { last Restorer.restore returned restored and text == restored }
+  claim never uses Stdout except [print]
   claim before Restorer.restore(_, _, text) {
     last next_batch returned some(batch) and text == batch
   }

@@ -188,6 +188,23 @@ test "whatever fails, what was printed can be translated back" with scenarios {
   })
 }
 
+test "an earlier release's mapping file keeps its stand-ins, whatever fails" with scenarios {
+  with_tool(() => {
+    // The key would give alice another name.
+    write_file("map", map_format.new_file([7; 16]) + "user alice ida.holt 8abe05e1\nsaved\n")
+    set_mode("map", 0o600)
+    printed = simulate(() => run_command("hide -m map", input: "/home/alice\n").stdout)
+    power_loss()
+    expect "/home/ida.holt\n".starts_with(printed)
+    expect run_command("hide -m map", input: "/home/alice")
+      == CommandResult { stdout: "/home/ida.holt" }
+
+    write_file("map", (read_file("map") else "").replace("user alice ida.holt 8abe05e1\n", ""))
+    expect run_command("restore -m map", input: "ida.holt")
+      == failure(1, "map is damaged: a line above line 3 is missing or out of place")
+  })
+}
+
 test "a torn end is cut off before more is added" with scenarios {
   with_tool(() => {
     write_file("map", map_format.new_file([7; 16]) + "user bob ida.h")
@@ -246,6 +263,20 @@ test "a run stops if its mapping file is replaced" with scenarios {
     write_file("map", each(read_file("other") else "", map_format.new_file([7; 16])))
     process.type_text(log)
     expect process.wait_for_exit(1s) == 1 and process.stdout() == hidden_log
+    expect process.stderr() == "standin: map was replaced or edited during the run\n"
+  })
+}
+
+test "a run stops if its mapping file loses a line meanwhile" with scenarios {
+  (command, input, output) = each(("hide", log, hidden_log), ("restore", hidden_log, log))
+  with_tool(() => {
+    _ = run_command("hide -m map log")
+    process = start_command("{command} -m map")
+    process.type_text(input)
+    expect becomes_true(1s, () => process.stdout() == output)
+    write_file("map", (read_file("map") else "").replace("label acme harborbay 47ba506d\n", ""))
+    process.type_text(input)
+    expect process.wait_for_exit(1s) == 1 and process.stdout() == output
     expect process.stderr() == "standin: map was replaced or edited during the run\n"
   })
 }

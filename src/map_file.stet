@@ -52,6 +52,19 @@ pub fn Writer.hide(edit self, text: [u8]) -> List<u8> {
     last mode_of(file) returned mode and file.name == log.file.name and (mode & 0o044) == 0
   }
 
+  // It writes in no other way, and has synced whatever it added by the time that it returns.
+  claim never uses files except [
+    files.read,
+    io.open_appender,
+    io.Appender.add,
+    io.Appender.cut_to,
+    io.Appender.sync,
+    io.Appender.into_bookmark,
+  ]
+  claim if succeeds {
+    after io.Appender.add returned _ { io.Appender.sync returned _ }
+  }
+
   var turn = io.open_appender(@path, @bookmark.take())
   if turn.change is :other {
     known = turn.file.read_exact(0, @contents.size) else fail Replaced {}
