@@ -19,7 +19,8 @@ Build it with `stet release -o out/standin`, and put out/ on your PATH.
 
 Your stand-ins will differ, since each mapping file has a random key. Use the same file to get the
 same stand-ins in other logs, even in runs that overlap. Never send it, since it lists every
-original. With no log named, both commands read standard input, and keep up with `tail -f`.
+original. `hide` refuses one that others can read, until you run `chmod 600` on it. With no log
+named, both commands read standard input, and keep up with `tail -f`.
 
 The exit code is 1 for trouble with the mapping file, 2 for a wrong option or input that can't be
 read, and 3 if output was lost.
@@ -38,14 +39,30 @@ read, and 3 if output was lost.
 
 ## What's proved, and what's tested
 These are proved for every key and every input:
-- Two IPv4 addresses, or two IPv6 ones, share exactly as many leading bits afterward as before. So
-  two addresses never share a stand-in. An address's stand-in depends only on it and the key.
+- Two IPv4 addresses, or two IPv6 ones, share exactly as many leading bits afterward as before. Two
+  machines never share a stand-in, even if one is written as ::ffff:a.b.c.d. An address's stand-in
+  depends only on it and the key.
 - Within a mapping, a username or a part of a domain keeps its stand-in, never shares it with
   another of its kind, and is never its own.
-- `restore` writes to no file.
+- `hide` prints the mapping's stand-in in the place of each thing that it finds, and every other
+  byte once and in order. So a username that's found in a path and in an email address gets the
+  same stand-in in both.
+- `restore` replaces a stand-in by the original that the mapping holds for it, and misses none that
+  stands as a word of its own. It copies every other byte, apart from subnets.
+- `hide` adds lines to a mapping file only after seeing a mode that lets neither its group nor
+  others read it, and syncs them before it prints. `restore` writes to no file.
 
-Finding the originals in a line and putting the stand-ins in their places is only tested, on
-examples and on generated logs. That includes a username being the same in a path as in an email
-address. Translating back is only tested too, and so is the mapping file: that it's private, that
-damage is refused, and that it keeps what was printed through crashes, power cuts and runs that
-overlap.
+The proofs don't rule out a panic, and they stop short of these, which are only tested:
+- **Finding things.** That's what counts as an email address, an IP address or a home folder, what
+  an escape means and where it ends, and how an address is read and spelled. In a reply, it's also
+  finding a stand-in right after an escape, or run together with something else. These are tested on
+  examples, and on generated logs that go through several runs with one mapping file.
+- **Translating a subnet,** which is an address that wasn't given out and has a slash after it.
+- **Reading the input** in batches of whole lines.
+- **The mapping file.** The proofs are about the mapping in memory. Tests show that the file reads
+  back as that mapping, that a new one is private, and that it keeps what was printed through
+  crashes, power cuts and runs that overlap.
+
+Damage is checked for whenever the mapping file is read, and that check is tested. It notices a
+changed byte, and a line that's missing, repeated or moved. **It can't notice that the file has lost
+its end,** since that looks like an older copy, so `restore` leaves the lost stand-ins as they are.
