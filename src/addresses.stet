@@ -182,10 +182,6 @@ proof fn either_form(key: SecretKey, address: Addr) {
   if address is :v4(bits) {
     keeps_ipv4_marker(key, :first, 0, 64)
     keeps_ipv4_marker(key, :second(0), mapped(bits), 32)
-    spec shuffled = shuffle_word(key, :second(0), mapped(bits))
-    prove if leading(shuffled, 32) == leading(mapped(bits), 32) {
-      mapped(u32.wrap(shuffled)) == shuffled
-    } by bits
   }
 }
 

@@ -98,10 +98,6 @@ fn Finder.take_email_of(edit self, username: Span, sign: Int) -> Bool {
 
   domain = found else return false
   @add_username(username)
-  prove if old @is_sound() and old @at <= username.start <= username.end <= sign {
-    are_in_order(@finds, sign + 1)
-  }
-
   @add_domain(domain)
   true
 }

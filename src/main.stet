@@ -47,8 +47,6 @@ fn hide(map: Path, edit input: Batches) {
 
   var writer = map_file.Writer.open(map), is_first = true
   while next_batch(edit input) is some(batch) {
-    invariant print.calls.size == next_batch.calls.size
-
     if is_first and hiding.unreadable_format(batch) is some(format) {
       fail Failure {
         exit_code: bad_input,

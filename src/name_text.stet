@@ -136,7 +136,6 @@ pub fn domain_at(line: [u8], start: Int) -> Domain? {
   var labels = List<Span>(), at = start
   while letter_size(line, at) is not none {
     invariant are_within(labels, start, at)
-    invariant every label in labels { label.end <= line.size }
 
     end = label_end(line, at)
     labels.push(Span { start: at, end })

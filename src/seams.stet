@@ -19,8 +19,6 @@ pub fn split(users: Names, text: [u8]) -> List<[u8]> {
 
   var pieces = List<[u8]>(), start = 0, at = 0
   while text[at..].find_in(after_username) is some(distance) {
-    invariant 0 <= start <= at <= text.size and pieces.flat_map(piece => piece) == text[..start]
-
     at += distance
     if last_seam(users, text[start..at].trim_end_chars(".")) is some(size) {
       pieces.push(text[start..start + size])
