@@ -45,18 +45,19 @@ These are proved for every key and every input:
 - Within a mapping, a username or a part of a domain keeps its stand-in, never shares it with
   another of its kind, and is never its own.
 - `hide` prints the mapping's stand-in in the place of each thing that it finds, and every other
-  byte once and in order. So a username that's found in a path and in an email address gets the
-  same stand-in in both.
-- `restore` replaces a stand-in by the original that the mapping holds for it, and misses none that
-  stands as a word of its own. It copies every other byte, apart from subnets.
+  byte once and in order. So a name that's found twice as a username gets one stand-in.
+- `restore` replaces a stand-in by the original that the mapping holds for it, and copies every
+  other byte, apart from subnets. It misses no stand-in that's a word of its own, unless another
+  begins inside it.
 - `hide` adds lines to a mapping file only after seeing a mode that lets neither its group nor
   others read it, and syncs them before it prints. `restore` writes to no file.
 
 The proofs don't rule out a panic, and they stop short of these, which are only tested:
-- **Finding things.** That's what counts as an email address, an IP address or a home folder, what
-  an escape means and where it ends, and how an address is read and spelled. In a reply, it's also
-  finding a stand-in right after an escape, or run together with something else. These are tested on
-  examples, and on generated logs that go through several runs with one mapping file.
+- **Finding things.** That's what counts as an email address, an IP address or a home folder, which
+  part of it is the username, what an escape means and where it ends, and how an address is read
+  and spelled. For a reply, it's also that every invention has the form of a word, and finding one
+  right after an escape or run together with something else. These are tested on examples, and on
+  generated logs that go through several runs with one mapping file.
 - **Translating a subnet,** which is an address that wasn't given out and has a slash after it.
 - **Reading the input** in batches of whole lines.
 - **The mapping file.** The proofs are about the mapping in memory. Tests show that the file reads

@@ -17,12 +17,21 @@ pub fn split(users: Names, text: [u8]) -> List<[u8]> {
   from text
   claim result.flat_map(piece => piece) == text
 
+  // It cuts nowhere else, which could hide a stand-in from `restore`.
+  claim every piece in result[1..] { starts_with_username(users, piece) }
+
   var pieces = List<[u8]>(), start = 0, at = 0
   while text[at..].find_in(after_username) is some(distance) {
+    invariant 0 <= start <= at <= text.size
+    invariant pieces.flat_map(piece => piece) == text[..start]
+    invariant every i in 1..pieces.size { starts_with_username(users, pieces[i]) }
+    invariant pieces.is_empty() or starts_with_username(users, text[start..at])
+
+    previous_sign = max(at - 1, 0)
     at += distance
-    if last_seam(users, text[start..at].trim_end_chars(".")) is some(size) {
-      pieces.push(text[start..start + size])
-      start += size
+    if last_seam(users, text[previous_sign..at].trim_end_chars(".")) is some(offset) {
+      pieces.push(text[start..previous_sign + offset])
+      start = previous_sign + offset
     }
 
     at += 1
@@ -32,8 +41,14 @@ pub fn split(users: Names, text: [u8]) -> List<[u8]> {
   pieces
 }
 
+spec fn starts_with_username(users: Names, text: [u8]) -> Bool {
+  any end in 0..=text.size { users.knows(text[..end]) }
+}
+
 // Returns where the stand-in that ends the text begins, if that's in the middle of a word.
 fn last_seam(users: Names, text: [u8]) -> Int? {
+  claim if result is some(start) { 0 < start < text.size and users.knows(text[start..]) }
+
   dot = word_start(text) - 1
   if text.get(dot) != '.' { return none }
 
