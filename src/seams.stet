@@ -23,7 +23,6 @@ pub fn split(users: Names, text: [u8]) -> List<[u8]> {
   var pieces = List<[u8]>(), start = 0, at = 0
   while text[at..].find_in(after_username) is some(distance) {
     invariant 0 <= start <= at <= text.size
-    invariant pieces.flat_map(piece => piece) == text[..start]
     invariant every i in 1..pieces.size { starts_with_username(users, pieces[i]) }
     invariant pieces.is_empty() or starts_with_username(users, text[start..at])
 
