@@ -155,6 +155,20 @@ test "a log that can't be searched is refused" with scenarios {
   })
 }
 
+test "what can't be searched is refused without its first bytes, or after plain text"
+    with scenarios {
+  unreadable = each(
+    log.bytes.flat_map(byte => [byte, 0]),           // As from tail, which drops the mark.
+    concat(["ok\n", [0x1f, 0x8b, 8, 0], "alice"]),   // As from cat app.log app.log.1.gz.
+    concat([[4, 0x22, 0x4d, 0x18, 0x64], "alice"]),  // lz4
+    concat(["ok\n", map_format.new_file([7; 16]), "user alice cora.stanton f2a495e5\n"]),
+  )
+  with_tool(() => {
+    result = run_command("hide -m map", input: unreadable)
+    expect result.exit_code == 2 and "ok\n".starts_with(result.stdout)
+  })
+}
+
 test "a mistake on the command line makes no mapping file" with scenarios {
   with_tool(() => {
     expect run_command("hide -m new x") == failure(2, `"x": no such file or folder`)
