@@ -32,6 +32,11 @@ fn hide(map: Path, edit input: Batches) {
   claim before print(text) { last map_file.Writer.hide returned hidden and text == hidden }
   claim never uses Stdout except [print]
 
+  // No batch gets that far unless it has been found fit to search.
+  claim before map_file.Writer.hide(_, text) {
+    last hiding.unreadable_format(checked) returned none and checked == text
+  }
+
   // Each batch is hidden as it was read, and none is left out.
   claim before map_file.Writer.hide(_, text) {
     last next_batch returned some(batch) and text == batch

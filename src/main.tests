@@ -169,6 +169,25 @@ test "what can't be searched is refused without its first bytes, or after plain 
   })
 }
 
+test "no piece of a UTF-16 log gets an original through" (
+  plain_lines: u8,
+  skipped: u8,
+  is_big_endian: Bool,
+) with scenarios {
+  original = each("a@bc.de", "1.2.3.4", "/home/a")
+  wide = "started\r\n{original}".bytes.flat_map(byte => if is_big_endian {
+    [0, byte]
+  } else {
+    [byte, 0]
+  })
+
+  plain = "ok\n".repeat(Int(plain_lines))
+  with_tool(() => {
+    result = run_command("hide -m map", input: concat([plain, wide[Int(skipped) % 19..]]))
+    expect result.exit_code == 2 and not result.stdout.replace("\0", "").contains(original)
+  })
+}
+
 test "a mistake on the command line makes no mapping file" with scenarios {
   with_tool(() => {
     expect run_command("hide -m new x") == failure(2, `"x": no such file or folder`)
