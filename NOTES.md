@@ -45,7 +45,9 @@
   in ~alice/. On Windows it may have up to four words. After a name in capitals, as in
   /home/CORP/alice, the next name is replaced too.
 - Backslashes count as escapes only in a line where all of them can be.
-- `hide` refuses a log that starts as UTF-16 or a common compressed format does.
+- `hide` stops with exit code 2 at any line that starts as UTF-16, a common compressed format or a
+  mapping file does, or that has six ASCII characters in a row in UTF-16. Lines before it may have
+  been printed.
 - `restore` translates only the stand-ins that were given out, and subnets that hold one. It does so
   wherever they stand, and in any capitals. A username has to start a word, unless it's an email's
   and its word could be the end of an address or a domain, as in ::1ida.holt@harborbay.com.

@@ -4,21 +4,6 @@ import ./escapes { Decoded }
 import ./finder { Find }
 import ./mapping { Mapping }
 
-// Nothing would be found in these, so they'd reach the vendor with every original still inside.
-const unreadable_formats: List<(List<u8>, Text)> = [
-  ([0xff, 0xfe], "UTF-16"),
-  ([0xfe, 0xff], "UTF-16"),
-  ([0x1f, 0x8b], "gzip"),
-  (['P', 'K', 3, 4], "zip"),
-  ([0x28, 0xb5, 0x2f, 0xfd], "zstd"),
-  ([0xfd, '7', 'z', 'X', 'Z', 0], "xz"),
-] + List.filled_by(9, level => (concat(["BZh{level + 1}1AY"]), "bzip2"))
-
-// Returns the name of the format, if a log that starts like this can't be searched.
-pub fn unreadable_format(start: [u8]) -> Text? {
-  unreadable_formats.first_where(((magic, _)) => start.starts_with(magic))?.1
-}
-
 // `text` has to end where a line does.
 pub fn hide(edit mapping: Mapping, text: [u8]) -> List<u8> {
   claim mapping.keeps(old mapping)

@@ -58,13 +58,3 @@ test "what only looks like an escape" {
     == `c:\users\` + tom + `\mail\` + tom + "@localhost"
   expect hidden("fe80::1%41") == hidden("fe80::1") + "%41"
 }
-
-test unreadable_format {
-  [0xfe, 0xff, 0, 'a']             => "UTF-16"
-  ['P', 'K', 3, 4, 10, 0]          => "zip"
-  [0x28, 0xb5, 0x2f, 0xfd, 4]      => "zstd"
-  [0xfd, '7', 'z', 'X', 'Z', 0, 0] => "xz"
-  "BZh91AY&SY"                     => "bzip2"
-  "BZh11AY&SY"                     => "bzip2"
-  "PKI renewed"                    => none
-}

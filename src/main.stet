@@ -7,6 +7,7 @@ import ./batches { Batches }
 import ./hiding
 import ./map_file
 import ./map_format
+import ./refusals { Refusal }
 import ./restoring { Restorer }
 
 // Replaces the people, email addresses and IP addresses in a log with consistent inventions.
@@ -34,7 +35,7 @@ fn hide(map: Path, edit input: Batches) {
 
   // No batch gets that far unless it has been found fit to search.
   claim before map_file.Writer.hide(_, text) {
-    last hiding.unreadable_format(checked) returned none and checked == text
+    last refusals.first_in(checked) returned none and checked == text
   }
 
   // Each batch is hidden as it was read, and none is left out.
@@ -50,18 +51,22 @@ fn hide(map: Path, edit input: Batches) {
     io.print_error("standin: started a new mapping file. Keep it private.")
   }
 
-  var writer = map_file.Writer.open(map), is_first = true
+  var writer = map_file.Writer.open(map), line_count = 0
   while next_batch(edit input) is some(batch) {
-    if is_first and hiding.unreadable_format(batch) is some(format) {
-      fail Failure {
-        exit_code: bad_input,
-        message: "the log is {format}, so convert it to UTF-8 text first",
-      }
-    }
-
-    is_first = false
+    if refusals.first_in(batch) is some(refusal) { fail refused(refusal, line_count) }
+    line_count += batch.count(byte => byte == '\n')
     print(writer.hide(batch))
   }
+}
+
+fn refused(refusal: Refusal, earlier_lines: Int) -> Failure {
+  reason = match refusal.format {
+    :encoded(name) => "is {name}, so convert it to UTF-8 text first"
+    :mapping_file => "starts a mapping file, which must never be sent"
+  }
+
+  line_number = earlier_lines + refusal.lines_before + 1
+  Failure { exit_code: bad_input, message: "line {line_number} of the log {reason}" }
 }
 
 fn restore(map: Path, edit input: Batches) {

@@ -149,9 +149,9 @@ test "a log that can't be searched is refused" with scenarios {
   with_tool(() => {
     utf16 = concat([[0xff, 0xfe], log.bytes.flat_map(byte => [byte, 0])])
     expect run_command("hide -m map", input: utf16)
-      == failure(2, "the log is UTF-16, so convert it to UTF-8 text first")
+      == failure(2, "line 1 of the log is UTF-16, so convert it to UTF-8 text first")
     expect run_command("hide -m map", input: [0x1f, 0x8b, 8, 0])
-      == failure(2, "the log is gzip, so convert it to UTF-8 text first")
+      == failure(2, "line 1 of the log is gzip, so convert it to UTF-8 text first")
   })
 }
 
@@ -166,6 +166,18 @@ test "what can't be searched is refused without its first bytes, or after plain 
   with_tool(() => {
     result = run_command("hide -m map", input: unreadable)
     expect result.exit_code == 2 and "ok\n".starts_with(result.stdout)
+  })
+}
+
+test "a long run stops at the line that it can't search" with scenarios {
+  with_tool(() => {
+    process = start_command("hide -m map")
+    process.type_text(log)
+    expect becomes_true(1s, () => process.stdout() == hidden_log)
+    process.type_text(read_file("map") else "")
+    expect process.wait_for_exit(1s) == 2 and process.stdout() == hidden_log
+    expect process.stderr()
+      == "standin: line 2 of the log starts a mapping file, which must never be sent\n"
   })
 }
 

@@ -51,8 +51,12 @@ fn counts(mapping: Mapping) -> Counts {
 
 pub fn new_file(key: SecretKey) -> Text { sealed("{signature} {codec.hex(key)}") }
 
+pub fn is_header(line: [u8]) -> Bool {
+  line.starts_with(signature) and line.get(signature.size) == ' '
+}
+
 pub fn Contents.read(file: [u8]) -> Contents {
-  if not file.starts_with("{signature} ") { fail Unreadable.not_a_mapping_file }
+  if not is_header(file) { fail Unreadable.not_a_mapping_file }
 
   header = file.first_items(file.find_or_end('\n') + 1)
   key = read_key(header) else fail Unreadable.damaged(1)
