@@ -17,8 +17,10 @@ pub fn home_at(line: [u8], start: Int) -> Home? {
   claim if result is some(home) { start < home.start <= line.size }
 
   if line[start] == '~' {
-    end = name_text.username_end(line, start + 1, in_prose: false)
-    is_path = line.get(end) == '/' and line[start + 1].is_letter()
+    // This comes first, since a name goes on through ~1, and would be read again from each one.
+    if line.get(start + 1)?.is_letter() != true { return none }
+
+    is_path = line.get(name_text.username_end(line, start + 1, in_prose: false)) == '/'
     return if is_path { Home { start: start + 1, is_windows: false } } else { none }
   }
 
