@@ -52,6 +52,12 @@ test "a name is the same however it's escaped" {
   expect hidden("2001%3Adb8%3A%3A1") == hidden("2001:db8::1")
 }
 
+test "a percent sign doesn't swallow the start of an original" {
+  before = each("LIKE '%", "q=%", "q=%25", "q=%2525")
+  original = each("81.2.69.142", "20.1.2.3", "192.168.1.1", "2001:db8::1", "david@acme.com")
+  expect hidden(before + original) == before + hidden(original)
+}
+
 test "what only looks like an escape" {
   tom = hidden("/home/tom").trim_prefix("/home/")
   expect hidden(`c:\users\tom\mail\tom@localhost`)
