@@ -38,6 +38,7 @@ table Frame | before: Str | after: Str {
   quoted    | "'"         | "'"
   json      | `{"m":"\n`  | `\t"}`
   url       | "?q=%20"    | "%2C&x=1"
+  wildcard  | "LIKE '%"   | "%'"
   colored   | "\u{1b}[1m" | "\u{1b}[0m"
   bracketed | "id=["      | "]:8080\r"
 }
@@ -271,4 +272,21 @@ test "no neighboring text lets an original through" (left: List<u8>, right: List
   hidden = hiding.hide(edit mapping, "{noise[0]} {original} {noise[1]}")
   expect not ["zqx", "81.2.69.142", "2a00:1450"].any(part => hidden.contains(part))
   expect restorer.restore(mapping, hidden).contains(original)
+}
+
+test "no punctuation right before an address lets it through" (key: SecretKey, bits: u32) {
+  original = ipv4(bits).text
+  var mapping = Mapping.new(key), restorer = Restorer.new()
+  for sign in `!"#$%&'()*+,-./:;<=>?@[\]^_{|}~`.chars {
+    line = "{sign}{original}"
+    hidden = hiding.hide(edit mapping, line)
+    expect restorer.restore(mapping, hidden).utf8_lossy() == line
+
+    // %208.8.8.8 is also a space and 8.8.8.8, so either address will do.
+    readings = [0, 2].filter_map(skipped => addr.parse(original[skipped..]).map(address => {
+      "{sign}{original[..skipped]}{addresses.stand_in(key, address)}"
+    }))
+
+    expect readings.has(hidden.utf8_lossy())
+  }
 }
