@@ -44,6 +44,8 @@
 - A home folder is the name after /home/, /home2/, /Users/, \Users\ or \Documents and Settings\, or
   in ~alice/. On Windows it may have up to four words. After a name in capitals, as in
   /home/CORP/alice, the next name is replaced too.
+- A % and two hex digits aren't an escape if they begin an address, or a name at the start of a
+  value, as in LIKE '%david@acme.com%'. But %208.8.8.8 is a space and 8.8.8.8, unless it follows a '.
 - Backslashes count as escapes only in a line where all of them can be.
 - `hide` stops with exit code 2 at any line that starts as UTF-16, a common compressed format or a
   mapping file does, or that has six ASCII characters in a row in UTF-16. Lines before it may have

@@ -64,7 +64,44 @@ fn percent_escape(text: [u8]) -> Escape? {
   byte = u8(try hex(text, at, 2))
 
   // Letters and digits aren't encoded, so the %41 of fe80::1%41 names an interface.
-  if alphanumeric.has(byte) { none } else { Escape { meaning: :byte(byte), size: at + 2 } }
+  if not alphanumeric.has(byte) { return Escape { meaning: :byte(byte), size: at + 2 } }
+  if at > 1 { Escape { meaning: :byte('%'), size: at } } else { none }
+}
+
+// Like `first_escape`, but leaves an original its first characters, as in LIKE '%81.2.69.142%'.
+fn likely_escape_at(line: [u8], at: Int) -> Escape? {
+  claim if result is some(escape) {
+    escape.size >= if escape.meaning is :char(_) { 4 } else { 1 }
+  }
+
+  escape = try first_escape(line[at..])
+  if line[at] != '%' { return escape }
+
+  // The percent sign may be written as %25 itself.
+  end = at + escape.size
+  for start in max(at + 1, end - 4)..end by 2 {
+    if begins_original(line[..at], line[start..]) {
+      return if start > at + 1 { Escape { meaning: :byte('%'), size: start - at } } else { none }
+    }
+  }
+
+  escape
+}
+
+// Whether the hex digits that start `text` belong to an original, and not to the sign before them.
+fn begins_original(before_sign: [u8], text: [u8]) -> Bool {
+  if address_text.ipv4_at(text, 0) is not none {
+    // In %208.8.8.8, they're more likely a space. But %10 to %19 are hardly ever written.
+    return address_text.ipv4_at(text[2..], 0) is none
+      or text[0] == '1'
+      or before_sign.ends_with("'")
+  }
+
+  is_name = before_sign is [.., '\'' | '"' | '=']
+    and text is [_, 'a'..='f', ..]
+    and text[0].is_letter()
+    and text.get(2) != '%'
+  is_name or text.get(4) == ':' and address_text.likely_ipv6_at(text, 0) is not none
 }
 
 fn hex(text: [u8], at: Int, size: Int) -> Int? { (try text.slice(at, at + size)).parse_digits(16) }
@@ -100,7 +137,7 @@ pub fn decode(line: [u8]) -> Decoded {
     if at == line.size { return decoded }
 
     is_plain = has_plain_backslashes and line[at] == '\\'
-    if not is_plain and first_escape(line[at..]) is some(escape) {
+    if not is_plain and likely_escape_at(line, at) is some(escape) {
       match escape.meaning {
         :byte(byte) => decoded.text.push(byte)
         :char(char) => decoded.text.extend("{char}")

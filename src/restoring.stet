@@ -84,7 +84,10 @@ fn Restorer.restore_piece(self, mapping: Mapping, text: [u8]) -> List<u8> {
     invariant miss_nothing(mapping, text, edits, at)
 
     rest = text[at..]
-    found = if at == copied or at == escape_end or not alphanumeric.has(text[at - 1]) {
+
+    // In %2510.0.0.1, the escape may end after its %25.
+    follows_escape = at == escape_end or at < escape_end and text[..at].ends_with("25")
+    found = if at == copied or follows_escape or not alphanumeric.has(text[at - 1]) {
       @stand_in_first_in(mapping, rest)
     } else if not text[at - 1].is_digit() {
       @ipv4_first_in(mapping, rest)

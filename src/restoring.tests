@@ -47,6 +47,7 @@ test "a log comes back as it was" {
       "\"John Smith\"@acme.com 用户josé@例子.中国 10.0.0.1bob@acme.com ip10.0.0.1.443",
       "[2001:db8::1]:80 2001:db8::1:54321 2001:db8:0:0:0:0:0:1:8080 12:fe80::1%eth0",
       `%3Calice%40acme.com%2010.0.0.1 \nbob@acme.com\t2001:db8::1 #01210.0.0.1 \033[1mbob@x.org`,
+      "'%10.0.0.1%' %2510.0.0.1 %252510.0.0.1 %2581.2.69.142 %252001:db8::1 =%25david@acme.com",
       "::ffff:10.0.0.1:8080 0:0:0:0:0:0:0:1 127.0.0.1",
     )
   )
