@@ -52,6 +52,24 @@ test "a name is the same however it's escaped" {
   expect hidden("2001%3Adb8%3A%3A1") == hidden("2001:db8::1")
 }
 
+test "backslashes don't keep a name from being found" {
+  (template, escaped, name) = each(
+    (`{"log":"{\"m\":\"\\u003cNAME@localhost\\u003e\"}"}`, "alice", "alice"),
+    (`{"log":"{\"m\":\"/home/NAME/x\"}"}`, `jos\\u00e9`, "josé"),
+    (`C:\Windows\app.exe {"m":"/home/NAME/x"}`, `jos\u00e9`, "josé"),
+    (`{"m":"50%\b\b\b NAME\u0040localhost"}`, "alice", "alice"),
+    (`open("/home/NAME/x")`, `\345\274\240\344\270\211`, "张三"),
+    (`"/home/NAME/x"`, `\ud842\udfb7\u7530`, "𠮷田"),
+  )
+  stand_in = hidden("/home/{name}").trim_prefix("/home/")
+  expect hidden(template.replace("NAME", escaped)) == template.replace("NAME", stand_in)
+}
+
+test "a backslash after a domain's folder isn't an escape" {
+  name = each("tom", "nancy", "rob", "bob")
+  expect hidden(`/home/CORP\` + name).replace(`\`, "/") == hidden("/home/CORP/" + name)
+}
+
 test "a percent sign doesn't swallow the start of an original" {
   before = each("LIKE '%", "q=%", "q=%25", "q=%2525")
   original = each("81.2.69.142", "20.1.2.3", "192.168.1.1", "2001:db8::1", "david@acme.com")
