@@ -1,0 +1,87 @@
+// Checks that a line is hidden alike, however the program that logged it has escaped it. The
+// encoders here follow those programs, and share nothing with src/escapes.stet.
+import ./hiding
+import ./mapping { Mapping }
+import ./restoring { Restorer }
+
+fn hidden(text: Str) -> Text {
+  var mapping = Mapping.new([7; 16])
+  hiding.hide(edit mapping, text).utf8_lossy()
+}
+
+table Original | text: Str {
+  email        | "tom@acme.com"
+  accented     | "josé@bücher.de"
+  rare_script  | "𠮷田@acme.com"
+  home         | "/home/nancy/x"
+  wide_home    | "/home/张三/x"
+  domain_home  | `/home/CORP\rob/x`
+  windows_home | `C:\Users\tom\temp`
+  ipv4         | "81.2.69.142"
+  ipv6         | "2001:db8::1"
+}
+
+table Gap   | text: Str {
+  space     | " "
+  tab       | "\t"
+  newline   | "\r\n"
+  bracket   | "<"
+  quote     | "\""
+  backspace | "\u{8} "
+  emoji     | "😀"
+  color     | " \u{1b}[1m"
+}
+
+type Encoding = json | octal | hex
+type Layers = List<Encoding> where 1 <= it.size <= 2
+type Items = List<(Gap, Original)> where it.size <= 5
+
+fn Encoding.encode(self, text: Str) -> Text {
+  var out = ""
+  for char in text.chars {
+    out.add(match char {
+      '"' | '\\' => `\` + "{char}"
+      '\t' => `\t`
+      '\r' => `\r`
+      '\n' => `\n`
+      '\u{8}' => `\b`
+      '/' if self == :json => `\/`
+      '<' if self == :json => @numbered(char)
+      ' '..='~' => "{char}"
+      else => @numbered(char)
+    })
+  }
+
+  "\"{out}\""
+}
+
+fn Encoding.numbered(self, char: Char) -> Text {
+  code = Int(char)
+  match self {
+    :json if code > 0xffff => {
+      `\u` + (0xd7c0 + (code >> 10)).hex(4) + `\u` + (0xdc00 + (code & 0x3ff)).hex(4)
+    }
+    :json => `\u` + code.hex(4)
+    :octal => "{char}".bytes.map(byte => `\` + Int(byte).to_radix(8, 3)).join("")
+    :hex => "{char}".bytes.map(byte => `\x` + Int(byte).hex(2)).join("")
+  }
+}
+
+test "a line is hidden alike however it's escaped" (items: Items, layers: Layers) {
+  line = items.map(((gap, original)) => gap.text + original.text).join("")
+  var logged = copy line, expected = hidden(line)
+  for layer in layers {
+    logged = layer.encode(logged)
+    expected = layer.encode(expected)
+  }
+
+  prefix = each("", `C:\Windows\app.exe `)
+  var mapping = Mapping.new([7; 16]), restorer = Restorer.new()
+  expect hiding.hide(edit mapping, prefix + logged).utf8_lossy() == prefix + expected
+
+  // It all comes back, though without the escapes inside a name.
+  restored = restorer.restore(mapping, expected).utf8_lossy()
+  for stand_in in mapping.users.originals.keys() + mapping.labels.originals.keys() {
+    expect not restored.bytes.contains(stand_in)
+  }
+}
