@@ -46,7 +46,8 @@
   /home/CORP/alice, the next name is replaced too.
 - A % and two hex digits aren't an escape if they begin an address, or a name at the start of a
   value, as in LIKE '%david@acme.com%'. But %208.8.8.8 is a space and 8.8.8.8, unless it follows a '.
-- Backslashes count as escapes only in a line where all of them can be.
+- From one double quote to the next, backslashes count as escapes only if all of them can be. After
+  an escaped quote, as in JSON inside JSON, doubled ones may too. The one in /home/CORP\tom doesn't.
 - `hide` stops with exit code 2 at any line that starts as UTF-16, a common compressed format or a
   mapping file does, or that has six ASCII characters in a row in UTF-16. Lines before it may have
   been printed.

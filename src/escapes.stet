@@ -1,21 +1,30 @@
 // Sees through the escapes of URLs, JSON, syslog and terminals. Without this, alice%40acme.com
 // would be missed, and the n of \nalice@acme.com would be taken for part of her name.
 import ./address_text { alphanumeric }
+import ./home_text
 
 pub const starters = ascii_set("%\\#\u{1b}")
+const backslash = ascii_set("\\")
 const color_parameters = ascii_set("0123456789;")
 const escape_byte: u8 = 0x1b
 
-// These are the escapes with a fixed spelling.
-const fixed: List<(Text, u8)> = [
-  (`\n`, '\n'),
-  (`\r`, '\r'),
-  (`\t`, '\t'),
-  (`\\`, '\\'),
-  (`\/`, '/'),
-  (`\"`, '"'),
-  (`\'`, '\''),
-  (`\033`, escape_byte),
+// These are the escapes with a fixed spelling, after a backslash and without one.
+const after_backslash: List<(Text, u8)> = [
+  ("n", '\n'),
+  ("r", '\r'),
+  ("t", '\t'),
+  ("/", '/'),
+  ("\"", '"'),
+  ("'", '\''),
+  ("a", 7),
+  ("b", 8),
+  ("v", 11),
+  ("f", 12),
+  ("e", escape_byte),
+  ("033", escape_byte),
+]
+
+const without_backslash: List<(Text, u8)> = [
   ("\u{1b}", escape_byte),
   ("#011", '\t'),
   ("#012", '\n'),
@@ -23,16 +32,19 @@ const fixed: List<(Text, u8)> = [
   ("#033", escape_byte),
 ]
 
+// How many backslashes may begin an escape. They double each time that a string is put in another.
+type Width = Int where 1 <= it <= 4
+
 pub type Meaning = byte(u8) | char(Char)
 pub data Escape { meaning: Meaning, size: Int }
 
 // Reads the escape that `text` starts with. A color code counts as one escape.
-pub fn first_escape(text: [u8]) -> Escape? {
+pub fn first_escape(text: [u8], width: Width = 1) -> Escape? {
   claim if result is some(escape) {
     escape.size >= if escape.meaning is :char(_) { 4 } else { 1 }
   }
 
-  escape = try simple_escape(text)
+  escape = try simple_escape(text, width)
   if escape.meaning is :byte(escapes.escape_byte) | :char('\u{1b}')
       and text.get(escape.size) == '[' {
     end = text.skip(escape.size + 1, color_parameters)
@@ -42,19 +54,40 @@ pub fn first_escape(text: [u8]) -> Escape? {
   escape
 }
 
-fn simple_escape(text: [u8]) -> Escape? {
+fn simple_escape(text: [u8], width: Width) -> Escape? {
   if text.starts_with("%") { return percent_escape(text) }
-  if text.starts_with(`\x`) {
-    return Escape { meaning: :byte(u8(try hex(text, 2, 2))), size: 4 }
+
+  at = text.first_items(2 * width).skip(0, backslash)
+  if at == 0 { return fixed_escape(text, 0, without_backslash) }
+  if at == 2 * width { return Escape { meaning: :byte('\\'), size: at } }
+
+  match try text.get(at) {
+    'x' => Escape { meaning: :byte(u8(try hex(text, at + 1, 2))), size: at + 3 }
+    'u' => unicode_escape(text, at)
+    '2' | '3' => {
+      Escape { meaning: :byte(u8(try (try text.slice(at, at + 3)).parse_digits(8))), size: at + 3 }
+    }
+    else => fixed_escape(text, at, after_backslash)
+  }
+}
+
+fn fixed_escape(text: [u8], at: Size, spellings: [(Text, u8)]) -> Escape? {
+  (spelling, byte) = try spellings.first_where(((spelling, _)) => text[at..].starts_with(spelling))
+  Escape { meaning: :byte(byte), size: at + spelling.size }
+}
+
+// `at` is where the u is. A character past U+FFFF takes two of these escapes.
+fn unicode_escape(text: [u8], at: Size) -> Escape? {
+  var code = try hex(text, at + 1, 4), size = at + 5
+  if code is 0xd800..=0xdbff
+      and text[size..].starts_with(text[..at + 1])
+      and hex(text, size + at + 1, 4) is some(low)
+      and low is 0xdc00..=0xdfff {
+    code = 0x10000 + (code - 0xd800) * 0x400 + (low - 0xdc00)
+    size *= 2
   }
 
-  if text.starts_with(`\u`) {
-    char = Char.of(u32(try hex(text, 2, 4))) else '\u{fffd}'  // That's half of a surrogate pair.
-    return Escape { meaning: :char(char), size: 6 }
-  }
-
-  (spelling, byte) = try fixed.first_where(((spelling, _)) => text.starts_with(spelling))
-  Escape { meaning: :byte(byte), size: spelling.size }
+  Escape { meaning: :char(Char.of(u32(code)) else '\u{fffd}'), size }  // That's half of a pair.
 }
 
 fn percent_escape(text: [u8]) -> Escape? {
@@ -68,17 +101,22 @@ fn percent_escape(text: [u8]) -> Escape? {
   if at > 1 { Escape { meaning: :byte('%'), size: at } } else { none }
 }
 
-// Like `first_escape`, but leaves an original its first characters, as in LIKE '%81.2.69.142%'.
-fn likely_escape_at(line: [u8], at: Int) -> Escape? {
+// Like `first_escape`, but passes over what's more likely the start of an original.
+fn likely_escape_at(line: [u8], at: Int, width: Width) -> Escape? {
   claim if result is some(escape) {
     escape.size >= if escape.meaning is :char(_) { 4 } else { 1 }
   }
 
-  escape = try first_escape(line[at..])
+  escape = try first_escape(line[at..], width)
+  end = at + escape.size
+  if line[at] == '\\'
+      and begins_name(line[..at], line[at..end].trim_start_chars(backslash), line[end..]) {
+    return none
+  }
+
   if line[at] != '%' { return escape }
 
-  // The percent sign may be written as %25 itself.
-  end = at + escape.size
+  // As in LIKE '%81.2.69.142%', where the percent sign may be written as %25 itself.
   for start in max(at + 1, end - 4)..end by 2 {
     if begins_original(line[..at], line[start..]) {
       return if start > at + 1 { Escape { meaning: :byte('%'), size: start - at } } else { none }
@@ -86,6 +124,22 @@ fn likely_escape_at(line: [u8], at: Int) -> Escape? {
   }
 
   escape
+}
+
+// Whether what follows a backslash is the start of a name. `code` is what an escape would take.
+fn begins_name(before_backslash: [u8], code: [u8], rest: [u8]) -> Bool {
+  match code {
+    // These are rare, so they're believed only where no name could go on, unlike in CORP\b.jones.
+    ['a' | 'b' | 'e' | 'f' | 'v'] => rest is not [] | [' ' | '\\' | '"' | '\r' | '\n', ..]
+    ['n' | 'r' | 't'] => {
+      rest is ['a'..='z' | '0'..='9', ..] and home_text.ends_with_domain_folder(before_backslash)
+    }
+
+    // The bytes of a character come in runs, unlike CORP\204512.
+    ['2' | '3', _, _] =>
+      not rest.starts_with(`\`) and before_backslash is not [.., '\\', '2' | '3', _, _]
+    else => false
+  }
 }
 
 // Whether the hex digits that start `text` belong to an original, and not to the sign before them.
@@ -122,8 +176,7 @@ pub fn decode(line: [u8]) -> Decoded {
     result.text == line and every at in 0..=line.size { result.line_position(at) == at }
   }
 
-  has_plain_backslashes = not every_backslash_escapes(line)
-  var decoded = Decoded { text: [], anchors: [] }, at = 0
+  var decoded = Decoded { text: [], anchors: [] }, at = 0, stretch = Stretch { end: 0, width: none }
   loop {
     invariant decoded.text.size <= at
     invariant every anchor in decoded.anchors { anchor.1 - anchor.0 <= at - decoded.text.size }
@@ -136,8 +189,9 @@ pub fn decode(line: [u8]) -> Decoded {
     at += plain_size
     if at == line.size { return decoded }
 
-    is_plain = has_plain_backslashes and line[at] == '\\'
-    if not is_plain and likely_escape_at(line, at) is some(escape) {
+    if line[at] == '\\' and at >= stretch.end { stretch = stretch_from(line, at) }
+    is_plain = line[at] == '\\' and stretch.width is none
+    if not is_plain and likely_escape_at(line, at, stretch.width else 1) is some(escape) {
       match escape.meaning {
         :byte(byte) => decoded.text.push(byte)
         :char(char) => decoded.text.extend("{char}")
@@ -152,11 +206,36 @@ pub fn decode(line: [u8]) -> Decoded {
   }
 }
 
+// Up to the next double quote, all backslashes are read alike. With no width, they aren't escapes.
+data Stretch { end: Int, width: Width? }
+
+// `start` is the stretch's first backslash.
+fn stretch_from(line: [u8], start: Int) -> Stretch {
+  end = start + (line[start..].find('"') else line.size - start - 1) + 1
+
+  // An escaped quote may have opened a string inside another.
+  before_quote = line[..line[..start].find_last('"') else 0]
+  var width: Width = if before_quote.ends_with(`\\\`) {
+    4
+  } else if before_quote.ends_with(`\`) {
+    2
+  } else {
+    1
+  }
+
+  while not every_backslash_escapes(line[..end], start, width) {
+    if width == 1 { return Stretch { end, width: none } }
+    width /= 2
+  }
+
+  Stretch { end, width }
+}
+
 // In C:\Users\tom, the \U isn't an escape, which shows that the \t isn't one either.
-fn every_backslash_escapes(line: [u8]) -> Bool {
-  var at = 0
+fn every_backslash_escapes(line: [u8], start: Int, width: Width) -> Bool {
+  var at = start
   while line[at..].find('\\') is some(distance) {
-    escape = first_escape(line[at + distance..]) else return false
+    escape = likely_escape_at(line, at + distance, width) else return false
     at += distance + escape.size
   }
 

@@ -80,5 +80,9 @@ test "what only looks like an escape" {
   tom = hidden("/home/tom").trim_prefix("/home/")
   expect hidden(`c:\users\tom\mail\tom@localhost`)
     == `c:\users\` + tom + `\mail\` + tom + "@localhost"
+  for name in ["bob", "b.jones", "e12345", "204512"] {
+    expect hidden(`CORP\` + name + "@acme.com") == `CORP\` + hidden(name + "@acme.com")
+  }
+
   expect hidden("fe80::1%41") == hidden("fe80::1") + "%41"
 }

@@ -74,15 +74,27 @@ pub fn name_end(line: [u8], home: Home) -> Int {
 // A Linux machine in a Windows domain has /home/CORP/alice or /home/CORP\alice. Given the first
 // name, this returns where the second would be.
 pub fn home_in_domain(line: [u8], home: Home, end: Int) -> Home? {
-  name = line[home.start..end]
-  is_domain =
-    not home.is_windows and name.size > 1 and name[0].is_letter() and name.upper_ascii() == name
   start = line.skip(end, separators)
-  if is_domain and start > end and parent_at(line, start - 1) is none {
+  if not home.is_windows
+      and is_domain(line[home.start..end])
+      and start > end
+      and parent_at(line, start - 1) is none {
     Home { ..home, start }
   } else {
     none
   }
+}
+
+// Whether the text ends as /home/CORP does. Its slashes may be escaped.
+pub fn ends_with_domain_folder(text: [u8]) -> Bool {
+  slash = text.find_last_where(byte => separators.has(byte)) else return false
+  text[..slash].trim_end_chars(separators).ends_with("/home")
+    and is_domain(text[slash + 1..])
+    and name_text.username_end(text, slash + 1, in_prose: false) == text.size
+}
+
+fn is_domain(name: [u8]) -> Bool {
+  name.size > 1 and name[0].is_letter() and name.upper_ascii() == name
 }
 
 // In C:\Users\john smith\Desktop, the next separator shows where the name ends.
