@@ -70,6 +70,22 @@ test "a backslash after a domain's folder isn't an escape" {
   expect hidden(`/home/CORP\` + name).replace(`\`, "/") == hidden("/home/CORP/" + name)
 }
 
+test "a terminal's codes don't keep an original from being found" {
+  template = each(
+    "^[01;31m^[KUSER^[m^[K@LABEL.com",  // As from grep --color=always alice.
+    "USER@^[31mLABEL^[0m.com /home/^[38:5:1mUSER^(B^[m/x",
+    `^[34mC:\Users\USER^[0m\x`,
+    "50^[2K^[1GUSER@LABEL.com^[?25hIP",
+  ).replace("^", "\u{1b}")
+  expect hidden(
+    template.replace("USER", "alice").replace("LABEL", "acme").replace("IP", "2001:db8::1")
+  )
+    == template
+      .replace("USER", "cora.stanton")
+      .replace("LABEL", "harborbay")
+      .replace("IP", hidden("2001:db8::1"))
+}
+
 test "a percent sign doesn't swallow the start of an original" {
   before = each("LIKE '%", "q=%", "q=%25", "q=%2525")
   original = each("81.2.69.142", "20.1.2.3", "192.168.1.1", "2001:db8::1", "david@acme.com")
