@@ -85,3 +85,19 @@ test "a line is hidden alike however it's escaped" (items: Items, layers: Layers
     expect not restored.bytes.contains(stand_in)
   }
 }
+
+table Color | code: Str {
+  grep      | "\u{1b}[01;31m\u{1b}[K"
+  reset     | "\u{1b}[m"
+  tput      | "\u{1b}(B\u{1b}[m"
+  indexed   | "\u{1b}[38:5:1m"
+}
+
+test "a line is hidden alike wherever its color changes" (original: Original, color: Color) {
+  line = "from {original.text} ok"
+  for at in 0..=line.size {
+    before = line.bytes[..at].utf8() else continue
+    (start, rest) = hidden(before + color.code + line[at..]).cut_text(color.code)
+    expect rest is some(end) and start + end == hidden(line)
+  }
+}
