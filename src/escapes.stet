@@ -5,7 +5,8 @@ import ./home_text
 
 pub const starters = ascii_set("%\\#\u{1b}")
 const backslash = ascii_set("\\")
-const color_parameters = ascii_set("0123456789;")
+const color_parameters = ascii_set("0123456789;:")
+const other_parameters = ascii_set("0123456789;?")
 const escape_byte: u8 = 0x1b
 
 // These are the escapes with a fixed spelling, after a backslash and without one.
@@ -35,10 +36,11 @@ const without_backslash: List<(Text, u8)> = [
 // How many backslashes may begin an escape. They double each time that a string is put in another.
 type Width = Int where 1 <= it <= 4
 
-pub type Meaning = byte(u8) | char(Char)
+// A color takes no room, so `grep --color` can put one in the middle of an original.
+pub type Meaning = byte(u8) | char(Char) | color
 pub data Escape { meaning: Meaning, size: Int }
 
-// Reads the escape that `text` starts with. A color code counts as one escape.
+// Reads the escape that `text` starts with. A terminal's code counts as one escape.
 pub fn first_escape(text: [u8], width: Width = 1) -> Escape? {
   claim if result is some(escape) {
     escape.size >= if escape.meaning is :char(_) { 4 } else { 1 }
@@ -46,12 +48,46 @@ pub fn first_escape(text: [u8], width: Width = 1) -> Escape? {
 
   escape = try simple_escape(text, width)
   if escape.meaning is :byte(escapes.escape_byte) | :char('\u{1b}')
-      and text.get(escape.size) == '[' {
-    end = text.skip(escape.size + 1, color_parameters)
-    if text.get(end) is some('m' | 'K') { return Escape { ..escape, size: end + 1 } }
+      and terminal_code(text[escape.size..]) is some(code) {
+    return Escape { ..code, size: escape.size + code.size }
   }
 
   escape
+}
+
+// Reads what follows the escape byte.
+fn terminal_code(text: [u8]) -> Escape? {
+  claim if result is some(code) { code.size > 0 }
+
+  // tput and grep write these beside their colors.
+  if text.starts_with("(B") or text.starts_with("[K") { return Escape { meaning: :color, size: 2 } }
+  if not text.starts_with("[") { return none }
+
+  color_end = text.skip(1, color_parameters)
+  if text.get(color_end) == 'm' { return Escape { meaning: :color, size: color_end + 1 } }
+
+  end = text.skip(1, other_parameters)
+  if (try text.get(end)).is_letter() {
+    Escape { meaning: :byte(escape_byte), size: end + 1 }
+  } else {
+    none
+  }
+}
+
+// Returns the color codes that an original is spelled with, one after another.
+pub fn colors_in(spelling: [u8]) -> List<u8> {
+  var colors = List<u8>(), at = 0
+  while spelling[at..].find_in(starters) is some(distance) {
+    at += distance
+    if first_escape(spelling[at..], 4) is some(escape) and escape.meaning is :color {
+      colors.extend(spelling[at..at + escape.size])
+      at += escape.size
+    } else {
+      at += 1
+    }
+  }
+
+  colors
 }
 
 fn simple_escape(text: [u8], width: Width) -> Escape? {
@@ -131,9 +167,6 @@ fn begins_name(before_backslash: [u8], code: [u8], rest: [u8]) -> Bool {
   match code {
     // These are rare, so they're believed only where no name could go on, unlike in CORP\b.jones.
     ['a' | 'b' | 'e' | 'f' | 'v'] => rest is not [] | [' ' | '\\' | '"' | '\r' | '\n', ..]
-    ['n' | 'r' | 't'] => {
-      rest is ['a'..='z' | '0'..='9', ..] and home_text.ends_with_domain_folder(before_backslash)
-    }
 
     // The bytes of a character come in runs, unlike CORP\204512.
     ['2' | '3', _, _] =>
@@ -190,11 +223,13 @@ pub fn decode(line: [u8]) -> Decoded {
     if at == line.size { return decoded }
 
     if line[at] == '\\' and at >= stretch.end { stretch = stretch_from(line, at) }
-    is_plain = line[at] == '\\' and stretch.width is none
+    is_plain = line[at] == '\\'
+      and (stretch.width is none or parts_domain_from_user(decoded.text, line[at..]))
     if not is_plain and likely_escape_at(line, at, stretch.width else 1) is some(escape) {
       match escape.meaning {
         :byte(byte) => decoded.text.push(byte)
         :char(char) => decoded.text.extend("{char}")
+        :color => {}
       }
 
       at += escape.size
@@ -204,6 +239,13 @@ pub fn decode(line: [u8]) -> Decoded {
       at += 1
     }
   }
+}
+
+// The \t of /home/CORP\tom isn't a tab, even among escapes.
+fn parts_domain_from_user(decoded_before: [u8], text: [u8]) -> Bool {
+  text[text.first_items(4).skip(0, backslash)..] is ['n' | 'r' | 't', next, ..]
+    and next is 'a'..='z' | '0'..='9' | '.' | '_' | '-' | escapes.escape_byte
+    and home_text.ends_with_domain_folder(decoded_before)
 }
 
 // Up to the next double quote, all backslashes are read alike. With no width, they aren't escapes.

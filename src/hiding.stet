@@ -53,13 +53,17 @@ fn hide_line(edit mapping: Mapping, line: [u8], edit out: List<u8>) {
     proof escapes.keeps_order(decoded, find.start, find.end)
     out.extend(line[copied..start])
     match find.what {
-      :name(kind) => out.extend(mapping.name_stand_in(kind, decoded.text[find.start..find.end]))
+      :name(kind) => {
+        out.extend(mapping.name_stand_in(kind, decoded.text[find.start..find.end]))
+        out.extend(escapes.colors_in(line[start..end]))
+      }
       :address(original) => {
         address = mapping.address_stand_in(original)
         if address == original {
           out.extend(line[start..end])  // It keeps its spelling too.
         } else {
           out.extend(address_text.write(address, line[end..]))
+          out.extend(escapes.colors_in(line[start..end]))
         }
       }
     }
@@ -87,7 +91,9 @@ spec fn hidden_line(mapping: Mapping, line: [u8]) -> [u8]? {
     + (try line.slice(end_of(decoded, finds), line.size))
 }
 
-// This is optional only so that a proof needn't show that it returns.
+// These two are optional only so that a proof needn't show that they return.
+fn colors_in(spelling: [u8]) -> List<u8>? { escapes.colors_in(spelling) }
+
 fn search(line: [u8]) -> (Decoded, List<Find>)? {
   decoded = escapes.decode(line)
   finds = finder.find_all(decoded.text)
@@ -109,12 +115,12 @@ spec fn written_for(mapping: Mapping, line: [u8], decoded: Decoded, find: Find) 
   match find.what {
     :name(kind) => {
       original = try decoded.text.slice(find.start, find.end)
-      try mapping.names(kind).stand_ins.get(original)
+      (try mapping.names(kind).stand_ins.get(original)) + (try colors_in(spelling))
     }
     :address(original) => {
       stand_in = try mapping.addresses.get(original)
       if stand_in == original { return spelling }
-      address_text.write(stand_in, try line.slice(end, line.size)).bytes
+      address_text.write(stand_in, try line.slice(end, line.size)).bytes + (try colors_in(spelling))
     }
   }
 }

@@ -3,6 +3,7 @@ import unicode
 import ./name_text
 
 const separators = ascii_set("/\\")
+const domain_characters = ascii_set_where(c => c is 'A'..='Z' | '0'..='9' | '-' | '_' | '.')
 const digits = ascii_set("0123456789")
 
 // None of these is in the name of a Windows profile.
@@ -85,12 +86,12 @@ pub fn home_in_domain(line: [u8], home: Home, end: Int) -> Home? {
   }
 }
 
-// Whether the text ends as /home/CORP does. Its slashes may be escaped.
+// Whether the text ends as /home/CORP does, apart from backslashes.
 pub fn ends_with_domain_folder(text: [u8]) -> Bool {
-  slash = text.find_last_where(byte => separators.has(byte)) else return false
-  text[..slash].trim_end_chars(separators).ends_with("/home")
-    and is_domain(text[slash + 1..])
-    and name_text.username_end(text, slash + 1, in_prose: false) == text.size
+  end = text.trim_end_chars(`\`).size
+  start =
+    1 + (text[..end].find_last_where(byte => not domain_characters.has(byte)) else return false)
+  text[..start].ends_with("/home/") and is_domain(text[start..end])
 }
 
 fn is_domain(name: [u8]) -> Bool {

@@ -55,7 +55,13 @@ test "a log comes back as it was" {
 
 test "a username comes back even if its stand-in runs into what's before it" {
   before = each("127.0.0.1", "::1", "2001:db8::1", "1.3.6.1.4.1", "bob@acme.com", "bob@db.acme")
-  email = each("_alice@acme.com", "张三@acme.com", "张三+news@acme.com", "张三.%40acme.com")
+  email = each(
+    "_alice@acme.com",
+    "张三@acme.com",
+    "张三+news@acme.com",
+    "张三.%40acme.com",
+    "_bob\u{1b}[m@acme.com",
+  )
   expect_round_trip(before + email)
 }
 
