@@ -60,6 +60,22 @@ test "email addresses" {
     """)
 }
 
+test "email addresses with signs in their usernames" {
+  expect_finds("""
+    «smith»&«jones»@«acme».com «alice»$@«acme».com «al»***@«acme».com «alice»%«globex.com»@«relay».org
+    «alice_acme.com»#«EXT»#@«globex».«onmicrosoft».com "«Smith, John»"@«acme».com
+    q=a+b&email=«alice»@«acme».com ***@«acme».«shop» <redacted>@«acme».«shop»
+    N'«alice»@«acme».com' E'«alice»@«acme».com' «N'Diaye»@«acme».com /home/«N'diaye»/x
+    """)
+}
+
+test "email addresses whose domains seem to end early" {
+  expect_finds("""
+    «alice»@«abc中文».com «alice»@«mail».«abc中文».com «alice»@«ip-10».«0».«0».«1».«acme».com
+    «alice»@«db».«acme»登录 «alice»@«db».«acme»-«10.0.0.1»
+    """)
+}
+
 test "email addresses beside IP addresses" {
   expect_finds("""
     «alice»@«10.0.0.1» «alice»@[«10.0.0.1»] «alice»@[IPv6:«2001:db8::1»] «alice»@«2001:db8::1»
