@@ -290,3 +290,26 @@ test "no punctuation right before an address lets it through" (key: SecretKey, b
     expect readings.has(hidden.utf8_lossy())
   }
 }
+
+// The signs that mail allows and that logs don't use between their fields, and some scripts.
+const username_pieces: List<Text> = [
+  "zq", "é", "7", "zq.zq", "-", "_", "+", "!", "#", "$", "%", "&", "*",
+]
+
+const label_pieces: List<Text> = ["zq", "é", "7", "-zq", "中文", "-10.0.0.1", ".zqy"]
+
+test "nothing of an email address is left but its signs and its ending" (
+  username_picks: List<u8>,
+  label_picks: List<u8>,
+) {
+  (name, domain) = (spelled(username_picks, username_pieces), spelled(label_picks, label_pieces))
+  email = "zq{name}@zqx{domain}.{each("com", "de", "shop")}"
+  var mapping = Mapping.new([7; 16]), restorer = Restorer.new()
+  hidden = hiding.hide(edit mapping, "to <{email}>")
+  expect not ["zq", "é", "中", "10.0.0.1", "shop"].any(piece => hidden.contains(piece))
+  expect restorer.restore(mapping, hidden).utf8_lossy() == "to <{email}>"
+}
+
+fn spelled(picks: [u8], pieces: [Text]) -> Text {
+  picks.map(pick => pieces[Int(pick) % pieces.size]).join("")
+}
