@@ -38,7 +38,7 @@
 - Names that differ only in their capitals get stand-ins that differ only in theirs, or by a number
   once those run out.
 - Each part of alice+news, and each part of a domain, is replaced by itself. So mail.acme.com stays
-  under acme.com.
+  under acme.com. Any of ! # $ % & * parts an email's username as + does.
 - An email's domain needs a dot, unless it's localhost or an IP address. A domain with no username,
   as in ***@acme.com, is replaced too.
 - A home folder is the name after /home/, /home2/, /Users/, \Users\ or \Documents and Settings\, or

@@ -78,7 +78,7 @@ fn Finder.take_email(edit self) -> Bool {
     return @take_email_of(Span { start: @at + 1, end: end - 1 }, end)
   }
 
-  end = name_text.username_end(@line, @at, in_prose: true)
+  end = name_text.username_end(@line, @at, in_email: true)
   @no_email_before = end
   end > @at and @take_email_of(Span { start: @at, end }, end)
 }
@@ -91,13 +91,13 @@ fn Finder.take_email_of(edit self, username: Span, sign: Int) -> Bool {
 
   found = name_text.domain_at(@line, sign + 1)
   if found?.has_public_ending != true and is_address_at(@line, sign + 1) {
-    @add_username(username)
+    @add_username(username, name_text.email_separators)
     @at = sign + 1
     return true
   }
 
   domain = found else return false
-  @add_username(username)
+  @add_username(username, name_text.email_separators)
   @add_domain(domain)
   true
 }
@@ -109,7 +109,9 @@ fn Finder.take_lone_domain(edit self) -> Bool {
 
   if @line[@at] != '@' { return false }
   domain = name_text.domain_at(@line, @at + 1) else return false
-  if not domain.has_public_ending and not is_alphanumeric_at(@line, @at - 1) { return false }
+  follows_name =
+    is_alphanumeric_at(@line, @at - 1) or @line.get(@at - 1) is some('*' | '>' | ']' | '}')
+  if not domain.has_public_ending and not follows_name { return false }
   @add_domain(domain)
   true
 }
@@ -132,16 +134,16 @@ fn Finder.take_home_name(edit self, home: home_text.Home) {
   if @at < @line.size and @take_email() { return }
 
   end = home_text.name_end(@line, home)
-  @add_username(Span { start: home.start, end })
+  @add_username(Span { start: home.start, end }, name_text.tag_separators)
   @at = end
 }
 
-fn Finder.add_username(edit self, username: Span) {
+fn Finder.add_username(edit self, username: Span, separators: AsciiSet) {
   claim if are_in_order(old @finds, username.start) and username.start <= username.end {
     are_in_order(@finds, username.end)
   }
 
-  for part in name_text.username_parts(@line, username) {
+  for part in name_text.username_parts(@line, username, separators) {
     @finds.push(Find { start: part.start, end: part.end, what: :name(:user) })
   }
 }

@@ -21,7 +21,7 @@ pub fn home_at(line: [u8], start: Int) -> Home? {
     // This comes first, since a name goes on through ~1, and would be read again from each one.
     if line.get(start + 1)?.is_letter() != true { return none }
 
-    is_path = line.get(name_text.username_end(line, start + 1, in_prose: false)) == '/'
+    is_path = line.get(name_text.username_end(line, start + 1, in_email: false)) == '/'
     return if is_path { Home { start: start + 1, is_windows: false } } else { none }
   }
 
@@ -67,7 +67,7 @@ fn follows_drive(line: [u8], at: Int) -> Bool {
 pub fn name_end(line: [u8], home: Home) -> Int {
   claim home.start <= result <= max(home.start, line.size)
 
-  word_end = name_text.username_end(line, home.start, in_prose: false)
+  word_end = name_text.username_end(line, home.start, in_email: false)
   if not home.is_windows or word_end == home.start { return word_end }
   profile_end(line, home.start) else capitalized_words_end(line, home.start, word_end)
 }
@@ -115,7 +115,7 @@ fn capitalized_words_end(line: [u8], start: Int, first_word_end: Int) -> Int {
 
   for _ in 1..max_profile_words {
     if line[end - 1] == '.' or line.get(end) != ' ' or not is_capital_at(line, end + 1) { break }
-    next_end = name_text.username_end(line, end + 1, in_prose: false)
+    next_end = name_text.username_end(line, end + 1, in_email: false)
     if line.get(next_end) is some(':' | '@' | '=') { break }  // That word begins something else.
     end = next_end
   }

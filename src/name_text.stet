@@ -24,7 +24,11 @@ const country_sectors: List<Text> = [
   "ac", "co", "com", "edu", "go", "gov", "ne", "net", "or", "org",
 ]
 
-const tag_separators = ascii_set("+=")
+// An email's username may have any of these. Mail allows more, but logs put those between fields.
+const signs = ascii_set("!#$%&*")
+
+pub const tag_separators = ascii_set("+=")
+pub const email_separators = ascii_set("+=!#$%&*")
 
 // Returns the size of the letter or digit here, in any script. A byte that isn't UTF-8 counts as a
 // letter, since it's probably one in an older encoding.
@@ -45,22 +49,27 @@ fn is_wide_at(line: [u8], at: Int) -> Bool {
     and unicode.char_width(char) == 2
 }
 
-// Returns the end of the username that starts here, which is `start` if there's none. With
-// `in_prose`, it also stops where Chinese or Japanese gives way to a Latin letter.
-pub fn username_end(line: [u8], start: Int, in_prose: Bool) -> Int {
+// Returns the end of the username that starts here, which is `start` if there's none. An email's
+// may have signs, and stops where Chinese or Japanese gives way to a Latin letter.
+pub fn username_end(line: [u8], start: Int, in_email: Bool) -> Int {
   claim start <= result <= max(start, line.size)
 
   var at = start, has_tag = false
   while at < line.size {
     if letter_size(line, at) is some(size) {
-      leaves_prose = in_prose
+      leaves_prose = in_email
         and size > 1
         and is_wide_at(line, at)
         and line.get(at + size) is some(next)
         and next.is_letter()
       at += size
       if leaves_prose { break }
-    } else if line[at] == '_' or at > start and joins_username(line, start, at, has_tag) {
+    } else if in_email and at == start + 1 and is_string_prefix(line[start..]) {
+      break
+    } else if in_email and at > start and signs.has(line[at]) {
+      has_tag = false
+      at += 1
+    } else if line[at] == '_' or at > start and joins_username(line, at, has_tag) {
       if line[at] == '+' { has_tag = true }
       at += 1
     } else {
@@ -71,16 +80,20 @@ pub fn username_end(line: [u8], start: Int, in_prose: Bool) -> Int {
   at
 }
 
-fn joins_username(line: [u8], start: Int, at: Int, has_tag: Bool) -> Bool {
+// As in Python's b'alice' or SQL's N'alice', but not N'Diaye.
+fn is_string_prefix(text: [u8]) -> Bool {
+  text is ['b' | 'u' | 'r' | 'f' | 'E', '\'', ..] | ['N', '\'', 'a'..='z' | '0'..='9', ..]
+}
+
+fn joins_username(line: [u8], at: Int, has_tag: Bool) -> Bool {
   match line[at] {
     '-' | '+' => true
     '=' => has_tag  // It's part of bounce+alice=acme.com@lists.org, but not of to=alice@acme.com.
     '~' => line.get(at + 1) is some('1'..='9')  // As in the ALICEJ~1 of Windows.
     '.' => not line[at..].starts_with("...")
     '\'' => {
-      is_string_prefix = at == start + 1 and line[start] is 'b' | 'u'  // As in Python's b'alice'.
       is_possessive = line.get(at + 1) == 's' and not is_alphanumeric_at(line, at + 2)
-      letter_size(line, at + 1) is not none and not is_string_prefix and not is_possessive
+      letter_size(line, at + 1) is not none and not is_possessive
     }
     else => false
   }
@@ -94,18 +107,18 @@ pub fn quoted_username_end(line: [u8], start: Int) -> Int? {
 
   var at = start + 1
   loop {
-    end = username_end(line, at, in_prose: false)
+    end = username_end(line, at, in_email: false)
     if end == at { return none }
-    if line.get(end) != ' ' {
-      return if line.get(end) == '"' { end + 1 } else { none }
-    }
+    if line.get(end) == '"' { return end + 1 }
 
-    at = end + 1
+    space = if line.get(end) == ',' { end + 1 } else { end }
+    if line.get(space) != ' ' { return none }
+    at = space + 1
   }
 }
 
 // Splits alice+news into its parts, so that alice is recognizable whatever tag she adds.
-pub fn username_parts(line: [u8], name: Span) -> List<Span> {
+pub fn username_parts(line: [u8], name: Span, separators: AsciiSet) -> List<Span> {
   claim if name.start <= name.end { are_within(result, name.start, name.end) }
 
   var parts = List<Span>(), start = name.start
@@ -115,7 +128,7 @@ pub fn username_parts(line: [u8], name: Span) -> List<Span> {
     }
 
     rest = line[start..name.end]
-    part = rest[..rest.find_in_or_end(tag_separators)]
+    part = rest[..rest.find_in_or_end(separators)]
     size = part.trim_end_chars(".").size  // A last dot is more likely to end a sentence.
     if size > 0 { parts.push(Span { start, end: start + size }) }
     start += part.size + 1
@@ -133,11 +146,25 @@ pub fn domain_at(line: [u8], start: Int) -> Domain? {
     are_within(domain.labels, start, domain.end) and domain.end <= line.size
   }
 
+  // What follows a domain may run into it, as in acme.com登录 or db.acme-10.0.0.1. But in
+  // mail.abc中文.com, the later dot shows that the domain goes on.
+  short = read_domain(line, start, stops_early: true)
+  if short?.has_public_ending == true { return short }
+
+  long = try read_domain(line, start, stops_early: false)
+  if short is some(domain) and not line[domain.end..long.end].has('.') { domain } else { long }
+}
+
+fn read_domain(line: [u8], start: Int, stops_early: Bool) -> Domain? {
+  claim if result is some(domain) {
+    are_within(domain.labels, start, domain.end) and domain.end <= line.size
+  }
+
   var labels = List<Span>(), at = start
   while letter_size(line, at) is not none {
     invariant are_within(labels, start, at)
 
-    end = label_end(line, at)
+    end = label_end(line, at, stops_early)
     labels.push(Span { start: at, end })
     if line.get(end) != '.' { break }
     at = end + 1
@@ -164,16 +191,17 @@ pub fn domain_at(line: [u8], start: Int) -> Domain? {
   Domain { labels, has_public_ending, end: last.end }
 }
 
-fn label_end(line: [u8], start: Int) -> Int {
+fn label_end(line: [u8], start: Int, stops_early: Bool) -> Int {
   claim start <= result <= max(start, line.size)
 
   var at = start, end = start
   while at < line.size {
     if letter_size(line, at) is some(size) {
-      if at > start and line[at - 1].is_letter() and is_wide_at(line, at) { break }
+      if stops_early and at > start and line[at - 1].is_letter() and is_wide_at(line, at) { break }
       at += size
       end = at
-    } else if line[at] is '-' | '_' and address_text.ipv4_at(line, at + 1) is none {
+    } else if line[at] is '-' | '_'
+        and (not stops_early or address_text.ipv4_at(line, at + 1) is none) {
       at += 1
     } else {
       break

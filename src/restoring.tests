@@ -57,6 +57,7 @@ test "a username comes back even if its stand-in runs into what's before it" {
   before = each("127.0.0.1", "::1", "2001:db8::1", "1.3.6.1.4.1", "bob@acme.com", "bob@db.acme")
   email = each(
     "_alice@acme.com",
+    "_alice$@acme.com",
     "张三@acme.com",
     "张三+news@acme.com",
     "张三.%40acme.com",
