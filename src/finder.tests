@@ -115,6 +115,18 @@ test "usernames that other systems have dressed up" {
   expect_finds(`C:\Users\«ALICEJ~1»\x C:\Users\«ALICEJ~1» /home/«CORP»/home/«bob»`)
 }
 
+test "other ways to write a home folder" {
+  expect_finds("~«élise»/x ~«张三»/x ~«_svc»/x /home/./«alice» /home/.ecryptfs/«alice»/.Private")
+  expect_finds(`C:\DOCUME~1\«alice»\x \\files\Home\«alice»\x /Home/Index`)
+}
+
+test "a Windows profile's name doesn't run on to a later slash" {
+  expect_finds(`C:\Users\«alice» from «81.2.69.142»/24`)
+  expect_finds(`cd C:\Users\«alice» && ./run`)
+  expect_finds(`'C:\Users\«alice»' not in a/b (C:\Users\«alice») read/write`)
+  expect_finds(`C:\Users\«Smith & Jones»\x C:\Users\«john q. public»/x C:\Users\«bob's pc 2»\x`)
+}
+
 test "what only looks like a home folder" {
   expect_finds("""
     /api/users/17 /homepage/x /home /home/ /Userspace/x ~/bin ~5/s ~later /home/*/x ~
