@@ -14,6 +14,8 @@ table User | text: Str {
   dotted   | "alice.b"
   nancy    | "nancy"
   accented | "zoë"
+  foreign  | "émile"
+  service  | "_svc"
   hex      | "face"
   invented | "cora.stanton"
 }
@@ -312,4 +314,29 @@ test "nothing of an email address is left but its signs and its ending" (
 
 fn spelled(picks: [u8], pieces: [Text]) -> Text {
   picks.map(pick => pieces[Int(pick) % pieces.size]).join("")
+}
+
+table Parent | path: Str {
+  linux      | "/home/"
+  dotted     | "/home/./"
+  encrypted  | "/home/.ecryptfs/"
+  mac        | "/Users/"
+  windows    | `C:\Users\`
+  forward    | "C:/Users/"
+  short      | `C:\DOCUME~1\`
+  share      | `\\files\Home\`
+}
+
+test "what follows a path is hidden as it is by itself" (
+  key: SecretKey,
+  parent: Parent,
+  user: User,
+  address: u32,
+) {
+  (open, close) = each(("", " from"), ("'", "'"), ("(", ")"))
+  rest = each(" {ipv4(address).text}/24", " ./run", ` ..\run`)
+  var mapping = Mapping.new(key)
+  hidden = hiding.hide(edit mapping, "{open}{parent.path}{user.text}{close}{rest}")
+  name = hiding.hide(edit mapping, "{user.text}@localhost").cut('@').0
+  expect hidden == concat([open, parent.path, name, close, hiding.hide(edit mapping, rest)])
 }
