@@ -41,9 +41,9 @@
   under acme.com. Any of ! # $ % & * parts an email's username as + does.
 - An email's domain needs a dot, unless it's localhost or an IP address. A domain with no username,
   as in ***@acme.com, is replaced too.
-- A home folder is the name after /home/, /home2/, /Users/, \Users\ or \Documents and Settings\, or
-  in ~alice/. On Windows it may have up to four words. After a name in capitals, as in
-  /home/CORP/alice, the next name is replaced too.
+- A home folder is the name after /home/, /home2/, /home/.ecryptfs/, /Users/, \Users\, \Home\,
+  \Documents and Settings\ or \DOCUME~1\, or in ~alice/. On Windows it may have up to four words,
+  but no address. After a name in capitals, as in /home/CORP/alice, the next name is replaced too.
 - A color code takes no room, as on a terminal. One inside an original is printed after its stand-in.
 - A % and two hex digits aren't an escape if they begin an address, or a name at the start of a
   value, as in LIKE '%david@acme.com%'. But %208.8.8.8 is a space and 8.8.8.8, unless it follows a '.

@@ -116,7 +116,9 @@ test "usernames that other systems have dressed up" {
 }
 
 test "other ways to write a home folder" {
-  expect_finds("~«élise»/x ~«张三»/x ~«_svc»/x /home/./«alice» /home/.ecryptfs/«alice»/.Private")
+  expect_finds(
+    "~«élise»/x ~«张三»/x ~«_svc»/x /home/./«alice» /home/./home/«bob» /home/.ecryptfs/«alice»/.Private"
+  )
   expect_finds(`C:\DOCUME~1\«alice»\x \\files\Home\«alice»\x /Home/Index`)
 }
 

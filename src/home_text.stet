@@ -1,10 +1,14 @@
 // Reads the paths of home folders in the middle of a line.
 import unicode
+import ./address_text
 import ./name_text
 
 const separators = ascii_set("/\\")
 const domain_characters = ascii_set_where(c => c is 'A'..='Z' | '0'..='9' | '-' | '_' | '.')
 const digits = ascii_set("0123456789")
+
+// These may come between /home/ and the username.
+const passed_folders: List<Text> = ["./", ".ecryptfs/"]
 
 // None of these is in the name of a Windows profile.
 const profile_enders = ascii_set("/\\\"<>|:;=,+*?[]@\t\r\n")
@@ -19,9 +23,10 @@ pub fn home_at(line: [u8], start: Int) -> Home? {
 
   if line[start] == '~' {
     // This comes first, since a name goes on through ~1, and would be read again from each one.
-    if line.get(start + 1)?.is_letter() != true { return none }
+    if line.get(start + 1) is none | some('0'..='9') { return none }
 
-    is_path = line.get(name_text.username_end(line, start + 1, in_email: false)) == '/'
+    end = name_text.username_end(line, start + 1, in_email: false)
+    is_path = end > start + 1 and line.get(end) == '/'
     return if is_path { Home { start: start + 1, is_windows: false } } else { none }
   }
 
@@ -40,7 +45,7 @@ fn parent_at(line: [u8], start: Int) -> Home? {
 
   rest = line[start + 1..]
   is_windows = line[start] == '\\' or follows_drive(line, start)
-  size = if rest.starts_with("home") {
+  size = if rest.starts_with("home") or is_windows and rest.starts_with_no_case_ascii("home") {
     rest.skip("home".size, digits)  // Some hosts have a /home2.
   } else if rest.starts_with("Users") {
     "Users".size
@@ -50,12 +55,17 @@ fn parent_at(line: [u8], start: Int) -> Home? {
     "users".size
   } else if rest.starts_with_no_case_ascii("Documents and Settings") {
     "Documents and Settings".size
+  } else if rest.starts_with_no_case_ascii("DOCUME~1") {
+    "DOCUME~1".size
   } else {
     return none
   }
 
   end = line.skip(start + 1 + size, separators)
-  if end > start + 1 + size { Home { start: end, is_windows } } else { none }
+  if end == start + 1 + size { return none }
+
+  passed = passed_folders.first_where(folder => line[end..].starts_with(folder))?.size else 0
+  Home { start: end + passed, is_windows }
 }
 
 // As in C:/Users, or /mnt/c/Users.
@@ -101,11 +111,18 @@ fn is_domain(name: [u8]) -> Bool {
 // In C:\Users\john smith\Desktop, the next separator shows where the name ends.
 fn profile_end(line: [u8], start: Int) -> Int? {
   size = try line[start..].find_in(profile_enders)
-  name = line[start..start + size]
-  is_name = separators.has(line[start + size])
-    and not name.ends_with(" ")
+  end = start + size
+  if separators.has(line[end]) and is_profile_name(line[start..end]) { end } else { none }
+}
+
+// The separator may belong to something later, as in C:\Users\alice from 10.0.0.1/24.
+fn is_profile_name(name: [u8]) -> Bool {
+  first_word = name.cut(' ').0
+  ends_path = first_word.ends_with("'") or first_word.ends_with(")") and not first_word.has('(')
+  not ends_path
+    and name is not [.., ' ' | '.']
     and name.words().count() <= max_profile_words
-  if is_name { start + size } else { none }
+    and name[first_word.size..].words().all(word => address_text.ipv4_at(word, 0) is none)
 }
 
 // In "C:\Users\John Smith is full", only the capitals do.
