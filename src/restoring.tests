@@ -66,6 +66,10 @@ test "a username comes back even if its stand-in runs into what's before it" {
   expect_round_trip(before + email)
 }
 
+test "an address that starts with :: doesn't run into the stand-in before it" {
+  expect_round_trip("/home/张::2:3:4:5:6:7:8")
+}
+
 test "a subnet is translated to the one that its stand-in came from" (
   key: addresses.SecretKey,
   originals: List<Addr>,
