@@ -70,6 +70,21 @@ test "an address that starts with :: doesn't run into the stand-in before it" {
   expect_round_trip("/home/张::2:3:4:5:6:7:8")
 }
 
+test "any address that needs no gap before it comes back" (
+  key: addresses.SecretKey,
+  groups: [u16; 7],
+  count: u8,
+) {
+  before = each("/home/张", "bob@db.acmé", "/home/a-")
+  after = each("", ":54321", " ok")
+  text = "::" + groups[..1 + Int(count) % 7].map(group => Int(group).hex(1)).join(":")
+  var mapping = Mapping.new(key), restorer = Restorer.new()
+  hidden = hiding.hide(edit mapping, before + text + after)
+  reply = restorer.restore(mapping, hidden).utf8_lossy()
+  expect reply.strip_prefix(before)?.strip_suffix(after) is some(address)
+    and addr.parse(address) == addr.parse(text)
+}
+
 test "a subnet is translated to the one that its stand-in came from" (
   key: addresses.SecretKey,
   originals: List<Addr>,
