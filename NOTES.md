@@ -8,9 +8,6 @@
 - **May a stand-in show what kind of address it is?** It does, to stay believable. The price is that
   an address keeps its leading bits for as long as they match a special network's, and one more. So
   11.x.x.x stays in 11.0.0.0/8, beside the private 10.0.0.0/8.
-- **Does rule 6 cover an IPv6 address that starts with :: and has no gap before it,** as in
-  /home/张::1:2:3:4:5:6? Its stand-in may start with a 0, which runs into the one before, and
-  `restore` leaves both. No such address is in use: ::1 and ::ffff:10.0.0.1 come back.
 - **Does a mapping file that has lost its end have to be noticed?** It looks just like an older
   copy, or one that a crash tore, so it's accepted, and the stand-ins that it lost aren't translated.
   Noticing that would take a record outside the file.
@@ -55,7 +52,8 @@
 - `restore` translates only the stand-ins that were given out, and subnets that hold one. It does so
   wherever they stand, and in any capitals. A username has to start a word, unless it's an email's
   and its word could be the end of an address or a domain, as in ::1ida.holt@harborbay.com.
-- `restore` writes an address in its standard form, and a name without escapes.
+- `restore` writes an address in its standard form, and a name without escapes. Both commands write
+  an IPv6 address whose first group is 0 with :: first.
 - `hide` refuses a mapping file whose mode gives its group or others any right, even if that
   happens during a run. So it can't keep one on a disk without modes. `restore` warns and goes on.
 - A mapping file that's damaged, empty or of another kind is refused and left as it is. That

@@ -93,13 +93,14 @@ fn is_numbers_before_ipv6(line: [u8], start: Int) -> Bool {
 // Writes the address so that it reads back the same when `rest` follows it.
 pub fn write(address: Addr, rest: [u8]) -> Text {
   text = "{address}"
+  :v6(high, low) = address else return text
 
   // Java prints a port after all eight groups. After a shortened address, it would be one more.
   is_before_group = rest.starts_with(":") and 1 < rest.skip(1, hex_digits) <= 5
-  if address is :v6(high, low) and is_before_group and not text.has('.') {
-    bytes = concat([high.be_bytes(), low.be_bytes()])
-    return List.filled_by(8, group => Int(bytes.load_be16(group * 2)).hex(1)).join(":")
-  }
+  if text.has('.') or not (is_before_group or text.starts_with("0:")) { return text }
 
-  text
+  // An address that starts with :: needs no gap before it, so a 0 there could run into a stand-in.
+  bytes = concat([high.be_bytes(), low.be_bytes()])
+  groups = List.filled_by(8, group => Int(bytes.load_be16(group * 2)).hex(1))
+  if groups[0] == "0" { "::" + groups[1..].join(":") } else { groups.join(":") }
 }
