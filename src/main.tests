@@ -312,6 +312,26 @@ test "a run stops if its mapping file is replaced" with scenarios {
   })
 }
 
+test "a run stops if its mapping file is moved, and puts nothing in its place" with scenarios {
+  with_tool(() => {
+    process = start_command("hide -m map")
+    process.type_text(log)
+    expect becomes_true(1s, () => process.stdout() == hidden_log)
+    main_host().run_function(() => io.rename("map", "moved"))
+    process.type_text(log)
+    expect process.wait_for_exit(1s) == 1 and process.stdout() == hidden_log
+    expect read_file("map") is none
+  })
+}
+
+test "a link to a mapping file that isn't there is refused, and makes no file" with scenarios {
+  with_tool(() => {
+    main_host().run_function(() => file_details.make_symlink("away", "link"))
+    expect run_command("hide -m link log").exit_code == 1
+    expect read_file("away") is none
+  })
+}
+
 test "a run stops if its mapping file loses a line meanwhile" with scenarios {
   (command, input, output) = each(("hide", log, hidden_log), ("restore", hidden_log, log))
   with_tool(() => {
