@@ -35,7 +35,7 @@ pub fn create_if_missing(path: Path) -> Bool {
 pub type Writer { path: Path, contents: Contents, bookmark: io.Bookmark? }
 
 pub fn Writer.open(take path: Path) -> Writer {
-  turn = io.open_appender(path)
+  turn = take_turn(path, none)
   contents = Contents.read(turn.file.read_all())
   if not is_private(turn.file) { fail NotPrivate {} }
   Writer { path, contents, bookmark: turn.into_bookmark() }
@@ -65,7 +65,7 @@ pub fn Writer.hide(edit self, text: [u8]) -> List<u8> {
     after io.Appender.add returned _ { io.Appender.sync returned _ }
   }
 
-  var turn = io.open_appender(@path, @bookmark.take())
+  var turn = take_turn(@path, @bookmark.take())
   if turn.change is :other {
     known = turn.file.read_exact(0, @contents.size) else fail Replaced {}
     if crc.crc32(0, known) != @contents.checksum { fail Replaced {} }
@@ -88,6 +88,12 @@ pub fn Writer.hide(edit self, text: [u8]) -> List<u8> {
 
   @bookmark = turn.into_bookmark()
   hidden
+}
+
+fn take_turn(path: Path, take bookmark: io.Bookmark?) -> io.Appender {
+  // This fails if the file is missing, where `open_appender` would make an empty one.
+  _ = io.open(path)
+  io.open_appender(path, bookmark)
 }
 
 fn append(edit turn: io.Appender, edit contents: Contents, lines: [u8]) {
