@@ -101,3 +101,10 @@ test "a line is hidden alike wherever its color changes" (original: Original, co
     expect rest is some(end) and start + end == hidden(line)
   }
 }
+
+test "a color can be the only gap beside an address" (color: Color) {
+  original = each("181.2.69.142", "2001:db8::abcd")
+  (before, after) = (each("", "200", "v", "from"), each("", "200", "ok"))
+  (start, end) = (before + color.code, color.code + after)
+  expect hidden(start + original + end) == start + hidden(original) + end
+}
