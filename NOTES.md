@@ -41,7 +41,8 @@
 - A home folder is the name after /home/, /home2/, /home/.ecryptfs/, /Users/, \Users\, \Home\,
   \Documents and Settings\ or \DOCUME~1\, or in ~alice/. On Windows it may have up to four words,
   but no address. After a name in capitals, as in /home/CORP/alice, the next name is replaced too.
-- A color code takes no room, as on a terminal. One inside an original is printed after its stand-in.
+- A color code takes no room, as on a terminal, unless an address needs it as a gap. One inside an
+  original is printed after its stand-in.
 - A % and two hex digits aren't an escape if they begin an address, or a name at the start of a
   value, as in LIKE '%david@acme.com%'. But %208.8.8.8 is a space and 8.8.8.8, unless it follows a '.
 - From one double quote to the next, backslashes count as escapes only if all of them can be. After

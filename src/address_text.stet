@@ -7,7 +7,7 @@ const ipv6_characters = ascii_set("0123456789abcdefABCDEF:.")
 pub const letters = ascii_set_where(c => c is 'a'..='z' | 'A'..='Z')
 pub const alphanumeric = ascii_set_where(c => c is 'a'..='z' | 'A'..='Z' | '0'..='9')
 
-const longest_ipv6 = "ffff:ffff:ffff:ffff:ffff:ffff:255.255.255.255".size
+pub const longest_ipv6: Int = "ffff:ffff:ffff:ffff:ffff:ffff:255.255.255.255".size
 
 pub data Found { address: Addr, end: Int }
 

@@ -1,6 +1,7 @@
 // Sees through the escapes of URLs, JSON, syslog and terminals. Without this, alice%40acme.com
 // would be missed, and the n of \nalice@acme.com would be taken for part of her name.
-import ./address_text { alphanumeric }
+import ./address_text { alphanumeric, is_alphanumeric_at, longest_ipv6 }
+import ./finder
 import ./home_text
 
 pub const starters = ascii_set("%\\#\u{1b}")
@@ -229,7 +230,9 @@ pub fn decode(line: [u8]) -> Decoded {
       match escape.meaning {
         :byte(byte) => decoded.text.push(byte)
         :char(char) => decoded.text.extend("{char}")
-        :color => {}
+        :color => if is_only_gap(decoded.text, line[at + escape.size..]) {
+          decoded.text.push(escape_byte)
+        }
       }
 
       at += escape.size
@@ -239,6 +242,18 @@ pub fn decode(line: [u8]) -> Decoded {
       at += 1
     }
   }
+}
+
+// Whether an address on one side of a color would be lost if the two sides ran together.
+fn is_only_gap(decoded_before: [u8], rest: [u8]) -> Bool {
+  (before, after) = (decoded_before.last_items(longest_ipv6), rest.first_items(longest_ipv6))
+  if not is_alphanumeric_at(before, before.size - 1) or not is_alphanumeric_at(after, 0) {
+    return false
+  }
+
+  (finder.find_all(before).last()?.end == before.size or finder.find_all(after).first()?.start == 0)
+    and not finder.find_all(concat([before, after]))
+      .any(find => find.start <= before.size <= find.end)
 }
 
 // The \t of /home/CORP\tom isn't a tab, even among escapes.
