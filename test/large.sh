@@ -37,3 +37,9 @@ for unit in 'a.' '1.' '1:' 'a@' '@a.' '"a ' 'a+=' '/home/' '%25' '~a' '~1' '.a.a
   yes "$unit" | head -n 500000 | tr -d '\n' > line
   timeout 60 "$PROGRAM" hide --map map line | "$PROGRAM" restore --map map | cmp - line
 done
+
+# Nor would one that did so from each byte of a long escape.
+for start in '%' '\033['; do
+  { printf '%s' "$start"; yes 25 | head -n 2000000 | tr -d '\n'; echo m; } > line
+  timeout 60 "$PROGRAM" hide --map map line | timeout 60 "$PROGRAM" restore --map map | cmp - line
+done
