@@ -251,8 +251,12 @@ fn is_only_gap(decoded_before: [u8], rest: [u8]) -> Bool {
     return false
   }
 
-  (finder.find_all(before).last()?.end == before.size or finder.find_all(after).first()?.start == 0)
-    and not finder.find_all(concat([before, after]))
+  beside = finder.find_all(before).filter(find => find.end == before.size)
+    + finder.find_all(after).filter(find => find.start == 0)
+  if beside.all(find => find.what is :name(_)) { return false }
+
+  beside.size == 2
+    or not finder.find_all(concat([before, after]))
       .any(find => find.start <= before.size <= find.end)
 }
 
