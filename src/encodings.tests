@@ -104,7 +104,8 @@ test "a line is hidden alike wherever its color changes" (original: Original, co
 
 test "a color can be the only gap beside an address" (color: Color) {
   original = each("181.2.69.142", "2001:db8::abcd")
-  (before, after) = (each("", "200", "v", "from", "10.0.0.1"), each("", "200", "ok", "al@acme.com"))
+  (before, after) =
+    (each("", "200", "v", "from", "10.0.0.1", "bob@acme.com"), each("", "200", "ok", "al@acme.com"))
   parts: List<Text> = [before, original, after]
   expect hidden(parts.join(color.code)) == parts.map(part => hidden(part)).join(color.code)
 }
