@@ -257,7 +257,7 @@ fn is_only_gap(decoded_before: [u8], rest: [u8]) -> Bool {
 
   beside.size == 2
     or not finder.find_all(concat([before, after]))
-      .any(find => find.start <= before.size <= find.end)
+      .any(find => find.what is :address(_) and find.start <= before.size <= find.end)
 }
 
 // The \t of /home/CORP\tom isn't a tab, even among escapes.
