@@ -9,8 +9,20 @@
   an address keeps its leading bits for as long as they match a special network's, and one more. So
   11.x.x.x stays in 11.0.0.0/8, beside the private 10.0.0.0/8.
 - **Does a mapping file that has lost its end have to be noticed?** It looks just like an older
-  copy, or one that a crash tore, so it's accepted, and the stand-ins that it lost aren't translated.
+  copy, or one that a crash tore, so it's accepted. The stand-ins that it lost aren't translated, and
+  a later `hide` may give one to somebody else, so that an old reply names the wrong person.
   Noticing that would take a record outside the file.
+- **Should more be replaced where the text could be read two ways?** Each of these shows part or all
+  of an original today, and hiding it would also replace text that isn't private:
+  - Other layouts of home folders: /home/a/alice, /home/acme.com/alice, /users/alice, home/alice.
+  - The later words of "C:\Users\john smith", with no capitals and no separator after them, and a
+    profile's fifth word.
+  - What comes before = / ? | ^ or ~ in an email's username, as in return-alice=acme.com@lists.org,
+    and the 张三 of 张三abc@acme.com.
+  - An address at the end of an SNMP identifier, and an IPv6 one that's run together with a word.
+- **Should less be, where it gives a name a second stand-in?** In C:\Users\Alice Error and
+  C:\Users\alice HTTP/1.1, the next word is taken for part of the name. In CORP\tom@acme.com, the
+  \t is taken for a tab.
 
 ## Rules that must always hold
 1. Every email address, IP address and home folder's username is replaced by its stand-in, and the

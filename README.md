@@ -27,9 +27,11 @@ read, and 3 if output was lost.
 
 ## Read the result before you send it
 - **A name that stands alone isn't replaced,** as in `user=alice`, `alice@laptop`, `db.acme.com` or
-  `ip-10-0-1-5`. Nor are MAC addresses, or anything in base64. Such a name can give away the
-  stand-in beside it.
-- Escapes are seen through, as in `alice%40acme.com` or `\u003calice@acme.com\u003e`.
+  `ip-10-0-1-5`. Nor are MAC addresses, or anything in base64, HTML entities or quoted-printable.
+  Such a name can give away the stand-in beside it.
+- Some unusual paths and addresses are missed, such as `/home/a/alice`. NOTES.md lists them.
+- Colors and the escapes of URLs, JSON and C are seen through, as in `alice%40acme.com` or
+  `\u003calice@acme.com\u003e`. `hide` stops at a line that it sees is compressed or UTF-16.
 - When in doubt it replaces, so a version such as `120.0.0.0` or a route such as `/home/feed`
   changes too.
 - Some things show on purpose: a domain's ending, such as `.com` or `.co.uk`, whether an address is
@@ -45,7 +47,8 @@ These are proved for every key and every input:
 - Within a mapping, a username or a part of a domain keeps its stand-in, never shares it with
   another of its kind, and is never its own.
 - `hide` prints the mapping's stand-in in the place of each thing that it finds, and every other
-  byte once and in order. So a name that's found twice as a username gets one stand-in.
+  byte once and in order. So a name that's found twice as a username gets one stand-in. It checks
+  all of its input for what it can't search before printing that part.
 - `restore` replaces a stand-in by the original that the mapping holds for it, and copies every
   other byte, apart from subnets. It misses no stand-in that's a word of its own, unless another
   begins inside it.
@@ -54,10 +57,13 @@ These are proved for every key and every input:
 
 The proofs don't rule out a panic, and they stop short of these, which are only tested:
 - **Finding things.** That's what counts as an email address, an IP address or a home folder, which
-  part of it is the username, what an escape means and where it ends, and how an address is read
-  and spelled. For a reply, it's also that every invention has the form of a word, and finding one
-  right after an escape or run together with something else. These are tested on examples, and on
-  generated logs that go through several runs with one mapping file.
+  part of it is the username, what an escape means and where it ends, which colors are kept from
+  inside an original, what can't be searched, and how an address is read and spelled. For a reply,
+  it's also that every invention has the form of a word, and finding one right after an escape or
+  run together with something else. These are tested on examples, and on generated logs that go
+  through several runs with one mapping file.
+- **That a stand-in hides anything.** The proofs would allow an address to stay as it is, or a
+  name's stand-in to contain it.
 - **Translating a subnet,** which is an address that wasn't given out and has a slash after it.
 - **Reading the input** in batches of whole lines.
 - **The mapping file.** The proofs are about the mapping in memory. Tests show that the file reads
@@ -66,4 +72,6 @@ The proofs don't rule out a panic, and they stop short of these, which are only 
 
 Damage is checked for whenever the mapping file is read, and that check is tested. It notices a
 changed byte, and a line that's missing, repeated or moved. **It can't notice that the file has lost
-its end,** since that looks like an older copy, so `restore` leaves the lost stand-ins as they are.
+its end,** since that looks like an older copy. `restore` then leaves the lost stand-ins as they
+are, until `hide` gives one to somebody else, whose name it then writes. So don't go back to an
+older copy.
