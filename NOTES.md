@@ -39,7 +39,8 @@
 - 0.0.0.0/8, 127.0.0.0/8, 224.0.0.0/24, 240.0.0.0/4 (which has the usual netmasks), ::/112 and
   ff02::/112 stand in for themselves. Private, link-local and multicast addresses stay in their
   ranges, where one may be its own stand-in by chance (1 in 65,536 for 192.168.0.0/16).
-- An IPv4 address and its ::ffff: form are the same machine.
+- An IPv4 address and its ::ffff: form are the same machine. One inside a 6to4 or NAT64 address
+  isn't, and a stand-in may look like a 6to4 address by chance.
 - The address of a subnet in a log is replaced like any other, so 10.1.2.0/24 may become
   10.77.13.91/24.
 - v1.2.3.4, object identifiers such as 1.3.6.1.4.1, fingerprints, and IPv6 lookalikes with no

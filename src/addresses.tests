@@ -32,9 +32,20 @@ test "a private address stays private, and a public one stays outside" (key: Sec
     expect stand_in(key, parsed(text)).scope() == parsed(text).scope()
   }
 
-  for text in ["8.8.8.8", "11.0.0.1", "172.32.0.1", "192.169.0.1", "203.5.6.7", "2a00:1450::1"] {
+  for text in ["8.8.8.8", "11.0.0.1", "172.32.0.1", "192.169.0.1", "203.5.6.7"] {
     expect stand_in(key, parsed(text)).scope() is :public | :special
   }
+
+  expect is_global_ipv6(stand_in(key, parsed("2a00:1450::1")))
+}
+
+// This is 2000::/3. `scope` would judge one in 2002::/16 by the IPv4 address that it seems to hold.
+fn is_global_ipv6(address: Addr) -> Bool { address is :v6(high, _) and (high >> 61) == 1 }
+
+test "a global IPv6 address may get a stand-in that looks like a 6to4 one" {
+  key: SecretKey = [0, 1, 4, 4, 1, 0, 4, 0, 1, 4, 5, 1, 1, 1, 0, 1]
+  address = stand_in(key, parsed("2a00:1450::1"))
+  expect "{address}".starts_with("2002:e141:") and is_global_ipv6(address)
 }
 
 // Code that changed nothing would keep the shared bits too.
