@@ -345,3 +345,59 @@ test "a run stops if its mapping file loses a line meanwhile" with scenarios {
     expect process.stderr() == "standin: map was replaced or edited during the run\n"
   })
 }
+
+const known_names = """
+  standin-map-1 07070707070707070707070707070707 1f429070
+  user alice cora.stanton f2a495e5
+  user tom enzo.kendall 1da9336e
+  user nancy ida.holt d20c5980
+  user rob omar.reyes 5a01de26
+  user acme.com selma.vaughn 8c88c689
+  user dev-return-7-alice ravi.novak c512f59a
+  user srs0 hugo.weber 55824d4b
+  user SRS0 HUGO.WEBER af6e58f1
+  user hhh nora.blake 797c97d4
+  user HHH NORA.BLAKE 13646708
+  user tt lars.costa 928a57d6
+  user TT LARS.COSTA 35f6dfd2
+  user a maya.gallo 628f5efa
+  user j theo.rossi 64b29993
+  user corp.local vera.adler b3a62072
+  user acme.de kenji.palmer 964929db
+  user bob.jones derek.romano 719a1651
+  label acme harborbay 47ba506d
+  label lists mapletech 4b38d50e
+  label relay quillvale 34c54763
+  saved d95a4c15 18508b78
+  """
+
+// With a mapping file that has all of the log's names, the log is hidden and comes back, and the
+// file doesn't change.
+fn expect_known(lines: [Text], hidden_lines: [Text]) {
+  (original, hidden) = (lines.join("\n") + "\n", hidden_lines.join("\n") + "\n")
+  with_tool(() => {
+    write_file("map", "{known_names}\n")
+    set_mode("map", 0o600)
+    expect run_command("hide -m map", input: original) == CommandResult { stdout: hidden }
+    expect run_command("restore -m map", input: hidden) == CommandResult { stdout: original }
+    expect read_file("map") == "{known_names}\n"
+  })
+}
+
+test "a bounce address doesn't show its owner" with scenarios {
+  expect_known(
+    [
+      "from=<dev-return-7-alice=acme.com@lists.org>, size=512",
+      "from=<SRS0=HHH=TT=acme.com=alice@relay.net>",
+      `{"from":"\u003cdev-return-7-alice=acme.com@lists.org\u003e"}`,
+      "to=alice@acme.com to=<alice@acme.com> <to=alice@acme.com failed> <a=b>",
+    ],
+    [
+      "from=<ravi.novak=selma.vaughn@mapletech.org>, size=512",
+      "from=<HUGO.WEBER=NORA.BLAKE=LARS.COSTA=selma.vaughn=cora.stanton@quillvale.net>",
+      `{"from":"\u003cravi.novak=selma.vaughn@mapletech.org\u003e"}`,
+      "to=cora.stanton@harborbay.com to=<cora.stanton@harborbay.com> "
+        + "<to=cora.stanton@harborbay.com failed> <a=b>",
+    ],
+  )
+}
