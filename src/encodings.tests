@@ -13,6 +13,7 @@ table Original | text: Str {
   email        | "tom@acme.com"
   accented     | "josé@bücher.de"
   rare_script  | "𠮷田@acme.com"
+  bounce       | "<dev-tom=acme.com@lists.org>"
   home         | "/home/nancy/x"
   wide_home    | "/home/张三/x"
   domain_home  | `/home/CORP\rob/x`

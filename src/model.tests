@@ -55,6 +55,7 @@ table Gap | text: Str {
 
 type Item =
   | email(user: User, tag: User?, subdomain: Company?, company: Company, ending: Ending)
+  | bounce(User, User, Company)
   | login(User, u8)
   | home(User)
   | mac_home(User)
@@ -96,6 +97,9 @@ fn Item.parts(self, backslash: Str) -> List<Part> {
         plain(ending.text),
       ])
       parts
+    }
+    :bounce(a, b, company) => {
+      [plain("<"), username(a), plain("="), username(b), plain("@"), label(company), plain(".org>")]
     }
     :login(user, host) => [username(user), plain("@"), ipv4(0x5102_4500 | u32(host))]
     :home(user) => [plain("/home/"), username(user), plain("/x")]
@@ -293,9 +297,10 @@ test "no punctuation right before an address lets it through" (key: SecretKey, b
   }
 }
 
-// The signs that mail allows and that logs don't use between their fields, and some scripts.
+// The signs that mail allows and that logs don't use between an address's brackets, and some
+// scripts.
 const username_pieces: List<Text> = [
-  "zq", "é", "7", "zq.zq", "-", "_", "+", "!", "#", "$", "%", "&", "*",
+  "zq", "é", "7", "zq.zq", "-", "_", "+", "!", "#", "$", "%", "&", "*", "=",
 ]
 
 const label_pieces: List<Text> = ["zq", "é", "7", "-zq", "中文", "-10.0.0.1", ".zqy"]
@@ -310,6 +315,21 @@ test "nothing of an email address is left but its signs and its ending" (
   hidden = hiding.hide(edit mapping, "to <{email}>")
   expect not ["zq", "é", "中", "10.0.0.1", "shop"].any(piece => hidden.contains(piece))
   expect restorer.restore(mapping, hidden).utf8_lossy() == "to <{email}>"
+}
+
+const bounce_pieces: List<Text> = [
+  "=", "=zq", "zq", "SRS0", "é", "张", "7", "acme.com", "127.0.0.1", "-", "_", "+", "'", "&", "/",
+]
+
+test "= parts a username as + does, if the address fills its brackets" (picks: List<u8>) {
+  name = each(spelled(picks, bounce_pieces), "127.0.0.1_zq=zq", `"zq zq=acme.com"`)
+  host = each("lists.org", "localhost", "10.0.0.1", "[IPv6:2001:db8::1]")
+  (open, close) = each(("<", ">"), (`\u003c`, `\u003e`), ("%3C", "%3E"))
+  line = "{open}{name}@{host}{close}"
+  var mapping = Mapping.new([7; 16]), restorer = Restorer.new()
+  hidden = hiding.hide(edit mapping, line)
+  expect restorer.restore(mapping, hidden).utf8_lossy() == line
+  expect hidden.replace("=", "+") == hiding.hide(edit mapping, line.replace("=", "+"))
 }
 
 fn spelled(picks: [u8], pieces: [Text]) -> Text {
