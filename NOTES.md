@@ -17,8 +17,8 @@
   - Other layouts of home folders: /home/a/alice, /home/acme.com/alice, /users/alice, home/alice.
   - The later words of "C:\Users\john smith", with no capitals and no separator after them, and a
     profile's fifth word.
-  - What comes before = / ? | ^ or ~ in an email's username, as in return-alice=acme.com@lists.org,
-    and the 张三 of 张三abc@acme.com.
+  - What comes before = / ? | ^ or ~ in an email's username, as in return-alice=acme.com@lists.org
+    with no angle brackets, and the 张三 of 张三abc@acme.com.
   - An address at the end of an SNMP identifier, and an IPv6 one that's run together with a word.
 - **Should less be, where it gives a name a second stand-in?** In C:\Users\Alice Error and
   C:\Users\alice HTTP/1.1, the next word is taken for part of the name. In CORP\tom@acme.com, the
@@ -49,6 +49,8 @@
   once those run out.
 - Each part of alice+news, and each part of a domain, is replaced by itself. So mail.acme.com stays
   under acme.com. Any of ! # $ % & * parts an email's username as + does.
+- Where an email address fills a pair of angle brackets, escaped or not, = parts its username as +
+  does. So <to=alice@acme.com> loses its `to`. Elsewhere = is in a username only after a +.
 - An email's domain needs a dot, unless it's localhost or an IP address. A domain with no username,
   as in ***@acme.com, is replaced too.
 - A home folder is the name after /home/, /home2/, /home/.ecryptfs/, /Users/, \Users\, \Home\,

@@ -16,6 +16,7 @@ type Finder {
   at: Int = 0,
   finds: List<Find> = [],
   no_email_before: Int = 0,  // Without this, a long word would be read again from each letter.
+  brackets_end: Int = 0,  // Where the latest pair of angle brackets that an email fills is closed.
 }
 
 // Whether the finds are in order, don't overlap, and end by `limit`.
@@ -46,6 +47,8 @@ pub fn find_all(line: [u8]) -> List<Find> {
 
 // Nothing starts in the middle of a character, or of a run of letters.
 fn Finder.pass_over(edit self) {
+  if @line[@at] == '<' and bracketed_email_end(@line, @at + 1) is some(end) { @brackets_end = end }
+
   if @line[@at].is_letter() {
     @at = @line.skip(@at, address_text.letters)
   } else {
@@ -74,11 +77,12 @@ fn Finder.take_email(edit self) -> Bool {
 
   if @at < @no_email_before { return false }
 
-  if name_text.quoted_username_end(@line, @at) is some(end) {
+  in_brackets = @at < @brackets_end
+  if name_text.quoted_username_end(@line, @at, in_brackets) is some(end) {
     return @take_email_of(Span { start: @at + 1, end: end - 1 }, end)
   }
 
-  end = name_text.username_end(@line, @at, in_email: true)
+  end = name_text.username_end(@line, @at, in_email: true, in_brackets: in_brackets)
   @no_email_before = end
   end > @at and @take_email_of(Span { start: @at, end }, end)
 }
@@ -90,7 +94,7 @@ fn Finder.take_email_of(edit self, username: Span, sign: Int) -> Bool {
   if @line.get(sign) != '@' { return false }
 
   found = name_text.domain_at(@line, sign + 1)
-  if found?.has_public_ending != true and is_address_at(@line, sign + 1) {
+  if found?.has_public_ending != true and host_address_end(@line, sign + 1) is not none {
     @add_username(username, name_text.email_separators)
     @at = sign + 1
     return true
@@ -162,12 +166,24 @@ fn Finder.add_domain(edit self, domain: Domain) {
   @at = domain.end
 }
 
+// Returns where the > is, if an email address reaches all the way to it from `start`.
+fn bracketed_email_end(line: [u8], start: Int) -> Int? {
+  host = 1 + try name_text.bracketed_username_end(line, start)
+  if name_text.domain_at(line, host) is some(domain) and line.get(domain.end) == '>' {
+    return domain.end
+  }
+
+  end = try host_address_end(line, host)
+  if line.get(end) == '>' { end } else { none }
+}
+
 // An address can take the place of a domain, as in alice@10.0.0.1 or alice@[IPv6:2001:db8::1].
-fn is_address_at(line: [u8], start: Int) -> Bool {
+fn host_address_end(line: [u8], start: Int) -> Int? {
   var at = start
   if line.get(at) == '[' { at += 1 }
   if line[at..].starts_with_no_case_ascii("IPv6:") { at += "IPv6:".size }
-  address_text.ipv4_at(line, at) is not none or address_text.likely_ipv6_at(line, at) is not none
+  found = address_text.ipv4_at(line, at) else try address_text.likely_ipv6_at(line, at)
+  if line.get(found.end) == ']' { found.end + 1 } else { found.end }
 }
 
 // An object identifier of SNMP or X.509, such as 1.3.6.1.4.1, isn't a string of addresses.

@@ -69,6 +69,17 @@ test "email addresses with signs in their usernames" {
     """)
 }
 
+test "= is part of a username only if the address fills a pair of angle brackets" {
+  expect_finds("""
+    <«a»=«b»@«acme».com> <«SRS1»=«H»=«relay.net»==«H»=«acme.com»=«alice»@«relay».net> to=«c»@«acme».com
+    <+«1555»=«acme.com»@«lists».org> <"«john smith»=«acme.com»"@«lists».org> <«a»=«b»@[«10.0.0.1»]>
+    <SRS0=a/«Bc»=«TT»=«acme.com»=«alice»@«relay».net>
+    <to=«alice»@«acme».com failed> <ok to=«alice»@«acme».com> to=«alice»@«acme».com> <a=b> <a=b@c> <
+    <https://vendor.com/leave?email=«alice»@«acme».com> </users?email=«alice»@«acme».com>
+    <to=«alice»@«acme».com,cc=«bob»@«acme».com> <to=«alice»@«acme».com
+    """)
+}
+
 test "email addresses whose domains seem to end early" {
   expect_finds("""
     «alice»@«abc中文».com «alice»@«mail».«abc中文».com «alice»@«ip-10».«0».«0».«1».«acme».com
@@ -142,7 +153,8 @@ test "a name needn't be UTF-8" {
 
 const awkward_pieces: List<Text> = [
   "a", "bob", "1", "25", "fe80", "com", "é", "张", "“", ".", ":", "::", "@", "+", "-", "_", "'",
-  "\"", " ", "[", "10.0.0.1", "acme.com", "/", "\\", "/home/", "C:\\Users\\", "~", "Bob",
+  "\"", " ", "[", "10.0.0.1", "acme.com", "/", "\\", "/home/", "C:\\Users\\", "~", "Bob", "<", "=",
+  ">",
 ]
 
 test "the finds are in order, whatever the line holds" (picks: List<u8>, noise: List<u8>) {

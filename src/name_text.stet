@@ -27,6 +27,9 @@ const country_sectors: List<Text> = [
 // An email's username may have any of these. Mail allows more, but logs put those between fields.
 const signs = ascii_set("!#$%&*")
 
+// Between angle brackets, these may be in an address too. The hash of an SRS address has slashes.
+const bracketed_punctuation = ascii_set("_-+=.'~/")
+
 pub const tag_separators = ascii_set("+=")
 pub const email_separators = ascii_set("+=!#$%&*")
 
@@ -50,8 +53,9 @@ fn is_wide_at(line: [u8], at: Int) -> Bool {
 }
 
 // Returns the end of the username that starts here, which is `start` if there's none. An email's
-// may have signs, and stops where Chinese or Japanese gives way to a Latin letter.
-pub fn username_end(line: [u8], start: Int, in_email: Bool) -> Int {
+// may have signs, and stops where Chinese or Japanese gives way to a Latin letter. `in_brackets`
+// says that the address fills a pair of angle brackets, so that no = comes from a field's name.
+pub fn username_end(line: [u8], start: Int, in_email: Bool, in_brackets: Bool = false) -> Int {
   claim start <= result <= max(start, line.size)
 
   var at = start, has_tag = false
@@ -69,7 +73,7 @@ pub fn username_end(line: [u8], start: Int, in_email: Bool) -> Int {
     } else if in_email and at > start and signs.has(line[at]) {
       has_tag = false
       at += 1
-    } else if line[at] == '_' or at > start and joins_username(line, at, has_tag) {
+    } else if line[at] == '_' or at > start and joins_username(line, at, has_tag or in_brackets) {
       if line[at] == '+' { has_tag = true }
       at += 1
     } else {
@@ -85,10 +89,10 @@ fn is_string_prefix(text: [u8]) -> Bool {
   text is ['b' | 'u' | 'r' | 'f' | 'E', '\'', ..] | ['N', '\'', 'a'..='z' | '0'..='9', ..]
 }
 
-fn joins_username(line: [u8], at: Int, has_tag: Bool) -> Bool {
+fn joins_username(line: [u8], at: Int, allows_equals: Bool) -> Bool {
   match line[at] {
     '-' | '+' => true
-    '=' => has_tag  // It's part of bounce+alice=acme.com@lists.org, but not of to=alice@acme.com.
+    '=' => allows_equals  // As in bounce+alice=acme.com@lists.org, but not to=alice@acme.com.
     '~' => line.get(at + 1) is some('1'..='9')  // As in the ALICEJ~1 of Windows.
     '.' => not line[at..].starts_with("...")
     '\'' => {
@@ -100,14 +104,14 @@ fn joins_username(line: [u8], at: Int, has_tag: Bool) -> Bool {
 }
 
 // Returns the end of a username in quotes, such as the "John Smith" of "John Smith"@acme.com.
-pub fn quoted_username_end(line: [u8], start: Int) -> Int? {
+pub fn quoted_username_end(line: [u8], start: Int, in_brackets: Bool) -> Int? {
   claim if result is some(end) { start + 2 <= end <= line.size }
 
   if line[start] != '"' { return none }
 
   var at = start + 1
   loop {
-    end = username_end(line, at, in_email: false)
+    end = username_end(line, at, in_email: false, in_brackets: in_brackets)
     if end == at { return none }
     if line.get(end) == '"' { return end + 1 }
 
@@ -115,6 +119,22 @@ pub fn quoted_username_end(line: [u8], start: Int) -> Int? {
     if line.get(space) != ' ' { return none }
     at = space + 1
   }
+}
+
+// Returns where the @ is, if only a username comes between it and the < just before `start`.
+pub fn bracketed_username_end(line: [u8], start: Int) -> Int? {
+  if start == line.size { return none }
+
+  var at = quoted_username_end(line, start, in_brackets: true) else start
+  while line.get(at) is some(byte) and byte != '@' {
+    at += if signs.has(byte) or bracketed_punctuation.has(byte) {
+      1
+    } else {
+      try letter_size(line, at)
+    }
+  }
+
+  if at < line.size { at } else { none }
 }
 
 // Splits alice+news into its parts, so that alice is recognizable whatever tag she adds.

@@ -9,7 +9,7 @@ import ./names { Names }
 
 // Each of these may be written as an escape. Only the username of an email can be run together,
 // and only with the last group of an address or the last label of a domain.
-const after_username = ascii_set("@+!#$%&*\\\u{1b}")
+const after_username = ascii_set("@+=!#$%&*\\\u{1b}")
 const before_last_part = ascii_set(".:@%\\")
 
 // Cuts the text just before each such stand-in.
