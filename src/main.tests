@@ -401,3 +401,20 @@ test "a bounce address doesn't show its owner" with scenarios {
     ],
   )
 }
+
+test "a home folder one level down doesn't show its user" with scenarios {
+  expect_known(
+    [
+      "/home/acme.com/alice/.bashrc",
+      "PWD=/home/corp.local/tom ; HOME=/home/acme.de/nancy/src",
+      "/home/a/alice/notes.txt",
+      "/home/j/notes.txt /home/bob.jones/notes.txt",
+    ],
+    [
+      "/home/selma.vaughn/cora.stanton/.bashrc",
+      "PWD=/home/vera.adler/enzo.kendall ; HOME=/home/kenji.palmer/ida.holt/src",
+      "/home/maya.gallo/cora.stanton/notes.txt",
+      "/home/theo.rossi/notes.txt /home/derek.romano/notes.txt",
+    ],
+  )
+}
