@@ -17,6 +17,8 @@ table Original | text: Str {
   home         | "/home/nancy/x"
   wide_home    | "/home/张三/x"
   domain_home  | `/home/CORP\rob/x`
+  company_home | `/home/acme.com\tom/x`
+  initial_home | "/home/É/élise/x"
   windows_home | `C:\Users\tom\temp`
   ipv4         | "81.2.69.142"
   ipv6         | "2001:db8::1"

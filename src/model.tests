@@ -1,6 +1,7 @@
 // Checks the spec's rules on generated logs. It knows where each original was put, so it shares no
 // code with the program but `hide` and `restore`.
 import addr { Addr }
+import unicode
 import server/scenarios { CommandResult, run_command }
 import ./addresses { SecretKey }
 import ./hiding
@@ -58,6 +59,8 @@ type Item =
   | bounce(User, User, Company)
   | login(User, u8)
   | home(User)
+  | company_home(Company, Ending, User)
+  | initial_home(User, is_capital: Bool)
   | mac_home(User)
   | tilde_home(User)
   | windows_home(User)
@@ -77,9 +80,14 @@ data Part { role: Role, text: Text }
 
 fn plain(text: Str) -> Part { Part { role: :plain, text } }
 fn username(user: User) -> Part { Part { role: :user, text: user.text } }
+fn folder(name: Str) -> Part { Part { role: :user, text: name } }
 fn label(company: Company) -> Part { Part { role: :label, text: company.text } }
 fn ipv4(bits: u32) -> Part { Part { role: :ipv4, text: "{Addr.v4(bits)}" } }
 fn ipv6(high: u64, low: u64) -> Part { Part { role: :ipv6, text: "{Addr.v6(high, low)}" } }
+
+fn home_in(group: Str, user: User) -> List<Part> {
+  [plain("/home/"), folder(group), plain("/"), username(user), plain("/x")]
+}
 
 fn Item.parts(self, backslash: Str) -> List<Part> {
   (drive, file) = (plain("C:{backslash}Users{backslash}"), plain("{backslash}temp"))
@@ -103,6 +111,12 @@ fn Item.parts(self, backslash: Str) -> List<Part> {
     }
     :login(user, host) => [username(user), plain("@"), ipv4(0x5102_4500 | u32(host))]
     :home(user) => [plain("/home/"), username(user), plain("/x")]
+    :company_home(company, ending, user) => home_in(company.text + ending.text, user)
+    :initial_home(:service, _) => [plain("/home/"), folder("_"), plain("/_svc/x")]
+    :initial_home(user, is_capital) => {
+      initial = "{user.text.char_list()[0]}"
+      home_in(if is_capital { unicode.upper(initial) } else { unicode.lower(initial) }, user)
+    }
     :mac_home(user) => [plain("/Users/"), username(user), plain("/x")]
     :tilde_home(user) => [plain("~"), username(user), plain("/x")]
     :windows_home(user) => [drive, username(user), file]
@@ -359,4 +373,15 @@ test "what follows a path is hidden as it is by itself" (
   hidden = hiding.hide(edit mapping, "{open}{parent.path}{user.text}{close}{rest}")
   name = hiding.hide(edit mapping, "{user.text}@localhost").cut('@').0
   expect hidden == concat([open, parent.path, name, close, hiding.hide(edit mapping, rest)])
+}
+
+test "a folder holds home folders just if an email would keep its ending" (picks: List<u8>) {
+  ending = each(spelled(picks.first_items(3), ["d", "E", "7", "é", "com", "Local"]), "jones", "org")
+  var mapping = Mapping.new([7; 16])
+  is_kept = not ending.is_empty()
+    and hiding.hide(edit mapping, "zq@zq.acme.{ending}").ends_with(".{ending}")
+    and ending.size > 1
+    and not ending[0].is_digit()
+  hidden = hiding.hide(edit mapping, "/home/acme.{ending}/zq/x")
+  expect hidden.ends_with("/zq/x") != is_kept
 }
