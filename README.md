@@ -29,7 +29,7 @@ read, and 3 if output was lost.
 - **A name that stands alone isn't replaced,** as in `user=alice`, `alice@laptop`, `db.acme.com` or
   `ip-10-0-1-5`. Nor are MAC addresses, or anything in base64, HTML entities or quoted-printable.
   Such a name can give away the stand-in beside it.
-- Some unusual paths and addresses are missed, such as `/home/a/alice`. NOTES.md lists them.
+- Some unusual paths and addresses are missed, such as `/home/staff/alice`. NOTES.md lists them.
 - Colors and the escapes of URLs, JSON and C are seen through, as in `alice%40acme.com` or
   `\u003calice@acme.com\u003e`. `hide` stops at a line that it sees is compressed or UTF-16.
 - When in doubt it replaces, so a version such as `120.0.0.0` or a route such as `/home/feed`

@@ -3,12 +3,17 @@
 import ./address_text { alphanumeric, is_alphanumeric_at, longest_ipv6 }
 import ./finder
 import ./home_text
+import ./name_text
 
 pub const starters = ascii_set("%\\#\u{1b}")
 const backslash = ascii_set("\\")
 const color_parameters = ascii_set("0123456789;:")
 const other_parameters = ascii_set("0123456789;?")
 const escape_byte: u8 = 0x1b
+
+// This is how far to look ahead for the end of a name. Linux allows no longer one, and nor does
+// mail.
+const longest_username = 256
 
 // These are the escapes with a fixed spelling, after a backslash and without one.
 const after_backslash: List<(Text, u8)> = [
@@ -260,11 +265,37 @@ fn is_only_gap(decoded_before: [u8], rest: [u8]) -> Bool {
       .any(find => find.what is :address(_) and find.start <= before.size <= find.end)
 }
 
-// The \t of /home/CORP\tom isn't a tab, even among escapes.
+// The \t of /home/CORP\tom isn't a tab, even among escapes. But /home/bob.li may be all of a path,
+// so /home/acme.com\tom/x needs its last slash.
 fn parts_domain_from_user(decoded_before: [u8], text: [u8]) -> Bool {
-  text[text.first_items(4).skip(0, backslash)..] is ['n' | 'r' | 't', next, ..]
-    and next is 'a'..='z' | '0'..='9' | '.' | '_' | '-' | escapes.escape_byte
-    and home_text.ends_with_domain_folder(decoded_before)
+  rest = text[text.first_items(4).skip(0, backslash)..]
+  ['n' | 'r' | 't', next, ..] = rest else return false
+  if next is not 'a'..='z' | '0'..='9' | '.' | '_' | '-' | escapes.escape_byte { return false }
+
+  folder = home_text.last_folder(decoded_before) else return false
+  home_text.is_domain(folder)
+    or home_text.holds_home(folder, rest)
+      and byte_after_name(rest) == '/'
+      and not home_text.is_address_at(rest, 1)
+}
+
+// Returns what follows the username that `text` starts with. Either may be written with escapes.
+fn byte_after_name(text: [u8]) -> u8? {
+  var at = 0
+  for _ in 0..=longest_username {
+    plain = Escape { meaning: :byte(try text.get(at)), size: 1 }
+    next = first_escape(text[at..], 4) else plain
+    byte = match next.meaning {
+      :byte(byte) => u8.of(byte)
+      :char(char) => u8.of(Int(char))
+      :color => none
+    }
+
+    if byte is some(end) and end < 128 and not name_text.username_characters.has(end) { return end }
+    at += next.size
+  }
+
+  none
 }
 
 // Up to the next double quote, all backslashes are read alike. With no width, they aren't escapes.

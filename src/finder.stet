@@ -125,7 +125,7 @@ fn Finder.take_home(edit self) -> Bool {
 
   home = home_text.home_at(@line, @at) else return false
   @take_home_name(home)
-  if home_text.home_in_domain(@line, home, @at) is some(inner) { @take_home_name(inner) }
+  if home_text.inner_home(@line, home, @at) is some(inner) { @take_home_name(inner) }
   true
 }
 

@@ -126,6 +126,18 @@ test "usernames that other systems have dressed up" {
   expect_finds(`C:\Users\«ALICEJ~1»\x C:\Users\«ALICEJ~1» /home/«CORP»/home/«bob»`)
 }
 
+test "home folders one level down" {
+  expect_finds("""
+    /home/«acme.com»/«alice»/x /home/«Acme.Co.UK»/«bob» /Users/«corp.local»/«eve»@«acme».com/x
+    /home/«a»/«alice»/x /home/«A»/«alice» /home/«a»/«Alice» /home/«É»/«élise» /home/users/«a»/«al»/x
+    /home/«bob.li»/«notes»/x /home/«acme.com»/home/«bob» /home/«acme.com»/ /home/«a»/«a»/alice
+    /home/«j»/notes /home/«1»/123 /home/«al»/alice /home/«bob.jones»/x /home/«com»/x /home/«é»/èa
+    ~«a»/apps ~«bob.li»/notes /home/«alice»@«acme».com/notes /mnt/c/Users/«a»/AppData
+    /home/«acme.com»/«10.0.0.1».log /home/«acme.com»/to-«2a00:1450:4009:81f:0:0:0:200e»
+    """)
+  expect_finds(`/home/«acme.com»\«alice»\x C:\Users\«a»\AppData C:\Users\«bob.li»\Desktop`)
+}
+
 test "other ways to write a home folder" {
   expect_finds(
     "~«élise»/x ~«张三»/x ~«_svc»/x /home/./«alice» /home/./home/«bob» /home/.ecryptfs/«alice»/.Private"

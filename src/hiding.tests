@@ -70,6 +70,14 @@ test "a backslash after a domain's folder isn't an escape" {
   expect hidden(`/home/CORP\` + name).replace(`\`, "/") == hidden("/home/CORP/" + name)
 }
 
+test "a backslash after a company's folder is an escape unless a name and a slash follow" {
+  expect hidden(`/home/acme.com\tom/x`).replace(`\`, "/") == hidden("/home/acme.com/tom/x")
+
+  folder = each("/home/bob.li", "/home/n")
+  rest = each("next line", "tom@acme.com/x", "81.2.69.142/24", "2001:db8::1/64", "/home/tom/x")
+  expect hidden(folder + `\n` + rest) == hidden(folder) + `\n` + hidden(rest)
+}
+
 test "a terminal's codes don't keep an original from being found" {
   template = each(
     "^[01;31m^[KUSER^[m^[K@LABEL.com",  // As from grep --color=always alice.

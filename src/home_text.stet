@@ -2,9 +2,13 @@
 import unicode
 import ./address_text
 import ./name_text
+import ./names
 
 const separators = ascii_set("/\\")
-const domain_characters = ascii_set_where(c => c is 'A'..='Z' | '0'..='9' | '-' | '_' | '.')
+
+const folder_characters =
+  ascii_set_where(c => c is 'a'..='z' | 'A'..='Z' | '0'..='9' | '-' | '_' | '.')
+
 const digits = ascii_set("0123456789")
 
 // These may come between /home/ and the username.
@@ -82,29 +86,48 @@ pub fn name_end(line: [u8], home: Home) -> Int {
   profile_end(line, home.start) else capitalized_words_end(line, home.start, word_end)
 }
 
-// A Linux machine in a Windows domain has /home/CORP/alice or /home/CORP\alice. Given the first
+// Some home folders are one level down, as in /home/CORP/alice or /home/CORP\alice. Given the first
 // name, this returns where the second would be.
-pub fn home_in_domain(line: [u8], home: Home, end: Int) -> Home? {
+pub fn inner_home(line: [u8], home: Home, end: Int) -> Home? {
   start = line.skip(end, separators)
-  if not home.is_windows
-      and is_domain(line[home.start..end])
-      and start > end
-      and parent_at(line, start - 1) is none {
+  if home.is_windows or start == end or parent_at(line, start - 1) is not none { return none }
+
+  folder = line[home.start..end]
+  is_users_own = line[home.start - 1] == '~' or folder.has('@')
+  if is_domain(folder)
+      or not is_users_own and holds_home(folder, line[start..]) and not is_address_at(line, start) {
     Home { ..home, start }
   } else {
     none
   }
 }
 
-// Whether the text ends as /home/CORP does, apart from backslashes.
-pub fn ends_with_domain_folder(text: [u8]) -> Bool {
-  end = text.trim_end_chars(`\`).size
-  start =
-    1 + (text[..end].find_last_where(byte => not domain_characters.has(byte)) else return false)
-  text[..start].ends_with("/home/") and is_domain(text[start..end])
+// As in /home/acme.com/alice or /home/a/alice, where `rest` starts at alice.
+pub fn holds_home(folder: [u8], rest: [u8]) -> Bool {
+  if folder.cut_last('.').1 is some(ending) { return name_text.is_public_ending(ending) }
+
+  name_text.letter_size(folder, 0) == folder.size
+    and not folder[0].is_digit()
+    and name_text.letter_size(rest, 0) is some(size)
+    and names.lower_case(rest[..size]) == names.lower_case(folder)
 }
 
-fn is_domain(name: [u8]) -> Bool {
+// Whether what would be a name is an IP address, or would take the first group from one.
+pub fn is_address_at(line: [u8], start: Int) -> Bool {
+  name = line[start..name_text.username_end(line, start, in_email: false)]
+  last_word = start + name.trim_end_chars(address_text.alphanumeric).size
+  address_text.ipv4_at(line, start) is not none
+    or address_text.likely_ipv6_at(line, last_word) is not none
+}
+
+// Returns the CORP of text that ends as /home/CORP does, apart from backslashes.
+pub fn last_folder(text: [u8]) -> [u8]? {
+  path = text.trim_end_chars(`\`)
+  parent = path.trim_end_chars(folder_characters)
+  if parent.ends_with("/home/") { path[parent.size..] } else { none }
+}
+
+pub fn is_domain(name: [u8]) -> Bool {
   name.size > 1 and name[0].is_letter() and name.upper_ascii() == name
 }
 

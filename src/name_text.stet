@@ -27,8 +27,10 @@ const country_sectors: List<Text> = [
 // An email's username may have any of these. Mail allows more, but logs put those between fields.
 const signs = ascii_set("!#$%&*")
 
-// Between angle brackets, these may be in an address too. The hash of an SRS address has slashes.
-const bracketed_punctuation = ascii_set("_-+=.'~/")
+// All the ASCII that a username may have, in one place or another.
+pub const username_characters = ascii_set_where(
+  c => alphanumeric.has(c) or signs.has(c) or c is '_' | '-' | '+' | '=' | '.' | '\'' | '~'
+)
 
 pub const tag_separators = ascii_set("+=")
 pub const email_separators = ascii_set("+=!#$%&*")
@@ -127,11 +129,8 @@ pub fn bracketed_username_end(line: [u8], start: Int) -> Int? {
 
   var at = quoted_username_end(line, start, in_brackets: true) else start
   while line.get(at) is some(byte) and byte != '@' {
-    at += if signs.has(byte) or bracketed_punctuation.has(byte) {
-      1
-    } else {
-      try letter_size(line, at)
-    }
+    // The hash of an SRS address may have a slash.
+    at += if username_characters.has(byte) or byte == '/' { 1 } else { try letter_size(line, at) }
   }
 
   if at < line.size { at } else { none }
@@ -199,10 +198,9 @@ fn read_domain(line: [u8], start: Int, stops_early: Bool) -> Domain? {
   ending = line[last.start..last.end]
   if labels.size == 1 and not ending.equals_no_case_ascii("localhost") { return none }
 
-  is_country = ending.size == 2 and ending.all(byte => byte.is_letter())
-  has_public_ending = is_country or is_among(ending, generic_endings)
+  has_public_ending = is_public_ending(ending)
   if has_public_ending { labels.truncate(labels.size - 1) }
-  if is_country
+  if is_country(ending)
       and labels is [_, .., sector]
       and is_among(line[sector.start..sector.end], country_sectors) {
     labels.truncate(labels.size - 1)
@@ -210,6 +208,12 @@ fn read_domain(line: [u8], start: Int, stops_early: Bool) -> Domain? {
 
   Domain { labels, has_public_ending, end: last.end }
 }
+
+pub fn is_public_ending(label: [u8]) -> Bool {
+  is_country(label) or is_among(label, generic_endings)
+}
+
+fn is_country(label: [u8]) -> Bool { label.size == 2 and label.all(byte => byte.is_letter()) }
 
 fn label_end(line: [u8], start: Int, stops_early: Bool) -> Int {
   claim start <= result <= max(start, line.size)

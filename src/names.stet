@@ -89,7 +89,7 @@ pub spec fn Names.translates(self, word: [u8], original: [u8]) -> Bool {
   @stand_ins.get(original) == if @originals.has(word) { word } else { word.lower_ascii() }
 }
 
-fn lower_case(name: [u8]) -> List<u8> {
+pub fn lower_case(name: [u8]) -> List<u8> {
   text = name.utf8() else return name.lower_ascii()
   unicode.nfc(unicode.lower(text)).into_bytes()
 }
