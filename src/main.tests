@@ -418,3 +418,29 @@ test "a home folder one level down doesn't show its user" with scenarios {
     ],
   )
 }
+
+test "a backup's listing doesn't show its users" with scenarios {
+  expect_known(
+    [
+      "home/alice/",
+      "tar: home/alice/notes.txt: file changed as we read it",
+      `rsync: open "Users/tom/Desktop/a.txt" failed`,
+      "home/acme.com/nancy/.profile",
+    ],
+    [
+      "home/cora.stanton/",
+      "tar: home/cora.stanton/notes.txt: file changed as we read it",
+      `rsync: open "Users/enzo.kendall/Desktop/a.txt" failed`,
+      "home/selma.vaughn/ida.holt/.profile",
+    ],
+  )
+}
+
+test "what only looks like a backup's listing stays as it is" with scenarios {
+  lines: List<Text> = [
+    "Rendering home/index.html",
+    "GET smart-home/devices/7 myhome/alice/x go_home/a/b",
+    "GET /api/users/17/posts <a=b>",
+  ]
+  expect_known(lines, lines)
+}
