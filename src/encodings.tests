@@ -15,6 +15,7 @@ table Original | text: Str {
   rare_script  | "𠮷田@acme.com"
   bounce       | "<dev-tom=acme.com@lists.org>"
   home         | "/home/nancy/x"
+  listed_home  | "home/nancy/x"
   wide_home    | "/home/张三/x"
   domain_home  | `/home/CORP\rob/x`
   company_home | `/home/acme.com\tom/x`

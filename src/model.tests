@@ -61,6 +61,7 @@ type Item =
   | home(User)
   | company_home(Company, Ending, User)
   | initial_home(User, is_capital: Bool)
+  | listed_home(User, is_mac: Bool)
   | mac_home(User)
   | tilde_home(User)
   | windows_home(User)
@@ -117,6 +118,11 @@ fn Item.parts(self, backslash: Str) -> List<Part> {
       initial = "{user.text.char_list()[0]}"
       home_in(if is_capital { unicode.upper(initial) } else { unicode.lower(initial) }, user)
     }
+    :listed_home(user, is_mac) => [
+      plain(if is_mac { "Users/" } else { "home/" }),
+      username(user),
+      plain("/x"),
+    ]
     :mac_home(user) => [plain("/Users/"), username(user), plain("/x")]
     :tilde_home(user) => [plain("~"), username(user), plain("/x")]
     :windows_home(user) => [drive, username(user), file]
@@ -287,7 +293,14 @@ test "no neighboring text lets an original through" (left: List<u8>, right: List
     picks.map(pick => awkward_pieces[Int(pick) % awkward_pieces.size]).join("")
   })
 
-  original = each("zqx@zqx.com", "/home/zqx/x", `C:\Users\zqx\x`, "81.2.69.142", "2a00:1450::200e")
+  original = each(
+    "zqx@zqx.com",
+    "/home/zqx/x",
+    "home/zqx/x",
+    `C:\Users\zqx\x`,
+    "81.2.69.142",
+    "2a00:1450::200e",
+  )
   var mapping = Mapping.new([7; 16]), restorer = Restorer.new()
   hidden = hiding.hide(edit mapping, "{noise[0]} {original} {noise[1]}")
   expect not ["zqx", "81.2.69.142", "2a00:1450"].any(part => hidden.contains(part))
@@ -384,4 +397,21 @@ test "a folder holds home folders just if an email would keep its ending" (picks
     and not ending[0].is_digit()
   hidden = hiding.hide(edit mapping, "/home/acme.{ending}/zq/x")
   expect hidden.ends_with("/zq/x") != is_kept
+}
+
+test "a path is hidden alike without its first slash, unless it goes on from a word" (
+  before: Char,
+  user: User,
+) {
+  parent = each("home/", "Users/", "home/users/", "home/.ecryptfs/", "home/acme.de/", `home/CORP\`)
+  path = "{parent}{user.text}{each("", "+news", "@corp", "@acme.com")}/x"
+  var mapping = Mapping.new([7; 16])
+  with_slash = hiding.hide(edit mapping, "/{path}")
+  expect hiding.hide(edit mapping, path) == with_slash[1..]
+
+  // An escape or a ~ would make something else of what follows it.
+  if before is '\\' | '~' { return }
+  is_in_word = before is '-' | '_' or unicode.category(before).label[0] is 'L' | 'M' | 'N'
+  listed = "{before}home/{user.text}/x"
+  expect (hiding.hide(edit mapping, listed) == listed.bytes) == is_in_word
 }
