@@ -14,7 +14,7 @@
   Noticing that would take a record outside the file.
 - **Should more be replaced where the text could be read two ways?** Each of these shows part or all
   of an original today, and hiding it would also replace text that isn't private:
-  - Other layouts of home folders: /users/alice, home/alice.
+  - Other layouts of home folders: /users/alice.
   - The later words of "C:\Users\john smith", with no capitals and no separator after them, and a
     profile's fifth word.
   - What comes before = / ? | ^ or ~ in an email's username, as in return-alice=acme.com@lists.org
@@ -56,6 +56,9 @@
 - A home folder is the name after /home/, /home2/, /home/.ecryptfs/, /Users/, \Users\, \Home\,
   \Documents and Settings\ or \DOCUME~1\, or in ~alice/. On Windows it may have up to four words,
   but no address.
+- home/ and Users/ need no first slash, if they don't follow a letter, a digit, - or _, and a slash
+  follows the name. So home/index.html stays, and so does home/alice. A route such as home/feed/7
+  changes.
 - Except on Windows, the next name is a username too if the first is in capitals (/home/CORP/alice),
   has a dot and an ending that an email keeps (/home/acme.com/alice), or is the single letter that
   the next begins with, capitals aside (/home/a/alice). So /home/bob.li/notes loses `notes`. The last
@@ -66,7 +69,7 @@
   value, as in LIKE '%david@acme.com%'. But %208.8.8.8 is a space and 8.8.8.8, unless it follows a '.
 - From one double quote to the next, backslashes count as escapes only if all of them can be. After
   an escaped quote, as in JSON inside JSON, doubled ones may too. The one in /home/CORP\tom doesn't,
-  and nor does the one in /home/acme.com\tom/, if a slash follows the name.
+  and nor does the one in /home/acme.com\tom/ or home/CORP\tom/, if a slash follows the name.
 - `hide` stops with exit code 2 at any line that starts as UTF-16, a common compressed format or a
   mapping file does, or that has six ASCII characters in a row in UTF-16. Lines before it may have
   been printed.

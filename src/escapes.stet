@@ -265,18 +265,24 @@ fn is_only_gap(decoded_before: [u8], rest: [u8]) -> Bool {
       .any(find => find.what is :address(_) and find.start <= before.size <= find.end)
 }
 
-// The \t of /home/CORP\tom isn't a tab, even among escapes. But /home/bob.li may be all of a path,
-// so /home/acme.com\tom/x needs its last slash.
+// The \t of /home/CORP\tom isn't a tab, even among escapes. But /home/bob.li or home/README may be
+// all of a path, so /home/acme.com\tom/ and home/CORP\tom/ need their last slash.
 fn parts_domain_from_user(decoded_before: [u8], text: [u8]) -> Bool {
   rest = text[text.first_items(4).skip(0, backslash)..]
   ['n' | 'r' | 't', next, ..] = rest else return false
   if next is not 'a'..='z' | '0'..='9' | '.' | '_' | '-' | escapes.escape_byte { return false }
 
-  folder = home_text.last_folder(decoded_before) else return false
-  home_text.is_domain(folder)
-    or home_text.holds_home(folder, rest)
-      and byte_after_name(rest) == '/'
-      and not home_text.is_address_at(rest, 1)
+  (parent, folder) = home_text.cut_last_folder(decoded_before) else return false
+  if begins_listed_home(rest[1..]) { return false }
+  if parent.ends_with("/home/") and home_text.is_domain(folder) { return true }
+
+  (home_text.is_domain(folder) or home_text.holds_home(folder, rest))
+    and byte_after_name(rest) == '/'
+    and not home_text.is_address_at(rest, 1)
+}
+
+fn begins_listed_home(text: [u8]) -> Bool {
+  home_text.listed_home_at(text, text.skip(0, address_text.letters)) is not none
 }
 
 // Returns what follows the username that `text` starts with. Either may be written with escapes.

@@ -138,6 +138,16 @@ test "home folders one level down" {
   expect_finds(`/home/«acme.com»\«alice»\x C:\Users\«a»\AppData C:\Users\«bob.li»\Desktop`)
 }
 
+test "home folders with no first slash" {
+  expect_finds("""
+    home/«alice»/ "Users/«Bob»/x" host:home/«alice»/x “home/«josé»/” a.home//«bob»/x home/«a»/«alice»
+    home/«alice»@«acme».com/x home/«alice»@corp/x home/Users/«bob» home/«10.0.0.1»/24
+    home/alice home/index.html home/a b/c home/ home/../x/ Home/a/x users/17/x home2/a/x
+    smart-home/a/x go_home/a/x myhome/a/x 2home/a/x éhome/a/x 我home/a/x smart-home/users/17/x
+    """)
+  expect_finds(`C:\Users\«alice copied to home»/«alice»/x`)
+}
+
 test "other ways to write a home folder" {
   expect_finds(
     "~«élise»/x ~«张三»/x ~«_svc»/x /home/./«alice» /home/./home/«bob» /home/.ecryptfs/«alice»/.Private"
@@ -166,7 +176,7 @@ test "a name needn't be UTF-8" {
 const awkward_pieces: List<Text> = [
   "a", "bob", "1", "25", "fe80", "com", "é", "张", "“", ".", ":", "::", "@", "+", "-", "_", "'",
   "\"", " ", "[", "10.0.0.1", "acme.com", "/", "\\", "/home/", "C:\\Users\\", "~", "Bob", "<", "=",
-  ">",
+  ">", "home/",
 ]
 
 test "the finds are in order, whatever the line holds" (picks: List<u8>, noise: List<u8>) {

@@ -73,8 +73,15 @@ test "a backslash after a domain's folder isn't an escape" {
 test "a backslash after a company's folder is an escape unless a name and a slash follow" {
   expect hidden(`/home/acme.com\tom/x`).replace(`\`, "/") == hidden("/home/acme.com/tom/x")
 
-  folder = each("/home/bob.li", "/home/n")
-  rest = each("next line", "tom@acme.com/x", "81.2.69.142/24", "2001:db8::1/64", "/home/tom/x")
+  folder = each("/home/bob.li", "/home/n", "home/README")
+  rest = each(
+    "next line",
+    "tom@acme.com/x",
+    "81.2.69.142/24",
+    "2001:db8::1/64",
+    "/home/tom/x",
+    "home/tom/x",
+  )
   expect hidden(folder + `\n` + rest) == hidden(folder) + `\n` + hidden(rest)
 }
 

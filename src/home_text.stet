@@ -21,7 +21,7 @@ const max_profile_words = 4
 // Where a home folder's name begins. Only on Windows may that name have spaces.
 pub data Home { start: Int, is_windows: Bool }
 
-// Reads what comes before the username, such as /home/, /Users/, \Users\ or the ~ of ~alice/.
+// Reads what comes before the username, such as /home/, home/, \Users\ or the ~ of ~alice/.
 pub fn home_at(line: [u8], start: Int) -> Home? {
   claim if result is some(home) { start < home.start <= line.size }
 
@@ -34,7 +34,7 @@ pub fn home_at(line: [u8], start: Int) -> Home? {
     return if is_path { Home { start: start + 1, is_windows: false } } else { none }
   }
 
-  var home = try parent_at(line, start)
+  var home = parent_at(line, start) else try listed_home_at(line, start)
 
   // As in /home/users/alice.
   while parent_at(line, home.start - 1) is some(inner) { home = inner }
@@ -55,7 +55,7 @@ fn parent_at(line: [u8], start: Int) -> Home? {
     "Users".size
   } else if rest.starts_with_no_case_ascii("users") {
     // Elsewhere this is nearly always a route, as in /api/users/17.
-    if not is_windows and not line[..start].ends_with("/home") { return none }
+    if not is_windows and not ends_with_word(line[..start], "home") { return none }
     "users".size
   } else if rest.starts_with_no_case_ascii("Documents and Settings") {
     "Documents and Settings".size
@@ -68,8 +68,41 @@ fn parent_at(line: [u8], start: Int) -> Home? {
   end = line.skip(start + 1 + size, separators)
   if end == start + 1 + size { return none }
 
-  passed = passed_folders.first_where(folder => line[end..].starts_with(folder))?.size else 0
-  Home { start: end + passed, is_windows }
+  Home { start: skip_passed_folder(line, end), is_windows }
+}
+
+// tar and rsync print home/alice/ with no first slash. The last one tells it from home/index.html.
+// This starts at the slash after `home`, since that word may have been taken into the name before
+// it.
+pub fn listed_home_at(line: [u8], slash: Int) -> Home? {
+  claim if result is some(home) { slash < home.start <= line.size }
+
+  if line.get(slash) != '/' { return none }
+  if not ends_with_word(line[..slash], "home") and not ends_with_word(line[..slash], "Users") {
+    return none
+  }
+
+  name_start = skip_passed_folder(line, line.skip(slash + 1, separators))
+  home = Home { start: name_start, is_windows: false }
+  var end = name_end(line, home)
+  if end == home.start { return none }
+
+  // The folder's name goes on in home/CORP\alice/ and home/alice@corp/.
+  if line.get(end) == '\\' { end = name_end(line, try inner_home(line, home, end)) }
+  if line.get(end) == '@' { end = name_text.username_end(line, end + 1, in_email: false) }
+  if line.get(end) == '/' and not is_address_at(line, home.start) { home } else { none }
+}
+
+fn skip_passed_folder(line: [u8], at: Int) -> Int {
+  at + (passed_folders.first_where(folder => line[at..].starts_with(folder))?.size else 0)
+}
+
+// Whether the text ends with the word, and that doesn't follow a letter, a digit, - or _.
+fn ends_with_word(text: [u8], word: Str) -> Bool {
+  before = text.strip_suffix(word) else return false
+  last_size =
+    [2, 3, 4].first_where(size => before.decode_char(before.size - size)?.1 == size) else 1
+  before is not [.., '-' | '_'] and name_text.letter_size(before, before.size - last_size) is none
 }
 
 // As in C:/Users, or /mnt/c/Users.
@@ -120,11 +153,15 @@ pub fn is_address_at(line: [u8], start: Int) -> Bool {
     or address_text.likely_ipv6_at(line, last_word) is not none
 }
 
-// Returns the CORP of text that ends as /home/CORP does, apart from backslashes.
-pub fn last_folder(text: [u8]) -> [u8]? {
+// Cuts text that ends as home/CORP does, apart from backslashes, just before the CORP.
+pub fn cut_last_folder(text: [u8]) -> ([u8], [u8])? {
   path = text.trim_end_chars(`\`)
   parent = path.trim_end_chars(folder_characters)
-  if parent.ends_with("/home/") { path[parent.size..] } else { none }
+  if ends_with_word(try parent.strip_suffix("/"), "home") {
+    (parent, path[parent.size..])
+  } else {
+    none
+  }
 }
 
 pub fn is_domain(name: [u8]) -> Bool {

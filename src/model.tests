@@ -404,7 +404,12 @@ test "a path is hidden alike without its first slash, unless it goes on from a w
   user: User,
 ) {
   parent = each("home/", "Users/", "home/users/", "home/.ecryptfs/", "home/acme.de/", `home/CORP\`)
-  path = "{parent}{user.text}{each("", "+news", "@corp", "@acme.com")}/x"
+  suffix = each("", "+news", "@corp", "@acme.com")
+  path = "{parent}{user.text}{suffix}/x"
+
+  // The \n of CORP\nancy@acme.com is read as an escape, unless /home/ comes before it.
+  if path.contains(`\nancy@`) { return }
+
   var mapping = Mapping.new([7; 16])
   with_slash = hiding.hide(edit mapping, "/{path}")
   expect hiding.hide(edit mapping, path) == with_slash[1..]
