@@ -444,3 +444,22 @@ test "what only looks like a backup's listing stays as it is" with scenarios {
   ]
   expect_known(lines, lines)
 }
+
+test "an Azure account isn't taken for somebody else" with scenarios {
+  expect_known(
+    [
+      `logon AzureAD\tom@acme.com ok`,
+      `user="MicrosoftAccount\nancy@acme.com"`,
+      `azuread\rob@acme.com`,
+      `{"user":"AzureAD\\tom@acme.com"}`,
+      `INFO\ttom@acme.com`,
+    ],
+    [
+      `logon AzureAD\enzo.kendall@harborbay.com ok`,
+      `user="MicrosoftAccount\ida.holt@harborbay.com"`,
+      `azuread\omar.reyes@harborbay.com`,
+      `{"user":"AzureAD\\enzo.kendall@harborbay.com"}`,
+      `INFO\tenzo.kendall@harborbay.com`,
+    ],
+  )
+}
