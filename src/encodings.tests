@@ -14,6 +14,8 @@ table Original | text: Str {
   accented     | "josé@bücher.de"
   rare_script  | "𠮷田@acme.com"
   bounce       | "<dev-tom=acme.com@lists.org>"
+  azure        | `AzureAD\tom@acme.com`
+  wide_azure   | `AzureAD\émile@acme.com`
   home         | "/home/nancy/x"
   listed_home  | "home/nancy/x"
   wide_home    | "/home/张三/x"

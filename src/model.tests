@@ -57,6 +57,7 @@ table Gap | text: Str {
 type Item =
   | email(user: User, tag: User?, subdomain: Company?, company: Company, ending: Ending)
   | bounce(User, User, Company)
+  | azure(User, Company)
   | login(User, u8)
   | home(User)
   | company_home(Company, Ending, User)
@@ -110,6 +111,13 @@ fn Item.parts(self, backslash: Str) -> List<Part> {
     :bounce(a, b, company) => {
       [plain("<"), username(a), plain("="), username(b), plain("@"), label(company), plain(".org>")]
     }
+    :azure(user, company) => [
+      plain("AzureAD{backslash}"),
+      username(user),
+      plain("@"),
+      label(company),
+      plain(".com"),
+    ]
     :login(user, host) => [username(user), plain("@"), ipv4(0x5102_4500 | u32(host))]
     :home(user) => [plain("/home/"), username(user), plain("/x")]
     :company_home(company, ending, user) => home_in(company.text + ending.text, user)
@@ -419,4 +427,28 @@ test "a path is hidden alike without its first slash, unless it goes on from a w
   is_in_word = before is '-' | '_' or unicode.category(before).label[0] is 'L' | 'M' | 'N'
   listed = "{before}home/{user.text}/x"
   expect (hiding.hide(edit mapping, listed) == listed.bytes) == is_in_word
+}
+
+// Between them, these spell every escape that a backslash can begin.
+const account_pieces: List<Text> = [
+  "n", "r", "t", "a", "b", "e", "f", "v", "x", "u", "xab", "u1234", "033", "204", "7", ".b", "+",
+  "é",
+]
+
+test "an Azure account is hidden as its address is by itself" (first: u8, picks: List<u8>) {
+  name = spelled(concat([[first], picks.first_items(3)]), account_pieces)
+  authority = each("AzureAD", "azuread", "MicrosoftAccount", "MICROSOFTACCOUNT")
+  before = each(
+    authority + `\`,
+    `{"user":"` + authority + `\\`,
+    `{"m":"say \"hi\" to ` + authority + `\\`,
+    `{"log":"{\"user\":\"` + authority + `\\\\`,
+    `"` + authority + `\x5C`,
+    authority + "%5C",
+  )
+  email = name + each("@", "%40") + "acme.com"
+  var mapping = Mapping.new([7; 16]), restorer = Restorer.new()
+  hidden = hiding.hide(edit mapping, before + email)
+  expect restorer.restore(mapping, hidden).utf8_lossy() == before + email
+  expect hidden == concat([before, hiding.hide(edit mapping, email)])
 }
