@@ -70,6 +70,9 @@
 - From one double quote to the next, backslashes count as escapes only if all of them can be. After
   an escaped quote, as in JSON inside JSON, doubled ones may too. The one in /home/CORP\tom doesn't,
   and nor does the one in /home/acme.com\tom/ or home/CORP\tom/, if a slash follows the name.
+- After AzureAD or MicrosoftAccount, in any capitals, an email's username begins right after the
+  backslash, or the doubled one in JSON. So AzureAD, an escaped tab and tom@acme.com are read as
+  the user ttom. The escape of a backslash or a <, such as \x5C, is still an escape there.
 - `hide` stops with exit code 2 at any line that starts as UTF-16, a common compressed format or a
   mapping file does, or that has six ASCII characters in a row in UTF-16. Lines before it may have
   been printed.

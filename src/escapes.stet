@@ -15,6 +15,9 @@ const escape_byte: u8 = 0x1b
 // mail.
 const longest_username = 256
 
+// Windows writes one of these and a backslash before the email address that someone signs in with.
+const account_authorities: List<Text> = ["AzureAD", "MicrosoftAccount"]
+
 // These are the escapes with a fixed spelling, after a backslash and without one.
 const after_backslash: List<(Text, u8)> = [
   ("n", '\n'),
@@ -231,7 +234,8 @@ pub fn decode(line: [u8]) -> Decoded {
     if line[at] == '\\' and at >= stretch.end { stretch = stretch_from(line, at) }
     is_plain = line[at] == '\\'
       and (stretch.width is none or parts_domain_from_user(decoded.text, line[at..]))
-    if not is_plain and likely_escape_at(line, at, stretch.width else 1) is some(escape) {
+    likely = if is_plain { none } else { likely_escape_at(line, at, stretch.width else 1) }
+    if (account_backslash(decoded.text, line[at..]) else likely) is some(escape) {
       match escape.meaning {
         :byte(byte) => decoded.text.push(byte)
         :char(char) => decoded.text.extend("{char}")
@@ -263,6 +267,23 @@ fn is_only_gap(decoded_before: [u8], rest: [u8]) -> Bool {
   beside.size == 2
     or not finder.find_all(concat([before, after]))
       .any(find => find.what is :address(_) and find.start <= before.size <= find.end)
+}
+
+// Reads the backslash of AzureAD\tom@acme.com, which JSON may have doubled. It begins no escape.
+fn account_backslash(decoded_before: [u8], text: [u8]) -> Escape? {
+  claim if result is some(escape) { escape.meaning is :byte(_) and escape.size >= 1 }
+
+  if not text.starts_with(`\`) { return none }
+  if not account_authorities.any(name => decoded_before.ends_with_no_case_ascii(name)) {
+    return none
+  }
+
+  // nginx spells that backslash \x5C, and Go spells an address's bracket \u003c.
+  if first_escape(text, 4)?.meaning is some(:byte('\\' | '<') | :char('\\' | '<')) { return none }
+
+  // In AzureAD\\\u00e9mile, the third belongs to the name.
+  size = if text.starts_with(`\\\\`) { 4 } else if text.starts_with(`\\`) { 2 } else { 1 }
+  if byte_after_name(text[size..]) == '@' { Escape { meaning: :byte('\\'), size } } else { none }
 }
 
 // The \t of /home/CORP\tom isn't a tab, even among escapes. But /home/bob.li or home/README may be

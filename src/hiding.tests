@@ -85,6 +85,15 @@ test "a backslash after a company's folder is an escape unless a name and a slas
   expect hidden(folder + `\n` + rest) == hidden(folder) + `\n` + hidden(rest)
 }
 
+test "a backslash after AzureAD is still an escape if no username begins there" {
+  escape = each(`\n`, `\\n`)
+  rest = each("2001:db8::1", "home/tom/x", "<a=b@acme.com>", " tom@acme.com")
+  expect hidden(`\"AzureAD` + escape + rest) == `\"AzureAD` + escape + hidden(rest)
+
+  gap = each(`\u001b[0m\\`, `\u005c`, `\u003c`, `\":\"`)
+  expect hidden("AzureAD{gap}tom@acme.com") == "AzureAD{gap}" + hidden("tom@acme.com")
+}
+
 test "a terminal's codes don't keep an original from being found" {
   template = each(
     "^[01;31m^[KUSER^[m^[K@LABEL.com",  // As from grep --color=always alice.
