@@ -429,6 +429,14 @@ test "a path is hidden alike without its first slash, unless it goes on from a w
   expect (hiding.hide(edit mapping, listed) == listed.bytes) == is_in_word
 }
 
+test "an address in a listing or a company's folder keeps its stand-in" (bits: u32, low: u64) {
+  parent = each("home/", "Users/CORP/", "home/acme.com/", "/home/acme.com/", "/home/f/")
+  address = each(ipv4(bits), ipv6(0xfd00_1450_4009_081f, low)).text
+  var mapping = Mapping.new([7; 16])
+  expect hiding.hide(edit mapping, "{parent}{address}/x")
+    == concat([hiding.hide(edit mapping, parent), hiding.hide(edit mapping, "{address}/x")])
+}
+
 // Between them, these spell every escape that a backslash can begin.
 const account_pieces: List<Text> = [
   "n", "r", "t", "a", "b", "e", "f", "v", "x", "u", "xab", "u1234", "033", "204", "7", ".b", "+",
