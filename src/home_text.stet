@@ -18,8 +18,9 @@ const passed_folders: List<Text> = ["./", ".ecryptfs/"]
 const profile_enders = ascii_set("/\\\"<>|:;=,+*?[]@\t\r\n")
 const max_profile_words = 4
 
-// Where a home folder's name begins. Only on Windows may that name have spaces.
-pub data Home { start: Int, is_windows: Bool }
+// Where a home folder's name begins. Only on Windows may that name have spaces. A listed path has
+// no first slash.
+pub data Home { start: Int, is_windows: Bool, is_listed: Bool = false }
 
 // Reads what comes before the username, such as /home/, home/, \Users\ or the ~ of ~alice/.
 pub fn home_at(line: [u8], start: Int) -> Home? {
@@ -83,7 +84,7 @@ pub fn listed_home_at(line: [u8], slash: Int) -> Home? {
   }
 
   name_start = skip_passed_folder(line, line.skip(slash + 1, separators))
-  home = Home { start: name_start, is_windows: false }
+  home = Home { start: name_start, is_windows: false, is_listed: true }
   var end = name_end(line, home)
   if end == home.start { return none }
 
@@ -126,13 +127,12 @@ pub fn inner_home(line: [u8], home: Home, end: Int) -> Home? {
   if home.is_windows or start == end or parent_at(line, start - 1) is not none { return none }
 
   folder = line[home.start..end]
+  if is_domain(folder) and not home.is_listed { return Home { ..home, start } }
+
+  // The other layouts are less certain, so an address there is more likely just that.
   is_users_own = line[home.start - 1] == '~' or folder.has('@')
-  if is_domain(folder)
-      or not is_users_own and holds_home(folder, line[start..]) and not is_address_at(line, start) {
-    Home { ..home, start }
-  } else {
-    none
-  }
+  is_layout = is_domain(folder) or not is_users_own and holds_home(folder, line[start..])
+  if is_layout and not is_address_at(line, start) { Home { ..home, start } } else { none }
 }
 
 // As in /home/acme.com/alice or /home/a/alice, where `rest` starts at alice.

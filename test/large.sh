@@ -33,7 +33,7 @@ for field in 1 4 5 6; do
 done
 
 # A search that went back over the line from each byte would never finish these.
-for unit in 'a.' '1.' '1:' 'a@' '@a.' '"a ' 'a+=' '/home/' '%25' '~a' '~1' '.a.a@' 'a'; do
+for unit in 'a.' '1.' '1:' 'a@' '@a.' '"a ' 'a+=' '/home/' '%25' '~a' '~1' '.a.a@' 'a' '<a=' '<a/' '.home/a'; do
   yes "$unit" | head -n 500000 | tr -d '\n' > line
   timeout 60 "$PROGRAM" hide --map map line | "$PROGRAM" restore --map map | cmp - line
 done

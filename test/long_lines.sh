@@ -24,6 +24,9 @@ _
 $
 /home/
 C:\Users\
+home/
+<
+AzureAD\xc3
 END
 
 # For each pair of pieces, the same bytes are given as one line, and as many short ones.
