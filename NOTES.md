@@ -49,8 +49,9 @@
   once those run out.
 - Each part of alice+news, and each part of a domain, is replaced by itself. So mail.acme.com stays
   under acme.com. Any of ! # $ % & * parts an email's username as + does.
-- Where an email address fills a pair of angle brackets, escaped or not, = parts its username as +
-  does. So <to=alice@acme.com> loses its `to`. Elsewhere = is in a username only after a +.
+- Where an email address fills a pair of angle brackets, = parts its username as + does. The
+  brackets may be escaped, or written as &lt; and &gt;. So <to=alice@acme.com> loses its `to`.
+  Elsewhere = is in a username only after a +.
 - An email's domain needs a dot, unless it's localhost or an IP address. A domain with no username,
   as in ***@acme.com, is replaced too.
 - A home folder is the name after /home/, /home2/, /home/.ecryptfs/, /Users/, \Users\, \Home\,

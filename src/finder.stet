@@ -47,7 +47,8 @@ pub fn find_all(line: [u8]) -> List<Find> {
 
 // Nothing starts in the middle of a character, or of a run of letters.
 fn Finder.pass_over(edit self) {
-  if @line[@at] == '<' and bracketed_email_end(@line, @at + 1) is some(end) { @brackets_end = end }
+  opens_bracket = @line[@at] == '<' or @line[@at] == ';' and @line[..@at].ends_with("&lt")
+  if opens_bracket and bracketed_email_end(@line, @at + 1) is some(end) { @brackets_end = end }
 
   if @line[@at].is_letter() {
     @at = @line.skip(@at, address_text.letters)
@@ -169,13 +170,15 @@ fn Finder.add_domain(edit self, domain: Domain) {
 // Returns where the > is, if an email address reaches all the way to it from `start`.
 fn bracketed_email_end(line: [u8], start: Int) -> Int? {
   host = 1 + try name_text.bracketed_username_end(line, start)
-  if name_text.domain_at(line, host) is some(domain) and line.get(domain.end) == '>' {
+  if name_text.domain_at(line, host) is some(domain) and closes_bracket(line[domain.end..]) {
     return domain.end
   }
 
   end = try host_address_end(line, host)
-  if line.get(end) == '>' { end } else { none }
+  if closes_bracket(line[end..]) { end } else { none }
 }
+
+fn closes_bracket(text: [u8]) -> Bool { text.starts_with(">") or text.starts_with("&gt;") }
 
 // An address can take the place of a domain, as in alice@10.0.0.1 or alice@[IPv6:2001:db8::1].
 fn host_address_end(line: [u8], start: Int) -> Int? {

@@ -359,7 +359,7 @@ const bounce_pieces: List<Text> = [
 test "= parts a username as + does, if the address fills its brackets" (picks: List<u8>) {
   name = each(spelled(picks, bounce_pieces), "127.0.0.1_zq=zq", `"zq zq=acme.com"`)
   host = each("lists.org", "localhost", "10.0.0.1", "[IPv6:2001:db8::1]")
-  (open, close) = each(("<", ">"), (`\u003c`, `\u003e`), ("%3C", "%3E"))
+  (open, close) = each(("<", ">"), (`\u003c`, `\u003e`), ("%3C", "%3E"), ("&lt;", "&gt;"))
   line = "{open}{name}@{host}{close}"
   var mapping = Mapping.new([7; 16]), restorer = Restorer.new()
   hidden = hiding.hide(edit mapping, line)
