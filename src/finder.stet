@@ -16,7 +16,7 @@ type Finder {
   at: Int = 0,
   finds: List<Find> = [],
   no_email_before: Int = 0,  // Without this, a long word would be read again from each letter.
-  brackets_end: Int = 0,  // Where the latest pair of angle brackets that an email fills is closed.
+  brackets_end: Int = 0,     // Where the brackets close around the latest email with an = in it.
 }
 
 // Whether the finds are in order, don't overlap, and end by `limit`.
@@ -167,9 +167,10 @@ fn Finder.add_domain(edit self, domain: Domain) {
   @at = domain.end
 }
 
-// Returns where the > is, if an email address reaches all the way to it from `start`.
+// Returns where the > is, if an email address with an = reaches all the way to it from `start`.
 fn bracketed_email_end(line: [u8], start: Int) -> Int? {
   host = 1 + try name_text.bracketed_username_end(line, start)
+  if not line[start..host].has('=') { return none }
   if name_text.domain_at(line, host) is some(domain) and closes_bracket(line[domain.end..]) {
     return domain.end
   }

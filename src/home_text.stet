@@ -35,6 +35,7 @@ pub fn home_at(line: [u8], start: Int) -> Home? {
     return if is_path { Home { start: start + 1, is_windows: false } } else { none }
   }
 
+  if not separators.has(line[start]) { return none }
   var home = parent_at(line, start) else try listed_home_at(line, start)
 
   // As in /home/users/alice.
