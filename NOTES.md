@@ -3,39 +3,23 @@
 ## Open questions about the spec
 - **Should a name be hidden where it stands alone,** as in `user=alice` or `host=db.acme.com`? The
   spec lists email addresses, network addresses and home folders, so only those are replaced.
-- **Is a MAC address a network address?** The spec speaks of subnets, so it's taken to mean IPv4
-  and IPv6.
-- **May a stand-in show what kind of address it is?** It does, to stay believable. The price is that
-  an address keeps its leading bits for as long as they match a special network's, and one more. So
-  11.x.x.x stays in 11.0.0.0/8, beside the private 10.0.0.0/8.
-- **Does a mapping file that has lost its end have to be noticed?** It looks just like an older
-  copy, or one that a crash tore, so it's accepted. The stand-ins that it lost aren't translated, and
-  a later `hide` may give one to somebody else, so that an old reply names the wrong person.
-  Noticing that would take a record outside the file.
-- **Should more be replaced where the text could be read two ways?** Each of these shows part or all
-  of an original today, and hiding it would also replace text that isn't private:
-  - Other layouts of home folders: /users/alice.
-  - The later words of "C:\Users\john smith", with no capitals and no separator after them, and a
-    profile's fifth word.
-  - What comes before = / ? | ^ or ~ in an email's username, as in return-alice=acme.com@lists.org
-    with no angle brackets, and the 张三 of 张三abc@acme.com.
-  - An address at the end of an SNMP identifier, and an IPv6 one that's run together with a word.
-- **Should less be, where it gives a name a second stand-in?** In C:\Users\Alice Error and
-  C:\Users\alice HTTP/1.1, the next word is taken for part of the name. In CORP\tom@acme.com, the
-  \t is taken for a tab.
 
 ## Rules that must always hold
 1. Every email address, IP address and home folder's username is replaced by its stand-in, and the
-   rest of the log is untouched.
+   rest of the log is untouched. No part of such a username is left, apart from the limits below.
 2. One original always gets the same stand-in, in every run that uses the same mapping file.
 3. Two originals never share a stand-in.
 4. Two network addresses share exactly as many leading bits afterward as before.
-5. A username gets the same stand-in in a path as in an email address, and colleagues still share
-   a domain.
+5. A username gets the same stand-in in a path, a bounce address or an Azure account as in a plain
+   email address, unless a mailing list has run it together with other words, as in
+   dev-return-7-alice. Colleagues still share a domain.
 6. Whatever has been printed can be translated back, even after a crash.
 7. Only its owner can read the mapping file.
 
 ## Other rules
+- A network address is an IPv4 or IPv6 one, and not a MAC address.
+- A stand-in shows what kind of address it is. So an address keeps its leading bits for as long as
+  they match a special network's, and one more: 11.x.x.x stays in 11.0.0.0/8, beside 10.0.0.0/8.
 - 0.0.0.0/8, 127.0.0.0/8, 224.0.0.0/24, 240.0.0.0/4 (which has the usual netmasks), ::/112 and
   ff02::/112 stand in for themselves. Private, link-local and multicast addresses stay in their
   ranges, where one may be its own stand-in by chance (1 in 65,536 for 192.168.0.0/16).
@@ -62,8 +46,10 @@
   changes.
 - Except on Windows, the next name is a username too if the first is in capitals (/home/CORP/alice),
   has a dot and an ending that an email keeps (/home/acme.com/alice), or is the single letter that
-  the next begins with, capitals aside (/home/a/alice). So /home/bob.li/notes loses `notes`. The last
-  two don't apply after ~ or an email address, and an IP address there is still an address.
+  the next begins with, capitals aside (/home/a/alice). So /home/bob.li/notes loses `notes`. The
+  last two don't apply after ~ or an email address.
+- In those two layouts, and in a path with no first slash, an IP address in a name's place is still
+  an address. The rest of that name is left, as in home/10.0.0.1-alice/.
 - A color code takes no room, as on a terminal, unless an address needs it as a gap. One inside an
   original is printed after its stand-in.
 - A % and two hex digits aren't an escape if they begin an address, or a name at the start of a
@@ -86,5 +72,26 @@
   happens during a run. So it can't keep one on a disk without modes. `restore` warns and goes on.
 - A mapping file that's damaged, empty or of another kind is refused and left as it is. That
   includes one with a whole line missing, repeated or moved. An end that a crash tore is dropped.
+- A mapping file that has lost its end is accepted, since it looks like an older copy. README.md
+  warns of what that can do.
 - A mapping file whose `saved` lines have no checksums still works. A missing line is noticed in it
   from the next `hide` on, after which the release that made it can't read it.
+
+### Limits where text reads two ways
+Each of these shows part or all of an original, since hiding it would also replace harmless text:
+- Other layouts of home folders: /users/alice, /home/staff/alice, /home/acme.shop/alice,
+  /home/b/alice, and a third name, as in /home/a/al/alice.
+- With no first slash: home/alice, home2/alice/, Users\alice\ and Users/John Smith/. So does
+  /home/acme.com\tom with no slash after it, whose \t is taken for a tab.
+- The later words of "C:\Users\john smith", with no capitals and no separator after them, and a
+  profile's fifth word.
+- What comes before / ? | ^ or ~ in an email's username, as in <SRS0=a/Bc=TT=acme.com=al@relay.net>,
+  which keeps SRS0=a. The 张三 of 张三abc@acme.com stays too, with whatever comes before it.
+- What comes before = in an address that doesn't fill a pair of angle brackets, as in
+  from=return-alice=acme.com@lists.org or <mailto:return-alice=acme.com@lists.org>.
+- An address at the end of an SNMP identifier, and an IPv6 one that's run together with a word or
+  is taken for a username, as right after /home/ or /home/CORP/.
+
+And each of these gives a name a second stand-in:
+- In C:\Users\Alice Error and C:\Users\alice HTTP/1.1, the next word is taken for part of the name.
+- In CORP\tom@acme.com, the \t is taken for a tab.

@@ -29,6 +29,9 @@ read, and 3 if output was lost.
 - **A name that stands alone isn't replaced,** as in `user=alice`, `alice@laptop`, `db.acme.com` or
   `ip-10-0-1-5`. Nor are MAC addresses, or anything in base64, HTML entities or quoted-printable.
   Such a name can give away the stand-in beside it.
+- Bounce addresses such as `<list-alice=acme.com@lists.org>` are hidden, and so are
+  `/home/acme.com/alice`, `/home/a/alice`, a backup's `home/alice/` and `AzureAD\tom@acme.com`. But a
+  bounce address needs its angle brackets, and `home/alice/` its last slash.
 - Some unusual paths and addresses are missed, such as `/home/staff/alice`. NOTES.md lists them.
 - Colors and the escapes of URLs, JSON and C are seen through, as in `alice%40acme.com` or
   `\u003calice@acme.com\u003e`. `hide` stops at a line that it sees is compressed or UTF-16.
