@@ -1,12 +1,14 @@
 # Notes
 
 ## Open questions about the spec
-- **Should a name be hidden where it stands alone,** as in `user=alice` or `host=db.acme.com`? The
-  spec lists email addresses, network addresses and home folders, so only those are replaced.
+- **Should `suggest --names` learn the parts of a listed domain?** It knows what `hide` finds with
+  no list. So with `domain acme.com` listed, it offers `domain acme` only once the mapping file
+  holds acme, or the log has it in an email address.
 
 ## Rules that must always hold
 1. Every email address, IP address and home folder's username is replaced by its stand-in, and the
-   rest of the log is untouched. No part of such a username is left, apart from the limits below.
+   rest of the log is untouched, but for listed names. No part of such a username is left, apart
+   from the limits below.
 2. One original always gets the same stand-in, in every run that uses the same mapping file.
 3. Two originals never share a stand-in.
 4. Two network addresses share exactly as many leading bits afterward as before.
@@ -15,6 +17,11 @@
    dev-return-7-alice. Colleagues still share a domain.
 6. Whatever has been printed can be translated back, even after a crash.
 7. Only its owner can read the mapping file.
+8. No listed name that stands alone in the log reaches the vendor, apart from the limits below.
+9. A name gets the same stand-in alone as in an email address.
+10. Hiding a log with the list that `suggest` printed for it, unedited, leaves no name that it knew
+    standing alone, apart from the same limits.
+11. `suggest` never makes or changes a mapping file.
 
 ## Other rules
 - A network address is an IPv4 or IPv6 one, and not a MAC address.
@@ -77,6 +84,28 @@
 - A mapping file whose `saved` lines have no checksums still works. A missing line is noticed in it
   from the next `hide` on, after which the release that made it can't read it.
 
+### Listed names
+- In a list, # always begins a comment. A % and two hex digits are a byte other than a letter or a
+  digit of ASCII, so %23 is a # in a name. `suggest` spells a name that way where it has to.
+- A line of a list is refused if it has a control character inside its name, or a domain that isn't
+  made of letters, digits, - and _, with a letter or a digit in each of its parts.
+- Korean letters, and bytes that aren't UTF-8, count as letters. An accent goes with the character
+  before it, and may be written either way. WEISS is weiß in capitals, and İPEK and IŞIK are ipek
+  and ışık.
+- A listed username is parted as an email's is, at + = ! # $ % & and *. If it has a space, it's
+  parted only at + and =.
+- What comes out as it does with no list is the whole of an email address or a home folder. So a
+  list doesn't change the .info of bob@acme.info, or the home of /home/bob.
+- Where entries cover the same text once a domain has taken parts along, the longer entry counts. A
+  domain takes along no part that something else has replaced, and stops where Chinese or Japanese
+  gives way to another letter. A - or _ at the edge of a part stays.
+- A backslash counts both ways, except in a terminal's code or the escape of a letter from À to ÿ.
+  So zo\u00eb is only zoë. The parts that a domain takes along are read as an email's would be.
+- A % also counts as itself after a ', or if its escape spells no text, as in %dave%.
+- `restore` parts stand-ins that have run together, as those of 张三李四 do, if the second one's
+  original doesn't begin with an ASCII letter or digit.
+- `suggest` warns of a mapping file that isn't private, as `restore` does.
+
 ### Limits where text reads two ways
 Each of these shows part or all of an original, since hiding it would also replace harmless text:
 - Other layouts of home folders: /users/alice, /home/staff/alice, /home/acme.shop/alice,
@@ -91,6 +120,8 @@ Each of these shows part or all of an original, since hiding it would also repla
   from=return-alice=acme.com@lists.org or <mailto:return-alice=acme.com@lists.org>.
 - An address at the end of an SNMP identifier, and an IPv6 one that's run together with a word or
   is taken for a username, as right after /home/ or /home/CORP/.
+- The rest of a listed name that overlaps something that comes first, as the Jones of Bob Jones does
+  in /home/Bob Jones/x, and a listed name that's a domain's ending, as li is in acme.li.
 
 And each of these gives a name a second stand-in:
 - In C:\Users\Alice Error and C:\Users\alice HTTP/1.1, the next word is taken for part of the name.
