@@ -1,8 +1,8 @@
 // Rewrites a log with stand-ins.
 import ./address_text
-import ./escapes { Decoded }
-import ./finder { Find }
+import ./escapes
 import ./mapping { Mapping }
+import ./places { Place }
 
 // `text` has to end where a line does.
 pub fn hide(edit mapping: Mapping, text: [u8]) -> List<u8> {
@@ -36,39 +36,36 @@ fn hide_line(edit mapping: Mapping, line: [u8], edit out: List<u8>) {
     }
   }
 
-  decoded = escapes.decode(line)
-  finds = finder.find_all(decoded.text)
+  found = places.find_all(line)
   var copied = 0
-  for at, find in finds {
+  for at, place in found {
     invariant mapping.keeps(old mapping)
-    invariant copied == end_of(decoded, finds[..at])
+    invariant copied == end_of(found[..at])
     invariant every later: Mapping {
       if later.keeps(mapping) {
-        hidden_through(later, line, decoded, finds[..at]) is some(hidden)
-          and out == old out + hidden
+        hidden_through(later, line, found[..at]) is some(hidden) and out == old out + hidden
       }
     }
 
-    (start, end) = (decoded.line_position(find.start), decoded.line_position(find.end))
-    proof escapes.keeps_order(decoded, find.start, find.end)
-    out.extend(line[copied..start])
-    match find.what {
-      :name(kind) => {
-        out.extend(mapping.name_stand_in(kind, decoded.text[find.start..find.end]))
-        out.extend(escapes.colors_in(line[start..end]))
+    spelling = line[place.start..place.end]
+    out.extend(line[copied..place.start])
+    match place.original {
+      :name(kind, name) => {
+        out.extend(mapping.name_stand_in(kind, name))
+        out.extend(escapes.colors_in(spelling))
       }
       :address(original) => {
         address = mapping.address_stand_in(original)
         if address == original {
-          out.extend(line[start..end])  // It keeps its spelling too.
+          out.extend(spelling)  // It keeps its spelling too.
         } else {
-          out.extend(address_text.write(address, line[end..]))
-          out.extend(escapes.colors_in(line[start..end]))
+          out.extend(address_text.write(address, line[place.end..]))
+          out.extend(escapes.colors_in(spelling))
         }
       }
     }
 
-    copied = end
+    copied = place.end
   }
 
   out.extend(line[copied..])
@@ -86,45 +83,37 @@ spec fn hidden_lines(mapping: Mapping, lines: [[u8]]) -> [u8]? {
 }
 
 spec fn hidden_line(mapping: Mapping, line: [u8]) -> [u8]? {
-  (decoded, finds) = try search(line)
-  (try hidden_through(mapping, line, decoded, finds))
-    + (try line.slice(end_of(decoded, finds), line.size))
+  found = try search(line)
+  (try hidden_through(mapping, line, found)) + (try line.slice(end_of(found), line.size))
 }
 
 // These two are optional only so that a proof needn't show that they return.
 fn colors_in(spelling: [u8]) -> List<u8>? { escapes.colors_in(spelling) }
 
-fn search(line: [u8]) -> (Decoded, List<Find>)? {
-  decoded = escapes.decode(line)
-  finds = finder.find_all(decoded.text)
-  (decoded, finds)
+fn search(line: [u8]) -> List<Place>? { places.find_all(line) }
+
+// The start of the hidden line, up to the end of the last of these places.
+spec fn hidden_through(mapping: Mapping, line: [u8], found: [Place]) -> [u8]? {
+  last = found.last() else return []
+  earlier = found[..found.size - 1]
+  (try hidden_through(mapping, line, earlier))
+    + (try line.slice(end_of(earlier), last.start))
+    + (try written_for(mapping, line, last))
 }
 
-// The start of the hidden line, up to the end of the last of these finds.
-spec fn hidden_through(mapping: Mapping, line: [u8], decoded: Decoded, finds: [Find]) -> [u8]? {
-  last = finds.last() else return []
-  earlier = finds[..finds.size - 1]
-  (try hidden_through(mapping, line, decoded, earlier))
-    + (try line.slice(end_of(decoded, earlier), decoded.line_position(last.start)))
-    + (try written_for(mapping, line, decoded, last))
-}
-
-spec fn written_for(mapping: Mapping, line: [u8], decoded: Decoded, find: Find) -> [u8]? {
-  (start, end) = (decoded.line_position(find.start), decoded.line_position(find.end))
-  spelling = try line.slice(start, end)
-  match find.what {
-    :name(kind) => {
-      original = try decoded.text.slice(find.start, find.end)
-      (try mapping.names(kind).stand_ins.get(original)) + (try colors_in(spelling))
-    }
+spec fn written_for(mapping: Mapping, line: [u8], place: Place) -> [u8]? {
+  spelling = try line.slice(place.start, place.end)
+  match place.original {
+    :name(kind, name) => (try mapping.names(kind).stand_ins.get(name)) + (try colors_in(spelling))
     :address(original) => {
       stand_in = try mapping.addresses.get(original)
       if stand_in == original { return spelling }
-      address_text.write(stand_in, try line.slice(end, line.size)).bytes + (try colors_in(spelling))
+      address_text.write(stand_in, try line.slice(place.end, line.size)).bytes
+        + (try colors_in(spelling))
     }
   }
 }
 
-spec fn end_of(decoded: Decoded, finds: [Find]) -> Int {
-  if finds.last() is some(last) { decoded.line_position(last.end) } else { 0 }
+spec fn end_of(found: [Place]) -> Int {
+  if found.last() is some(last) { last.end } else { 0 }
 }
