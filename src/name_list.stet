@@ -1,0 +1,64 @@
+// The names that are to be replaced where they stand alone. They're kept as a tree of tokens, so
+// that looking for all of them takes no longer than looking for one.
+import ./inventions { Kind }
+import ./tokens { Token }
+
+// Of two entries that cover the same text, the one whose class comes first wins.
+pub type Class = dotted_domain | user | plain_domain
+
+// `index` is its place in the list's names.
+pub data Entry { class: Class, index: Int }
+
+// An entry that's spelled by the first `size` tokens.
+pub data Match { entry: Entry, size: Int }
+
+// The entries that end at a node. If one is listed twice, the first counts.
+data Node { id: Int, user: Entry? = none, domain: Entry? = none }
+
+// A node's id, and the folded token that leads on from it.
+data Step { from: Int, token: List<u8> }
+
+const root = 0
+
+pub type NameList { pub readonly names: List<List<u8>> = [], nodes: Map<Step, Node> = Map() }
+
+pub fn NameList.new() -> NameList { NameList {} }
+
+pub fn NameList.add(edit self, kind: Kind, name: [u8]) {
+  var from = root
+  for token in tokens.split(name) {
+    var step = Step { from, token: [] }
+    tokens.add_folded(edit step.token, name[token.start..token.end])
+    new_id = @nodes.size + 1
+    edit node = @nodes.get_or_insert(step, Node { id: new_id })
+    from = node.id
+    if token.end == name.size {
+      entry = Entry { class: class_of(kind, name), index: @names.size }
+      match kind {
+        :user => node.user = node.user else entry
+        :label => node.domain = node.domain else entry
+      }
+    }
+  }
+
+  @names.push(name)
+}
+
+fn class_of(kind: Kind, name: [u8]) -> Class {
+  if kind == :user { :user } else if name.has('.') { :dotted_domain } else { :plain_domain }
+}
+
+// Returns each entry that these tokens of the text begin with, in any capitals.
+pub fn NameList.matches(self, text: [u8], run: [Token]) -> List<Match> {
+  var matches = List<Match>(), step = Step { from: root, token: [] }
+  for at, token in run {
+    step.token.clear()
+    tokens.add_folded(edit step.token, text[token.start..token.end])
+    node = @nodes.get(step) else break
+    step.from = node.id
+    if node.user is some(entry) { matches.push(Match { entry, size: at + 1 }) }
+    if node.domain is some(entry) { matches.push(Match { entry, size: at + 1 }) }
+  }
+
+  matches
+}
