@@ -2,12 +2,15 @@
 import random
 import siphash
 import unicode
+import ./address_text
 import ./addresses { SecretKey }
 import ./inventions { Kind }
 
 pub type Names {
   pub readonly stand_ins: Map<List<u8>, List<u8>> = Map(),
   pub readonly originals: Map<List<u8>, List<u8>> = Map(),
+  pub readonly longest_stand_in: Size = 0,
+  gapless_tails: Set<List<u8>> = Set(),  // How the stand-ins of names that need no gap end.
 }
   // The two maps undo each other, and no name stands in for itself.
   claim every original, stand_in in @stand_ins { @originals.get(stand_in) == original }
@@ -29,8 +32,20 @@ pub fn Names.add(edit self, original: [u8], stand_in: [u8]) -> Bool {
   if original == stand_in or @stand_ins.has(original) or @originals.has(stand_in) { return false }
   @stand_ins[original] = stand_in
   @originals[stand_in] = original
+  @longest_stand_in = max(@longest_stand_in, stand_in.size)
+  if needs_no_gap(original) { @gapless_tails.add(tail(stand_in)) }
   true
 }
+
+// Whether the name can come right after another original, as 李四 does in 张三李四.
+pub fn needs_no_gap(original: [u8]) -> Bool { not address_text.is_alphanumeric_at(original, 0) }
+
+// A quick way to rule out that the text ends with the stand-in of such a name.
+pub fn Names.may_end_gapless(self, text: [u8]) -> Bool {
+  not @gapless_tails.is_empty() and @gapless_tails.has(tail(text))
+}
+
+fn tail(text: [u8]) -> List<u8> { text.last_items(5).lower_ascii() }
 
 // Returns the original's stand-in, and invents one if it has none yet.
 //

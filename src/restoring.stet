@@ -48,7 +48,7 @@ pub fn Restorer.restore(edit self, mapping: Mapping, text: [u8]) -> List<u8> {
   claim is_translation(mapping, text, result)
 
   @index(mapping)
-  restored = seams.split(mapping.users, text).map(piece => @restore_piece(mapping, piece))
+  restored = seams.split(mapping, text).map(piece => @restore_piece(mapping, piece))
   restored.flat_map(piece => piece)
 }
 

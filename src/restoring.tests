@@ -112,3 +112,28 @@ test "an address that's added after the first reply is translated in the next" {
     expect restorer.restore(mapping, hidden).utf8_lossy() == log
   }
 }
+
+test "stand-ins that have run together come back, if the later names need no gap" (
+  key: addresses.SecretKey,
+  kinds: List<(Bool, u8)>,
+) {
+  (before, after) = each(("", ""), (`\n`, "@acme.com"), ("用户", ".log"), ("2001:db8::", " ok"))
+  names: List<Text> = ["张三", "李四", "_svc", "-", "Ünal"]
+  var mapping = Mapping.new(key), restorer = Restorer.new()
+  var original = copy before, hidden = hiding.hide(edit mapping, before)
+  for (is_user, pick) in kinds {
+    name = names[Int(pick) % names.size]
+    original.add(name)
+    hidden.extend(mapping.name_stand_in(if is_user { :user } else { :label }, name))
+  }
+
+  expect restorer.restore(mapping, concat([hidden, after])).utf8_lossy() == original + after
+}
+
+test "no other word is cut in two" {
+  var mapping = Mapping.new([7; 16]), restorer = Restorer.new()
+  alice = mapping.name_stand_in(:user, "alice")
+  zhang = mapping.name_stand_in(:user, "张三")
+  reply = concat([alice, alice, " ", zhang, alice, " fr", zhang, " ", alice, zhang, "s"])
+  expect restorer.restore(mapping, reply) == reply
+}

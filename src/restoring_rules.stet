@@ -5,7 +5,7 @@ data Edit { at: Int, replacement: Replacement }
 
 // Whether each piece between the text's seams is restored. Nearly every text is a single piece.
 pub spec fn is_translation(mapping: Mapping, text: [u8], translation: [u8]) -> Bool {
-  pieces = seams.split(mapping.users, text)
+  pieces = seams.split(mapping, text)
   any restored: List<List<u8>> {
     restored.flat_map(piece => piece) == translation
       and restored.size == pieces.size

@@ -1,23 +1,40 @@
-// Finds where `hide` has run a username's stand-in together with what came before it.
+// Finds where `hide` has run a name's stand-in together with what came before it.
 //
 // Nothing but a change of script parts the two emails of bob@acme.com张三@acme.com, and the
 // underscore of ::1_bob@acme.com is taken for part of the name. A stand-in keeps neither, so the
 // vendor sees harborbay.comida.holt@harborbay.com, with no gap for `restore` to start a word at.
+// Nothing at all parts the two listed names of 张三李四, which become ida.holtcora.stanton.
 import ./address_text { alphanumeric }
 import ./inventions
+import ./mapping { Mapping }
+import ./name_text { Span }
 import ./names { Names }
 
-// Each of these may be written as an escape. Only the username of an email can be run together,
-// and only with the last group of an address or the last label of a domain.
+// Each of these may be written as an escape. The username of an email can be run together with the
+// last group of an address or the last label of a domain.
 const after_username = ascii_set("@+=!#$%&*\\\u{1b}")
 const before_last_part = ascii_set(".:@%\\")
 
 // Cuts the text just before each such stand-in.
-pub fn split(users: Names, text: [u8]) -> List<[u8]> {
+pub fn split(mapping: Mapping, text: [u8]) -> List<[u8]> {
   from text
   claim result.flat_map(piece => piece) == text
 
   // It cuts nowhere else, which could hide a stand-in from `restore`.
+  claim every piece in result[1..] { starts_with_name(mapping, piece) }
+
+  split_at_emails(mapping.users, text).flat_map(piece => split_at_listed_names(mapping, piece))
+}
+
+spec fn starts_with_name(mapping: Mapping, text: [u8]) -> Bool {
+  any end in 0..=text.size {
+    mapping.users.knows(text[..end]) or mapping.labels.knows(text[..end])
+  }
+}
+
+fn split_at_emails(users: Names, text: [u8]) -> List<[u8]> {
+  from text
+  claim result.flat_map(piece => piece) == text
   claim every piece in result[1..] { starts_with_username(users, piece) }
 
   var pieces = List<[u8]>(), start = 0, at = 0
@@ -57,6 +74,66 @@ fn last_seam(users: Names, text: [u8]) -> Int? {
   for start in max(word, dot - inventions.longest_first_name)..dot {
     if users.original_of(text[start..]) is not none {
       return if start > word { start } else { none }
+    }
+  }
+
+  none
+}
+
+fn split_at_listed_names(mapping: Mapping, text: [u8]) -> List<[u8]> {
+  from text
+
+  var pieces = List<[u8]>(), start = 0
+  for name in reverse gapless_names(mapping, text) {
+    pieces.push(text[start..name.start])
+    start = name.start
+  }
+
+  pieces.push(text[start..])
+  pieces
+}
+
+// Returns them from last to first, since only the last of a run is known to end with its word.
+fn gapless_names(mapping: Mapping, text: [u8]) -> List<Span> {
+  var found = List<Span>(), end = text.size
+  while end > 0 {
+    if gapless_start(mapping, text[..end]) is some(start) {
+      found.push(Span { start, end })
+      end = start
+    } else {
+      end = text[..word_start(text[..end])].find_last_where(byte => alphanumeric.has(byte)) else -1
+      end += 1
+    }
+  }
+
+  found
+}
+
+// Returns where the stand-in that ends the text begins, if its name needs no gap, and it comes
+// right after another stand-in. An IPv6 address can end with ::, though its stand-in doesn't.
+fn gapless_start(mapping: Mapping, text: [u8]) -> Int? {
+  if not mapping.users.may_end_gapless(text) and not mapping.labels.may_end_gapless(text) {
+    return none
+  }
+
+  (start, original) = try last_stand_in(mapping, text)
+  before = text[..start]
+  if not names.needs_no_gap(original) or not address_text.is_alphanumeric_at(text, start - 1) {
+    return none
+  }
+
+  is_after_group = before.last_items(5).cut_last(':').1?.parse_digits(16) is not none
+  if is_after_group or last_stand_in(mapping, before) is not none { start } else { none }
+}
+
+// Returns where the longest stand-in that ends the text begins, and its original.
+fn last_stand_in(mapping: Mapping, text: [u8]) -> (Int, List<u8>)? {
+  longest = max(mapping.users.longest_stand_in, mapping.labels.longest_stand_in)
+  for start in max(text.size - longest, 0)..text.size {
+    word = text[start..]
+    if not word[0].is_letter() { continue }
+    if (mapping.users.original_of(word) else mapping.labels.original_of(word)) is some(original) {
+      return (start, original)
     }
   }
 
