@@ -8,6 +8,10 @@ import ./name_text { Domain, Span }
 pub type Private = address(Addr) | name(Kind)
 pub data Find { start: Int, end: Int, what: Private }
 
+// Each of `wholes` is all of an email address, an IP address or a home folder, with what's kept of
+// it, such as .com or /home/.
+pub data Survey { finds: List<Find>, wholes: List<Span> }
+
 const dotted_digits = ascii_set("0123456789.")
 
 // Each `take_` method tries one thing at `at`, and moves past it if it's there.
@@ -31,18 +35,29 @@ spec fn Finder.is_sound(self) -> Bool { are_in_order(@finds, @at) and @at <= @li
 pub fn find_all(line: [u8]) -> List<Find> {
   claim are_in_order(result, line.size)
 
-  var finder = Finder { line }
+  survey(line).finds
+}
+
+pub fn survey(line: [u8]) -> Survey {
+  claim are_in_order(result.finds, line.size)
+
+  var finder = Finder { line }, wholes = List<Span>()
   while finder.at < line.size {
     invariant finder.is_sound() and finder.line == line
 
+    (start, find_count) = (finder.at, finder.finds.size)
     is_taken = finder.take_address()
       or finder.take_email()
       or finder.take_lone_domain()
       or finder.take_home()
-    if not is_taken { finder.pass_over() }
+    if not is_taken {
+      finder.pass_over()
+    } else if finder.finds.size > find_count {
+      wholes.push(Span { start: home_text.path_start(line, start), end: finder.at })
+    }
   }
 
-  finder.finds
+  Survey { finds: finder.finds, wholes }
 }
 
 // Nothing starts in the middle of a character, or of a run of letters.

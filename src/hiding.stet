@@ -2,16 +2,17 @@
 import ./address_text
 import ./escapes
 import ./mapping { Mapping }
+import ./name_list { NameList }
 import ./places { Place }
 
 // `text` has to end where a line does.
-pub fn hide(edit mapping: Mapping, text: [u8]) -> List<u8> {
+pub fn hide(edit mapping: Mapping, text: [u8], list: NameList = NameList.new()) -> List<u8> {
   claim mapping.keeps(old mapping)
-  claim hidden_text(mapping, text) == result
+  claim hidden_text(mapping, list, text) == result
 
   // Whatever the mapping goes on to hold, it accounts for this output in the same way.
   claim every later: Mapping {
-    if later.keeps(mapping) { hidden_text(later, text) == result }
+    if later.keeps(mapping) { hidden_text(later, list, text) == result }
   }
 
   var out = List<u8>()
@@ -19,24 +20,24 @@ pub fn hide(edit mapping: Mapping, text: [u8]) -> List<u8> {
   for at, line in lines {
     invariant mapping.keeps(old mapping)
     invariant every later: Mapping {
-      if later.keeps(mapping) { hidden_lines(later, lines[..at]) == out }
+      if later.keeps(mapping) { hidden_lines(later, list, lines[..at]) == out }
     }
 
-    hide_line(edit mapping, line, edit out)
+    hide_line(edit mapping, list, line, edit out)
   }
 
   out
 }
 
-fn hide_line(edit mapping: Mapping, line: [u8], edit out: List<u8>) {
+fn hide_line(edit mapping: Mapping, list: NameList, line: [u8], edit out: List<u8>) {
   claim mapping.keeps(old mapping)
   claim every later: Mapping {
     if later.keeps(mapping) {
-      hidden_line(later, line) is some(hidden) and out == old out + hidden
+      hidden_line(later, list, line) is some(hidden) and out == old out + hidden
     }
   }
 
-  found = places.find_all(line)
+  found = places.find_all(list, line)
   var copied = 0
   for at, place in found {
     invariant mapping.keeps(old mapping)
@@ -73,24 +74,25 @@ fn hide_line(edit mapping: Mapping, line: [u8], edit out: List<u8>) {
 
 // The text with the mapping's stand-in in the place of each find, and every other byte as it was.
 // It's none if the mapping lacks one of them.
-pub spec fn hidden_text(mapping: Mapping, text: [u8]) -> [u8]? {
-  hidden_lines(mapping, text.split_inclusive('\n'))
+pub spec fn hidden_text(mapping: Mapping, list: NameList, text: [u8]) -> [u8]? {
+  hidden_lines(mapping, list, text.split_inclusive('\n'))
 }
 
-spec fn hidden_lines(mapping: Mapping, lines: [[u8]]) -> [u8]? {
+spec fn hidden_lines(mapping: Mapping, list: NameList, lines: [[u8]]) -> [u8]? {
   last = lines.last() else return []
-  (try hidden_lines(mapping, lines[..lines.size - 1])) + (try hidden_line(mapping, last))
+  (try hidden_lines(mapping, list, lines[..lines.size - 1]))
+    + (try hidden_line(mapping, list, last))
 }
 
-spec fn hidden_line(mapping: Mapping, line: [u8]) -> [u8]? {
-  found = try search(line)
+spec fn hidden_line(mapping: Mapping, list: NameList, line: [u8]) -> [u8]? {
+  found = try search(list, line)
   (try hidden_through(mapping, line, found)) + (try line.slice(end_of(found), line.size))
 }
 
 // These two are optional only so that a proof needn't show that they return.
 fn colors_in(spelling: [u8]) -> List<u8>? { escapes.colors_in(spelling) }
 
-fn search(line: [u8]) -> List<Place>? { places.find_all(line) }
+fn search(list: NameList, line: [u8]) -> List<Place>? { places.find_all(list, line) }
 
 // The start of the hidden line, up to the end of the last of these places.
 spec fn hidden_through(mapping: Mapping, line: [u8], found: [Place]) -> [u8]? {

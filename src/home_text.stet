@@ -95,6 +95,14 @@ pub fn listed_home_at(line: [u8], slash: Int) -> Home? {
   if line.get(end) == '/' and not is_address_at(line, home.start) { home } else { none }
 }
 
+// Returns where home/alice/ begins, if `at` is its first slash, and otherwise `at`. In
+// acme.home/x/, the word belongs to what's before it.
+pub fn path_start(line: [u8], at: Int) -> Int {
+  if line[at] != '/' { return at }
+  word = ["home", "Users"].first_where(it => ends_with_word(line[..at], it)) else return at
+  if line.get(at - word.size - 1) == '.' { at } else { at - word.size }
+}
+
 fn skip_passed_folder(line: [u8], at: Int) -> Int {
   at + (passed_folders.first_where(folder => line[at..].starts_with(folder))?.size else 0)
 }

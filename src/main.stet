@@ -1,12 +1,14 @@
-// standin hide --map MAP [FILE]
+// standin hide --map MAP [--names LIST] [FILE]
 // standin restore --map MAP [FILE]
 import cli
 import io
 import system
 import ./batches { Batches }
 import ./hiding
+import ./list_format
 import ./map_file
 import ./map_format
+import ./name_list { NameList }
 import ./refusals { Refusal }
 import ./restoring { Restorer }
 
@@ -17,10 +19,16 @@ data Options {
 }
 
 type Command =
-  | hide(file: cli.FileOrDash?)     // print a log with stand-ins, and add them to the mapping file
+  // print a log with stand-ins, and add them to the mapping file
+  | hide(file: cli.FileOrDash?, Listing)
   | restore(file: cli.FileOrDash?)  // print a reply with the originals back in it
 
+data Listing {
+  names: cli.File?,  // a list of names to replace where they stand alone
+}
+
 Options is cli.Cli { map as "-m --map MAP", command as "COMMAND" }
+Listing is cli.Cli { names as "--names LIST" }
 
 data Failure { exit_code: u8, message: Text }
 
@@ -28,24 +36,27 @@ const bad_mapping = 1
 const bad_input = 2
 const lost_output = 3
 
-fn hide(map: Path, edit input: Batches) {
+fn hide(map: Path, list: NameList, edit input: Batches) {
   // Nothing is printed but text whose stand-ins have been put in and saved.
   claim before print(text) { last map_file.Writer.hide returned hidden and text == hidden }
   claim never uses Stdout except [print]
 
   // No batch gets that far unless it has been found fit to search.
-  claim before map_file.Writer.hide(_, text) {
+  claim before map_file.Writer.hide(_, text, _) {
     last refusals.first_in(checked) returned none and checked == text
   }
 
   // Each batch is hidden as it was read, and none is left out.
-  claim before map_file.Writer.hide(_, text) {
+  claim before map_file.Writer.hide(_, text, _) {
     last next_batch returned some(batch) and text == batch
   }
 
   claim if succeeds {
     last next_batch returned none and print.calls.size == next_batch.calls.size - 1
   }
+
+  // Every batch is searched for the listed names.
+  claim before map_file.Writer.hide(_, _, used) { identical(used, list) }
 
   if map_file.create_if_missing(map) {
     io.print_error("standin: started a new mapping file. Keep it private.")
@@ -55,7 +66,7 @@ fn hide(map: Path, edit input: Batches) {
   while next_batch(edit input) is some(batch) {
     if refusals.first_in(batch) is some(refusal) { fail refused(refusal, line_count) }
     line_count += batch.count(byte => byte == '\n')
-    print(writer.hide(batch))
+    print(writer.hide(batch, list))
   }
 }
 
@@ -103,6 +114,20 @@ fn restore(map: Path, edit input: Batches) {
   }
 }
 
+fn read_list(listing: Listing) -> NameList {
+  file = listing.names else return NameList.new()
+  list_format.read(io.reader(file.path()).read_all()) catch e {
+    message = match e {
+      io.Error(error) => "{error}"
+      list_format.BadLine(bad) => {
+        "line {bad.line_number} of {file.text()} isn't `user NAME` or `domain NAME`"
+      }
+    }
+
+    fail Failure { exit_code: bad_input, message }
+  }
+}
+
 fn next_batch(edit input: Batches) -> List<u8>? {
   input.next() catch e { fail Failure { exit_code: bad_input, message: "{e}" } }
 }
@@ -116,7 +141,7 @@ fn print(text: [u8]) {
 }
 
 fn run(options: Options) {
-  (:hide(file) | :restore(file)) = options.command
+  (:hide(file, _) | :restore(file)) = options.command
   reader = io.reader_or_stdin(file?.path()) catch e {
     fail Failure { exit_code: bad_input, message: "{e}" }
   }
@@ -124,7 +149,7 @@ fn run(options: Options) {
   var input = Batches.new(reader)
   {
     match options.command {
-      :hide(_) => hide(options.map.path(), edit input)
+      :hide(_, listing) => hide(options.map.path(), read_list(listing), edit input)
       :restore(_) => restore(options.map.path(), edit input)
     }
   } catch e {

@@ -463,3 +463,90 @@ test "an Azure account isn't taken for somebody else" with scenarios {
     ],
   )
 }
+
+const known_people = """
+  standin-map-1 07070707070707070707070707070707 1f429070
+  user alice cora.stanton f2a495e5
+  user tom enzo.kendall 1da9336e
+  user bob omar.reyes 3cb3e24a
+  user bob.jones derek.romano 719a1651
+  user bob%20jones ravi.novak 878b5400
+  user cora ida.holt 8059f3d4
+  user root hugo.weber 20e9493a
+  user acme.com selma.vaughn 8c88c689
+  label acme harborbay 47ba506d
+  label mx quillvale c246c2b5
+  label web01 mapletech 2f8b2e6c
+  label tom fernworks 4d900f01
+  saved 272fe123 aac48223
+  """
+
+fn with_list(list: Str, scene: fn()) {
+  with_tool(() => {
+    write_file("map", "{known_people}\n")
+    set_mode("map", 0o600)
+    write_file("list", list)
+    scene()
+  })
+}
+
+// The log is hidden, and comes back without the list. A name comes back without its escapes.
+fn expect_listed(list: Str, lines: [Text], hidden_lines: [Text]) {
+  (original, hidden) = (lines.join("\n") + "\n", hidden_lines.join("\n") + "\n")
+  with_list(list, () => {
+    expect run_command("hide -m map --names list", input: original)
+      == CommandResult { stdout: hidden }
+    expect run_command("restore -m map", input: hidden)
+      == CommandResult { stdout: original.replace("Bob%20Jones", "Bob Jones") }
+  })
+}
+
+test "what only looks like a listed name stays as it is" with scenarios {
+  lines: List<Text> = [
+    "malice alice2 2alice alices zoë",
+    "notacme.com acme.community acme.org acme",
+    "the admin is root",
+  ]
+  list = "# Customers\n\nuser alice  # the admin\n  domain   acme.com  \nuser zo\n"
+  expect_listed(list, lines, lines)
+}
+
+test "a listed user is hidden where it stands alone" with scenarios {
+  expect_listed(
+    "user bob\nuser ALICE\nuser Bob Jones\nuser bob.jones\nuser cora\n",
+    [
+      "sshd[123]: Accepted publickey for alice from 81.2.69.142 port 52144",
+      "sudo: alice : PWD=/home/alice ; USER=root",
+      "Alice ALICE alice-laptop backup_alice.tar alice@laptop malice",
+      "From: Bob Jones <bob.jones@acme.com>",
+      "bob.jones, bob and cora wrote to alice@acme.com and tom",
+    ],
+    [
+      "sshd[123]: Accepted publickey for cora.stanton from 73.48.47.80 port 52144",
+      "sudo: cora.stanton : PWD=/home/cora.stanton ; USER=root",
+      "Cora.Stanton CORA.STANTON cora.stanton-laptop backup_cora.stanton.tar cora.stanton@laptop "
+        + "malice",
+      "From: Ravi.Novak <derek.romano@harborbay.com>",
+      "derek.romano, omar.reyes and ida.holt wrote to cora.stanton@harborbay.com and tom",
+    ],
+  )
+}
+
+test "a bad list is refused before anything is printed or saved" with scenarios {
+  with_list("user alice\n\nperson tom\n", () => {
+    expect run_command("hide -m new --names list log")
+      == failure(2, "line 3 of list isn't `user NAME` or `domain NAME`")
+    expect run_command("hide -m new --names x log") == failure(2, `"x": no such file or folder`)
+    expect read_file("new") is none
+  })
+}
+
+test "a listed name is hidden as soon as its line is whole" with scenarios {
+  with_list("user alice", () => {
+    process = start_command("hide -m map --names list")
+    process.type_text("for alice\nfor ali")
+    expect becomes_true(1s, () => process.stdout() == "for cora.stanton\n")
+    process.type_text("ce\n")
+    expect becomes_true(1s, () => process.stdout() == "for cora.stanton\n".repeat(2))
+  })
+}

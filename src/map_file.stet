@@ -6,6 +6,7 @@ import system
 import ./addresses
 import ./hiding
 import ./map_format { Contents }
+import ./name_list { NameList }
 
 // Something other than this program changed the file during a run.
 pub data Replaced {}
@@ -43,9 +44,9 @@ pub fn Writer.open(take path: Path) -> Writer {
 
 // Returns the text with stand-ins, once they're all on the disk. Other runs wait meanwhile, so two
 // of them can't give out the same stand-in.
-pub fn Writer.hide(edit self, text: [u8]) -> List<u8> {
+pub fn Writer.hide(edit self, text: [u8], list: NameList) -> List<u8> {
   claim @contents.mapping.keeps(old @contents.mapping)
-  claim if succeeds { hiding.hidden_text(@contents.mapping, text) == result }
+  claim if succeeds { hiding.hidden_text(@contents.mapping, list, text) == result }
 
   // Nothing is added to a file that its group or anyone else can read.
   claim before io.Appender.add(log, _) {
@@ -75,7 +76,7 @@ pub fn Writer.hide(edit self, text: [u8]) -> List<u8> {
   if not is_private(turn.file) { fail NotPrivate {} }  // The mode may have changed since `open`.
   turn.cut_to(@contents.size)
 
-  hidden = hiding.hide(edit @contents.mapping, text)
+  hidden = hiding.hide(edit @contents.mapping, text, list)
   lines = @contents.new_lines()
 
   // A run that was killed may have left good lines that it never synced, and this text may use

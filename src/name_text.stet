@@ -198,15 +198,21 @@ fn read_domain(line: [u8], start: Int, stops_early: Bool) -> Domain? {
   ending = line[last.start..last.end]
   if labels.size == 1 and not ending.equals_no_case_ascii("localhost") { return none }
 
-  has_public_ending = is_public_ending(ending)
-  if has_public_ending { labels.truncate(labels.size - 1) }
+  labels.truncate(labels.size - ending_count(line, labels))
+  Domain { labels, has_public_ending: is_public_ending(ending), end: last.end }
+}
+
+// Returns how many of a domain's last labels are its public ending.
+pub fn ending_count(line: [u8], labels: [Span]) -> Int {
+  last = labels[labels.size - 1]
+  ending = line[last.start..last.end]
   if is_country(ending)
-      and labels is [_, .., sector]
+      and labels is [_, .., sector, _]
       and is_among(line[sector.start..sector.end], country_sectors) {
-    labels.truncate(labels.size - 1)
+    return 2
   }
 
-  Domain { labels, has_public_ending, end: last.end }
+  if is_public_ending(ending) { 1 } else { 0 }
 }
 
 pub fn is_public_ending(label: [u8]) -> Bool {

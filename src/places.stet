@@ -3,14 +3,25 @@ import addr { Addr }
 import ./escapes { Decoded }
 import ./finder { Find }
 import ./inventions { Kind }
+import ./lone_names
+import ./name_list { NameList }
 
 // A name has no escapes, though the line may spell it with some.
 pub type Original = address(Addr) | name(Kind, List<u8>)
 pub data Place { start: Int, end: Int, original: Original }
 
-pub fn find_all(line: [u8]) -> List<Place> {
+pub fn find_all(list: NameList, line: [u8]) -> List<Place> {
   decoded = escapes.decode(line)
-  finder.find_all(decoded.text).map(find => place_of(decoded, find))
+  survey = finder.survey(decoded.text)
+  var places = survey.finds.map(find => place_of(decoded, find))
+  if list.names.is_empty() { return places }
+
+  for name in lone_names.find_all(list, decoded, survey.wholes) {
+    places.extend(name.parts(decoded.text).map(find => place_of(decoded, find)))
+  }
+
+  places.sort_by(place => place.start)
+  places
 }
 
 fn place_of(decoded: Decoded, find: Find) -> Place {

@@ -1,0 +1,80 @@
+import ./list_format
+import ./places
+
+// Each example has ⟨⟩ around a label that is replaced, and «» around anything else.
+fn expect_places(entries: Str, examples: Str) {
+  list = list_format.read(entries.replace(", ", "\n"))
+  for example in examples.lines() {
+    line = example.replace("«", "").replace("»", "").replace("⟨", "").replace("⟩", "")
+    var marked = "", at = 0
+    for place in places.find_all(list, line) {
+      (open, close) = if place.original is :name(:label, _) { ("⟨", "⟩") } else { ("«", "»") }
+      marked.add("{line[at..place.start]}{open}{line[place.start..place.end]}{close}")
+      at = place.end
+    }
+
+    expect marked + line[at..] == example
+  }
+}
+
+test "a name stands alone where no letter or digit touches it" {
+  expect_places(
+    "user alice, user zo, user 张三, user _svc, domain web01",
+    """
+      «alice» «ALICE»-laptop backup_«Alice».tar «alice»@laptop ⟨WEB01⟩:22 («zo»)
+      malice alice2 2alice alices zoë zoe\u{308} éalice web011 alice님
+      用户«alice»登录 用户«张三»«张三»登录 张三abc «_svc» a_svc «alice»_svc
+      """,
+  )
+}
+
+test "what's found without a list comes first, with all that's kept of it" {
+  expect_places(
+    "user bob, user Bob Jones, user info, user home, user users, domain 1, domain co",
+    """
+      «bob»@⟨acme⟩.info «info» «eve»@⟨acme⟩.co.uk «Bob» «Jones»@⟨acme⟩.com «127.0.0.1» ⟨1⟩
+      /home/«Bob» Jones/x /home/users/«eve» home/«eve»/ acme.«home»/«eve»/ /«home»/ C:\\Users\\«eve»
+      """,
+  )
+}
+
+test "of entries that overlap, the first wins, then the longest, and then its class" {
+  expect_places(
+    "user bob, user Bob Jones, user Jones Smith Jr, user smith",
+    """
+      «Bob Jones» «Smith» Jr, «Bob» Jonesy, «Jones Smith Jr»
+      """,
+  )
+  expect_places(
+    "user acme.com, domain acme.com, domain acme, domain tom, user tom",
+    """
+      ⟨acme⟩.com ⟨acme⟩.org «tom»
+      """,
+  )
+}
+
+test "a name is parted as it would be in an email address" {
+  expect_places(
+    "user al+news, user web01$, user a&b, user A & B, user Bob Jr., user ***",
+    """
+      «al»+«news» «WEB01»$ «a»&«b» «A & B» «Bob Jr». «***» al
+      """,
+  )
+  expect_places(
+    "domain acme.com, domain acme.co.uk, domain db.acme.shop, domain co.uk",
+    """
+      ⟨acme⟩.com.conf ⟨ACME⟩.CO.UK ⟨db⟩.⟨acme⟩.⟨shop⟩ ⟨co⟩.uk notacme.com acme.community
+      """,
+  )
+}
+
+test "colors and escapes are seen through" {
+  expect_places(
+    "user alice, user Bob Jones, user josé, user zo, user 20",
+    """
+      for%20«alice»&by=«Bob%20Jones»%20 «jos%C3%A9» zo%C3%AB #012«alice»
+      "failed\\n«alice» «JOS\\u00c9» zo\\u00eb CORP\\\\«alice»"
+      \u{1b}[1m«alice\u{1b}[0m» «al\u{1b}[20mice» m\u{1b}[1malice
+      """,
+  )
+}
