@@ -6,13 +6,24 @@ import ./name_list { Entry, NameList }
 import ./name_text { Span }
 import ./tokens { Token }
 
-// `start` and `end` are in the line, and `span` is the same in the decoded text.
-pub data LoneName { entry: Entry, start: Int, end: Int, span: Span }
+const joiners = ascii_set("-_")
+
+pub data LoneName {
+  entry: Entry,
+  in_line: Span,
+  in_text: Span,    // The same, in the decoded text.
+  entry_size: Int,  // This leaves out the parts that a domain has taken along.
+}
+
+// The name that sorts first wins.
+fn LoneName.rank(self) -> (Int, Int, Int, Int) {
+  (@in_line.start, -@in_line.end, Int(@entry.class), -@entry_size)
+}
 
 // `wholes` come first, so no name overlaps one. They're in the decoded text.
 pub fn find_all(list: NameList, decoded: Decoded, wholes: [Span]) -> List<LoneName> {
   var names = candidates(list, decoded, wholes.map(whole => in_line(decoded, whole)))
-  names.sort_by(name => (name.start, -name.end, Int(name.entry.class)))
+  names.sort_by(name => name.rank())
   choose(names)
 }
 
@@ -24,7 +35,7 @@ fn in_line(decoded: Decoded, span: Span) -> Span {
 fn choose(names: [LoneName]) -> List<LoneName> {
   var chosen = List<LoneName>()
   for name in names {
-    if chosen.last() is some(last) and name.start < last.end { continue }
+    if chosen.last() is some(last) and name.in_line.start < last.in_line.end { continue }
     chosen.push(name)
   }
 
@@ -36,18 +47,68 @@ fn candidates(list: NameList, decoded: Decoded, taken: [Span]) -> List<LoneName>
   all = tokens.split(decoded.text)
   var names = List<LoneName>()
   for run in free_runs(decoded, all, taken) {
-    for first in run.start..run.end {
-      if is_word(all, first - 1) { continue }
-      for found in list.matches(decoded.text, all[first..run.end]) {
-        if is_word(all, first + found.size) { continue }
-        span = Span { start: all[first].start, end: all[first + found.size - 1].end }
-        Span { start, end } = in_line(decoded, span)
-        names.push(LoneName { entry: found.entry, start, end, span })
+    // Going backward, each domain is met before the parts in front of it.
+    var domain: LoneName? = none, reaching: LoneName? = none
+    for at in reverse run.start..run.end {
+      reaching = reach_back(decoded.text, all, at, reaching, domain)
+      domain = none
+      if is_word(all, at - 1) { continue }
+
+      for found in list.matches(decoded.text, all[at..run.end]) {
+        if is_word(all, at + found.size) { continue }
+        span = Span { start: all[at].start, end: all[at + found.size - 1].end }
+        name = lone_name(decoded, found.entry, span, span.end - span.start)
+        if found.entry.class == :dotted_domain { domain = name }
+        names.push(name)
+      }
+
+      // The domain is offered from each of its parts, in case the ones in front go to another name.
+      if all[at].sort != :other and reaching is some(name) {
+        span = Span { start: all[at].start, end: name.in_text.end }
+        names.push(lone_name(decoded, name.entry, span, name.entry_size))
       }
     }
   }
 
   names
+}
+
+fn lone_name(decoded: Decoded, entry: Entry, in_text: Span, entry_size: Int) -> LoneName {
+  LoneName { entry, in_line: in_line(decoded, in_text), in_text, entry_size }
+}
+
+// Returns the domain that would take along the token at `at`. `reaching` would take along the next
+// token, and `domain` begins with it.
+fn reach_back(
+  text: [u8],
+  all: [Token],
+  at: Int,
+  reaching: LoneName?,
+  domain: LoneName?,
+) -> LoneName? {
+  if reaching is none and domain is none { return none }
+
+  token = all[at]
+  match text[token.start..token.end] {
+    ['.'] => {
+      follows_part = text[..token.start].trim_end_chars(joiners) is [.., last] and last != '.'
+      if not follows_part { return none }
+      if domain is some(near)
+          and not (reaching is some(far) and far.in_text.end > near.in_text.end) {
+        domain
+      } else {
+        reaching
+      }
+    }
+    ['-' | '_'] => reaching
+
+    // The prose of 连接到mx.acme.com isn't part of the domain.
+    else => if token.sort == :word or token.sort == :wide and not is_word(all, at + 1) {
+      reaching
+    } else {
+      none
+    }
+  }
 }
 
 fn is_word(all: [Token], at: Int) -> Bool { all.get(at)?.sort == :word }
@@ -69,9 +130,9 @@ fn free_runs(decoded: Decoded, all: [Token], taken: [Span]) -> List<Span> {
 pub fn LoneName.parts(self, text: [u8]) -> List<Find> {
   kind = if @entry.class == :user { Kind.user } else { Kind.label }
   spans: List<Span> = match @entry.class {
-    :user => user_parts(text, @span)
-    :plain_domain => [@span]
-    :dotted_domain => private_labels(text, @span)
+    :user => user_parts(text, @in_text)
+    :plain_domain => [@in_text]
+    :dotted_domain => private_labels(text, @in_text)
   }
 
   spans.map(span => Find { start: span.start, end: span.end, what: :name(kind) })
@@ -84,8 +145,6 @@ fn user_parts(text: [u8], name: Span) -> List<Span> {
   parts = name_text.username_parts(text, name, separators)
   if parts.is_empty() { [name] } else { parts }
 }
-
-const joiners = ascii_set("-_")
 
 fn private_labels(text: [u8], domain: Span) -> List<Span> {
   var labels = List<Span>(), at = domain.start

@@ -78,3 +78,24 @@ test "colors and escapes are seen through" {
       """,
   )
 }
+
+test "a domain takes along the parts that dots join in front of it" {
+  expect_places(
+    "domain acme.com, domain co.uk, domain web01",
+    """
+      ⟨db-1⟩.⟨eu_west⟩.⟨acme⟩.com _⟨sip⟩._⟨tcp⟩.⟨acme⟩.com ⟨globex⟩.co.uk ⟨acme⟩.⟨com⟩.⟨acme⟩.com
+      www.my-⟨acme⟩.com a...⟨acme⟩.com a.-.⟨acme⟩.com *.⟨acme⟩.com a/⟨b⟩.⟨acme⟩.com a.⟨web01⟩.b
+      连接到⟨mx⟩.⟨acme⟩.com失败 ⟨例子⟩.⟨abc中文⟩.⟨acme⟩.com %2F⟨mx⟩%2E⟨acme⟩.com
+      """,
+  )
+}
+
+test "a domain takes along no part that has gone to something else" {
+  expect_places(
+    "domain acme.com, user Bob Jones, user tom",
+    """
+      «Bob Jones».⟨mx⟩.⟨acme⟩.com «Bob Jones».⟨tom⟩.⟨acme⟩.com ⟨tom⟩.⟨acme⟩.com
+      ip-«10.0.0.1».⟨mx⟩.⟨acme⟩.com «127.0.0.1»x.⟨acme⟩.com «bob»@⟨x⟩.com登.⟨acme⟩.com
+      """,
+  )
+}

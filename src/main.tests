@@ -532,6 +532,25 @@ test "a listed user is hidden where it stands alone" with scenarios {
   )
 }
 
+test "a listed domain is hidden as it is after an @" with scenarios {
+  expect_listed(
+    "user acme.com\ndomain acme\ndomain acme.com\ndomain web01\ndomain tom\nuser tom\n",
+    [
+      "web01 postfix: to=<tom@mx.acme.com>, relay=mx.acme.com[81.2.69.142]:25",
+      "https://acme.com/login /etc/nginx/acme.com.conf",
+      "at com.acme.Billing for ACME on mx",
+      "tom opened /home/acme.com/tom/ on tom.acme.com.",
+    ],
+    [
+      "mapletech postfix: to=<enzo.kendall@quillvale.harborbay.com>, "
+        + "relay=quillvale.harborbay.com[73.48.47.80]:25",
+      "https://harborbay.com/login /etc/nginx/harborbay.com.conf",
+      "at com.harborbay.Billing for HARBORBAY on mx",
+      "enzo.kendall opened /home/selma.vaughn/enzo.kendall/ on fernworks.harborbay.com.",
+    ],
+  )
+}
+
 test "a bad list is refused before anything is printed or saved" with scenarios {
   with_list("user alice\n\nperson tom\n", () => {
     expect run_command("hide -m new --names list log")
