@@ -99,8 +99,9 @@
 - Where entries cover the same text once a domain has taken parts along, the longer entry counts. A
   domain takes along no part that something else has replaced, and stops where Chinese or Japanese
   gives way to another letter. A - or _ at the edge of a part stays.
-- A backslash counts both ways, except in a terminal's code or the escape of a letter from À to ÿ.
-  So zo\u00eb is only zoë. The parts that a domain takes along are read as an email's would be.
+- A backslash counts both ways, except in a terminal's code, and in the escape of a letter from À to
+  ÿ where an email's would be believed. So "zo\u00eb" is only zoë. The parts that a domain takes
+  along are read as an email's would be. A backslash that begins an original is no gap before it.
 - A % also counts as itself after a ', or if its escape spells no text, as in %dave%.
 - `restore` parts stand-ins that have run together, as those of 张三李四 do, if the second one's
   original doesn't begin with an ASCII letter or digit.

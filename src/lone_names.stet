@@ -11,7 +11,8 @@ const joiners = ascii_set("-_")
 pub data LoneName {
   entry: Entry,
   in_line: Span,
-  in_text: Span,    // The same, in the decoded text.
+  reading: Int,     // Which of the line's readings has it.
+  in_text: Span,    // Where it is in that one.
   entry_size: Int,  // This leaves out the parts that a domain has taken along.
 }
 
@@ -20,11 +21,36 @@ fn LoneName.rank(self) -> (Int, Int, Int, Int) {
   (@in_line.start, -@in_line.end, Int(@entry.class), -@entry_size)
 }
 
-// `wholes` come first, so no name overlaps one. They're in the decoded text.
-pub fn find_all(list: NameList, decoded: Decoded, wholes: [Span]) -> List<LoneName> {
-  var names = candidates(list, decoded, wholes.map(whole => in_line(decoded, whole)))
+// The names are in order, and none overlaps another, or anything that's found without a list.
+pub data LoneNames { readings: List<Decoded>, names: List<LoneName> }
+
+// `wholes` are what's found without a list, in the usual reading.
+pub fn find_all(list: NameList, line: [u8], take usual: Decoded, wholes: [Span]) -> LoneNames {
+  taken = wholes.map(whole => in_line(usual, whole))
+  readings = escapes.readings(line, usual)
+  var names = List<LoneName>()
+  for reading, decoded in readings {
+    // Read literally, \nmx.acme.com would take along nmx, which starts first.
+    domain_ends =
+      Set.of(names.filter(name => name.entry.class == :dotted_domain).map(name => name.in_line.end))
+    names.append(candidates(list, decoded, reading, taken, domain_ends))
+  }
+
   names.sort_by(name => name.rank())
-  choose(names)
+  chosen = choose(names)
+  LoneNames {
+    readings,
+    names: chosen.filter(name => not runs_into_next(line, name, chosen, taken)),
+  }
+}
+
+// The backslash of bob\x31.2.3.4 is no gap once it has gone with the address, and `restore`
+// couldn't part the two stand-ins.
+fn runs_into_next(line: [u8], name: LoneName, names: [LoneName], taken: [Span]) -> Bool {
+  end = name.in_line.end
+  escapes.escapes_alphanumeric(line[end..])
+    and (taken.get(taken.partition_point(span => span.start < end))?.start == end
+      or names.get(names.partition_point(it => it.in_line.start < end))?.in_line.start == end)
 }
 
 fn in_line(decoded: Decoded, span: Span) -> Span {
@@ -42,8 +68,15 @@ fn choose(names: [LoneName]) -> List<LoneName> {
   chosen
 }
 
-// Returns every listed name that stands alone, even those that overlap. `taken` is in the line.
-fn candidates(list: NameList, decoded: Decoded, taken: [Span]) -> List<LoneName> {
+// Returns every listed name that stands alone in this reading, even those that overlap. A domain
+// takes nothing along if a likelier reading has one that ends at the same place in the line.
+fn candidates(
+  list: NameList,
+  decoded: Decoded,
+  reading: Int,
+  taken: [Span],
+  domain_ends: Set<Int>,
+) -> List<LoneName> {
   all = tokens.split(decoded.text)
   var names = List<LoneName>()
   for run in free_runs(decoded, all, taken) {
@@ -57,15 +90,18 @@ fn candidates(list: NameList, decoded: Decoded, taken: [Span]) -> List<LoneName>
       for found in list.matches(decoded.text, all[at..run.end]) {
         if is_word(all, at + found.size) { continue }
         span = Span { start: all[at].start, end: all[at + found.size - 1].end }
-        name = lone_name(decoded, found.entry, span, span.end - span.start)
-        if found.entry.class == :dotted_domain { domain = name }
+        name = lone_name(decoded, reading, found.entry, span, span.end - span.start)
+        if found.entry.class == :dotted_domain and not domain_ends.has(name.in_line.end) {
+          domain = name
+        }
+
         names.push(name)
       }
 
       // The domain is offered from each of its parts, in case the ones in front go to another name.
       if all[at].sort != :other and reaching is some(name) {
         span = Span { start: all[at].start, end: name.in_text.end }
-        names.push(lone_name(decoded, name.entry, span, name.entry_size))
+        names.push(lone_name(decoded, reading, name.entry, span, name.entry_size))
       }
     }
   }
@@ -73,8 +109,14 @@ fn candidates(list: NameList, decoded: Decoded, taken: [Span]) -> List<LoneName>
   names
 }
 
-fn lone_name(decoded: Decoded, entry: Entry, in_text: Span, entry_size: Int) -> LoneName {
-  LoneName { entry, in_line: in_line(decoded, in_text), in_text, entry_size }
+fn lone_name(
+  decoded: Decoded,
+  reading: Int,
+  entry: Entry,
+  in_text: Span,
+  entry_size: Int,
+) -> LoneName {
+  LoneName { entry, in_line: in_line(decoded, in_text), reading, in_text, entry_size }
 }
 
 // Returns the domain that would take along the token at `at`. `reaching` would take along the next

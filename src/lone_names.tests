@@ -99,3 +99,43 @@ test "a domain takes along no part that has gone to something else" {
       """,
   )
 }
+
+test "a backslash counts both ways" {
+  list = `user tom, user rené, user u123456, user NET\nancy, domain acme`
+  example = each(
+    `CORP\«tom» INFO\t«tom» CORP\\«tom» INFO\\t«tom» INFO\\\t«tom» \atomic \ntomb`,
+    `⟨ACME⟩\«u123456» ⟨acme⟩\x64 CORP\«ren\u00e9» «NET\nancy» \u7528«tom» \xe7\x94\xa8«tom»`,
+  )
+
+  // In a Windows path, no backslash is usually an escape.
+  expect_places(list, each("", `C:\Windows `) + example)
+}
+
+test "an accented letter's escape is only that, unless it's among a path's backslashes" {
+  expect_places("user zo", `zo\u00eb zo\xc3\xab zo\303\253 \u00e9zo \"zo\\u00eb\"`)
+  expect_places("user zo", `C:\Windows\«zo»\u00eb`)
+}
+
+test "no name is found inside a terminal's code" {
+  line = `\e[2K«tom» \033[0;1m«tom» \\u001b[0;1m⟨mx⟩.⟨acme⟩.com a\e[1mtom`
+  expect_places(
+    "user tom, user e, user 0, user 033, domain acme.com",
+    each("", `C:\Windows `) + line,
+  )
+}
+
+test "the parts that a domain takes along are read in the likeliest way" {
+  expect_places("domain acme.com, user tom", `"\n⟨mx⟩.⟨acme⟩.com" "\\⟨test⟩.⟨acme⟩.com\share"`)
+  expect_places("domain acme.com, user tom", `CORP\«tom».⟨acme⟩.com ⟨mx⟩.⟨acme⟩.com\x64`)
+}
+
+test "a backslash is no gap before an original that begins with it" {
+  expect_places("user bob, user n, user al", `bob«\x31.2.3.4» \n«\x61l» \«n»\x61`)
+}
+
+test "a percent sign may be a wildcard" {
+  expect_places(
+    "user dave, user acme, user ed, user 2024001, user bc",
+    "%«dave»%«ed»% '%«ACME»%' '%«2024001»%' page%2024001 %E5%BC%A0 %ED%95%9C",
+  )
+}

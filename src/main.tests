@@ -551,6 +551,28 @@ test "a listed domain is hidden as it is after an @" with scenarios {
   )
 }
 
+test "a listed name is hidden among colors and escapes" with scenarios {
+  expect_listed(
+    "user alice\nuser tom\nuser Bob Jones\n",
+    [
+      `{"msg":"failed\nalice","who":"CORP\\tom"}`,
+      `Account: CORP\tom`,
+      `INFO\ttom`,
+      "GET /find?q=for%20alice&by=Bob%20Jones",
+      "user \u{1b}[1malice\u{1b}[0m left",
+      "用户alice登录",
+    ],
+    [
+      `{"msg":"failed\ncora.stanton","who":"CORP\\enzo.kendall"}`,
+      `Account: CORP\enzo.kendall`,
+      `INFO\tenzo.kendall`,
+      "GET /find?q=for%20cora.stanton&by=Ravi.Novak",
+      "user \u{1b}[1mcora.stanton\u{1b}[0m left",
+      "用户cora.stanton登录",
+    ],
+  )
+}
+
 test "a bad list is refused before anything is printed or saved" with scenarios {
   with_list("user alice\n\nperson tom\n", () => {
     expect run_command("hide -m new --names list log")

@@ -16,8 +16,10 @@ pub fn find_all(list: NameList, line: [u8]) -> List<Place> {
   var places = survey.finds.map(find => place_of(decoded, find))
   if list.names.is_empty() { return places }
 
-  for name in lone_names.find_all(list, decoded, survey.wholes) {
-    places.extend(name.parts(decoded.text).map(find => place_of(decoded, find)))
+  lone = lone_names.find_all(list, line, decoded, survey.wholes)
+  for name in lone.names {
+    reading = lone.readings[name.reading]
+    places.extend(name.parts(reading.text).map(find => place_of(reading, find)))
   }
 
   places.sort_by(place => place.start)
