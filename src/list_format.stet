@@ -35,12 +35,10 @@ fn read_entry(text: [u8]) -> (Kind, List<u8>)? {
 
   name = unescaped(spelling)
   if text[..gap] == "user".bytes { return (:user, name) }
-  if text[..gap] == "domain".bytes and name.split('.').all(is_label) {
-    (:label, name)
-  } else {
-    none
-  }
+  if text[..gap] == "domain".bytes and is_domain(name) { (:label, name) } else { none }
 }
+
+pub fn is_domain(name: [u8]) -> Bool { name.split('.').all(is_label) }
 
 fn is_label(text: [u8]) -> Bool {
   var at = 0
@@ -70,4 +68,28 @@ fn unescaped(spelling: [u8]) -> List<u8> {
 fn escaped_byte(text: [u8]) -> u8? {
   byte = u8(try (try (try text.strip_prefix("%")).slice(0, 2)).parse_digits(16))
   if alphanumeric.has(byte) { none } else { byte }
+}
+
+// Spells an entry so that it reads back the same, and is safe to show on a terminal.
+pub fn write_entry(kind: Kind, name: [u8]) -> Text {
+  var text = if kind == :user { "user " } else { "domain " }, at = 0
+  while at < name.size {
+    decoded = name.decode_char(at)
+    size = decoded?.1 else 1
+    if decoded is some((char, _)) and is_plain(char, name[..at], name[at..]) {
+      text.push_char(char)
+    } else {
+      for byte in name[at..at + size] { text.add("%{Int(byte).hex(2)}") }
+    }
+
+    at += size
+  }
+
+  text
+}
+
+// `rest` starts with the character.
+fn is_plain(char: Char, before: [u8], rest: [u8]) -> Bool {
+  if char == ' ' { return not before.is_empty() and rest.size > 1 }
+  char != '#' and unicode.is_printable(char) and escaped_byte(rest) is none
 }

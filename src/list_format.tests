@@ -47,3 +47,12 @@ test "any other line is refused, by its number" {
   )
   expect read("user alice\n\n{line}\nuser bob") fails BadLine { line_number: 3 }
 }
+
+test "any name that's written reads back the same" (picks: List<u8>, noise: List<u8>) {
+  pieces: List<Text> = ["a", "#", "%", "23", "41", " ", "\u{a0}", "\n", "\u{1b}", "é", "\u{feff}"]
+  name = concat([picks.map(pick => pieces[Int(pick) % pieces.size]).join(""), noise])
+  if name.is_empty() { return }
+  expect read("{write_entry(:user, name)} # 2\n").names == [name]
+}
+
+expect write_entry(:user, "zoë & 100% o'brien") == "user zoë & 100% o'brien"

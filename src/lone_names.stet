@@ -1,7 +1,6 @@
 // Finds the listed names that stand alone in a line.
 import ./escapes { Decoded }
 import ./finder { Find }
-import ./inventions { Kind }
 import ./name_list { Entry, NameList }
 import ./name_text { Span }
 import ./tokens { Token }
@@ -92,7 +91,7 @@ fn candidates(
         span = Span { start: all[at].start, end: all[at + found.size - 1].end }
         name = lone_name(decoded, reading, found.entry, span, span.end - span.start)
         if found.entry.class == :dotted_domain and not domain_ends.has(name.in_line.end) {
-          domain = name
+          domain = farther(domain, name)
         }
 
         names.push(name)
@@ -134,13 +133,7 @@ fn reach_back(
   match text[token.start..token.end] {
     ['.'] => {
       follows_part = text[..token.start].trim_end_chars(joiners) is [.., last] and last != '.'
-      if not follows_part { return none }
-      if domain is some(near)
-          and not (reaching is some(far) and far.in_text.end > near.in_text.end) {
-        domain
-      } else {
-        reaching
-      }
+      if follows_part { farther(domain, reaching) } else { none }
     }
     ['-' | '_'] => reaching
 
@@ -151,6 +144,11 @@ fn reach_back(
       none
     }
   }
+}
+
+// Returns the one that ends later, or else the first.
+fn farther(first: LoneName?, second: LoneName?) -> LoneName? {
+  if (second?.in_text.end else 0) > (first?.in_text.end else 0) { second } else { first }
 }
 
 fn is_word(all: [Token], at: Int) -> Bool { all.get(at)?.sort == :word }
@@ -170,14 +168,13 @@ fn free_runs(decoded: Decoded, all: [Token], taken: [Span]) -> List<Span> {
 
 // Returns the parts that get a stand-in each, as they would in an email address.
 pub fn LoneName.parts(self, text: [u8]) -> List<Find> {
-  kind = if @entry.class == :user { Kind.user } else { Kind.label }
   spans: List<Span> = match @entry.class {
     :user => user_parts(text, @in_text)
     :plain_domain => [@in_text]
     :dotted_domain => private_labels(text, @in_text)
   }
 
-  spans.map(span => Find { start: span.start, end: span.end, what: :name(kind) })
+  spans.map(span => Find { start: span.start, end: span.end, what: :name(@entry.kind()) })
 }
 
 // No email's username has both a space and a sign, so Smith & Jones is read as a Windows profile.

@@ -1,19 +1,29 @@
 // The names that are to be replaced where they stand alone. They're kept as a tree of tokens, so
 // that looking for all of them takes no longer than looking for one.
 import ./inventions { Kind }
+import ./name_text { Span }
 import ./tokens { Token }
 
 // Of two entries that cover the same text, the one whose class comes first wins.
 pub type Class = dotted_domain | user | plain_domain
 
-// `index` is its place in the list's names.
-pub data Entry { class: Class, index: Int }
+// It's spelled as the list's name at `index` is, followed by any ending, such as .com.
+pub data Entry { class: Class, index: Int, ending: List<u8> = [] }
+
+pub fn Entry.kind(self) -> Kind {
+  if @class == :user { :user } else { :label }
+}
 
 // An entry that's spelled by the first `size` tokens.
 pub data Match { entry: Entry, size: Int }
 
 // The entries that end at a node. If one is listed twice, the first counts.
-data Node { id: Int, user: Entry? = none, domain: Entry? = none }
+data Node {
+  id: Int,
+  user: Entry? = none,
+  domain: Entry? = none,
+  with_any_ending: Int? = none,  // The index of a name that makes an entry with each ending.
+}
 
 // A node's id, and the folded token that leads on from it.
 data Step { from: Int, token: List<u8> }
@@ -24,7 +34,7 @@ pub type NameList { pub readonly names: List<List<u8>> = [], nodes: Map<Step, No
 
 pub fn NameList.new() -> NameList { NameList {} }
 
-pub fn NameList.add(edit self, kind: Kind, name: [u8]) {
+pub fn NameList.add(edit self, kind: Kind, name: [u8], with_any_ending: Bool = false) {
   var from = root
   for token in tokens.split(name) {
     var step = Step { from, token: [] }
@@ -38,6 +48,8 @@ pub fn NameList.add(edit self, kind: Kind, name: [u8]) {
         :user => node.user = node.user else entry
         :label => node.domain = node.domain else entry
       }
+
+      if with_any_ending { node.with_any_ending = node.with_any_ending else entry.index }
     }
   }
 
@@ -48,9 +60,10 @@ fn class_of(kind: Kind, name: [u8]) -> Class {
   if kind == :user { :user } else if name.has('.') { :dotted_domain } else { :plain_domain }
 }
 
-// Returns each entry that these tokens of the text begin with, in any capitals.
+// Returns each entry that these tokens of the text begin with, in any capitals. Of two that
+// are spelled alike, one that was listed whole comes first.
 pub fn NameList.matches(self, text: [u8], run: [Token]) -> List<Match> {
-  var matches = List<Match>(), step = Step { from: root, token: [] }
+  var matches = List<Match>(), with_endings = List<Match>(), step = Step { from: root, token: [] }
   for at, token in run {
     step.token.clear()
     tokens.add_folded(edit step.token, text[token.start..token.end])
@@ -58,6 +71,26 @@ pub fn NameList.matches(self, text: [u8], run: [Token]) -> List<Match> {
     step.from = node.id
     if node.user is some(entry) { matches.push(Match { entry, size: at + 1 }) }
     if node.domain is some(entry) { matches.push(Match { entry, size: at + 1 }) }
+    if node.with_any_ending is some(index) { with_endings.append(endings(text, run, at, index)) }
+  }
+
+  matches + with_endings
+}
+
+// Returns a match for each ending that an email would keep, after the label that ends with token
+// `last`. So acme.co.uk has two.
+fn endings(text: [u8], run: [Token], last: Int, index: Int) -> List<Match> {
+  var matches = List<Match>()
+  var labels: List<Span> = [Span { start: run[0].start, end: run[last].end }]
+  for count in 1..=2 {
+    [dot, label, ..] = run[last + 2 * count - 1..] else break
+    if text[dot.start..dot.end] != ".".bytes { break }
+    labels.push(Span { start: label.start, end: label.end })
+    if name_text.ending_count(text, labels) == count {
+      ending = text[run[last].end..label.end].lower_ascii()
+      entry = Entry { class: :dotted_domain, index, ending }
+      matches.push(Match { entry, size: last + 2 * count + 1 })
+    }
   }
 
   matches
