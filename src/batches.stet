@@ -5,9 +5,21 @@ import io
 // passed on as they come.
 const file_batch_size = 4 << 20
 
-pub type Batches { reader: io.Reader, partial_line: List<u8> = [] }
+pub type Batches { reader: io.Reader, start: Size, partial_line: List<u8> = [] }
 
-pub fn Batches.new(take reader: io.Reader) -> Batches { Batches { reader } }
+pub fn Batches.new(take reader: io.Reader) -> Batches {
+  Batches { start: reader.position(), reader }
+}
+
+// A file can be read again, but a pipe can't.
+pub fn Batches.can_rewind(self) -> Bool { @reader.size() is not none }
+
+pub fn Batches.rewind(edit self) {
+  require @can_rewind()
+
+  @partial_line.clear()
+  _ = @reader.seek(@start)  // If the file has been cut short, reading it fails.
+}
 
 // Only the last batch can end without a newline.
 pub fn Batches.next(edit self) -> List<u8>? {

@@ -35,7 +35,7 @@ pub fn Draft.learn_log(edit self, text: [u8]) {
 }
 
 fn Draft.learn(edit self, kind: Kind, name: [u8]) {
-  if @known.add((kind, name)) and (kind == :user or list_format.is_domain(name)) {
+  if @known.add((kind, copy name)) and (kind == :user or list_format.is_domain(name)) {
     @list.add(kind, names.lower_case(name), with_any_ending: kind == :label)
   }
 }

@@ -1,9 +1,11 @@
 // standin hide --map MAP [--names LIST] [FILE]
 // standin restore --map MAP [FILE]
+// standin suggest --map MAP [--names LIST] [FILE]
 import cli
 import io
 import system
 import ./batches { Batches }
+import ./drafts { Draft }
 import ./hiding
 import ./list_format
 import ./map_file
@@ -21,7 +23,8 @@ data Options {
 type Command =
   // print a log with stand-ins, and add them to the mapping file
   | hide(file: cli.FileOrDash?, Listing)
-  | restore(file: cli.FileOrDash?)  // print a reply with the originals back in it
+  | restore(file: cli.FileOrDash?)           // print a reply with the originals back in it
+  | suggest(file: cli.FileOrDash?, Listing)  // draft a list of the names that stand alone in a log
 
 data Listing {
   names: cli.File?,  // a list of names to replace where they stand alone
@@ -97,10 +100,7 @@ fn restore(map: Path, edit input: Batches) {
   // In `standin hide | standin restore`, the mapping file is only sure to be there after some
   // input.
   var next = next_batch(edit input), contents = map_file.load(map), restorer = Restorer.new()
-  if not map_file.is_private_at(map) {
-    io.print_error("standin: the mapping file isn't private. Make it so with chmod 600.")
-  }
-
+  warn_unless_private(map)
   while next is some(batch) {
     invariant restorer.is_for(contents.mapping)
     invariant last next_batch returned latest and latest == next
@@ -112,6 +112,42 @@ fn restore(map: Path, edit input: Batches) {
     print(restorer.restore(contents.mapping, batch))
     next = next_batch(edit input)
   }
+}
+
+fn warn_unless_private(map: Path) {
+  if not map_file.is_private_at(map) {
+    io.print_error("standin: the mapping file isn't private. Make it so with chmod 600.")
+  }
+}
+
+fn suggest(map: Path, take list: NameList, edit input: Batches) {
+  claim never uses files except [files.read, io.File.lock]
+
+  var draft = Draft.new(list)
+  {
+    draft.learn_mapping(map_file.load(map).mapping)
+    warn_unless_private(map)
+  } catch io.Error { reason: :missing, .. } {
+    io.print_error("standin: there's no mapping file, so only this log's names are known.")
+  }
+
+  // A name may stand alone before the line that shows it to be one, so the log is searched twice.
+  var kept = List<List<u8>>(), line_count = 0
+  while next_batch(edit input) is some(batch) {
+    if refusals.first_in(batch) is some(refusal) { fail refused(refusal, line_count) }
+    line_count += batch.count(byte => byte == '\n')
+    draft.learn_log(batch)
+    if not input.can_rewind() { kept.push(batch) }
+  }
+
+  if input.can_rewind() {
+    input.rewind() catch e { fail Failure { exit_code: bad_input, message: "{e}" } }
+    while next_batch(edit input) is some(batch) { draft.count(batch) }
+  } else {
+    for batch in kept { draft.count(batch) }
+  }
+
+  print(draft.text())
 }
 
 fn read_list(listing: Listing) -> NameList {
@@ -141,7 +177,7 @@ fn print(text: [u8]) {
 }
 
 fn run(options: Options) {
-  (:hide(file, _) | :restore(file)) = options.command
+  (:hide(file, _) | :restore(file) | :suggest(file, _)) = options.command
   reader = io.reader_or_stdin(file?.path()) catch e {
     fail Failure { exit_code: bad_input, message: "{e}" }
   }
@@ -151,6 +187,7 @@ fn run(options: Options) {
     match options.command {
       :hide(_, listing) => hide(options.map.path(), read_list(listing), edit input)
       :restore(_) => restore(options.map.path(), edit input)
+      :suggest(_, listing) => suggest(options.map.path(), read_list(listing), edit input)
     }
   } catch e {
     name = options.map.text()

@@ -591,3 +591,83 @@ test "a listed name is hidden as soon as its line is whole" with scenarios {
     expect becomes_true(1s, () => process.stdout() == "for cora.stanton\n".repeat(2))
   })
 }
+
+test "suggest drafts a list from the mapping file and all of the log" with scenarios {
+  text = """
+    Accepted publickey for nancy from 81.2.69.142
+    Alice ran sudo as root on mx.acme.com
+    alice asked ACME about https://acme.com/login
+    Bob Jones and cora met dave
+    sent to nancy@globex.org from /home/tom/notes.txt
+
+    """
+  with_list("user Bob Jones\nuser cora\n", () => {
+    write_file("log", text)
+    expect run_command("suggest -m map --names list {each("-", "log")}", input: text)
+      == CommandResult {
+        stdout: "domain acme.com # 2\nuser alice # 2\ndomain acme # 1\nuser nancy # 1\n"
+          + "user root # 1\n",
+      }
+
+    expect read_file("map") == "{known_people}\n"
+  })
+}
+
+test "suggest warns of a missing mapping file, and makes none" with scenarios {
+  with_tool(() => {
+    write_file(
+      "log",
+      """
+        user=erin host=db.globex.co.uk
+        user=erin host=globex.co.uk
+        user=frank
+        erin@globex.co.uk opened /home/gail/x
+        """,
+    )
+    expect run_command("suggest -m new log") == CommandResult {
+      stdout: "domain globex.co.uk # 2\nuser erin # 2\n",
+      stderr: "standin: there's no mapping file, so only this log's names are known.\n",
+    }
+
+    expect read_file("new") is none
+  })
+}
+
+test "suggest reads a mapping file that's torn or isn't private, and leaves it so" with scenarios {
+  with_tool(() => {
+    torn = "{known_people}\nuser eve id"
+    write_file("map", torn)
+    set_mode("map", 0o644)
+    expect run_command("suggest -m map", input: "eve tom") == CommandResult {
+      stdout: "user tom # 1\n",
+      stderr: "standin: the mapping file isn't private. Make it so with chmod 600.\n",
+    }
+
+    expect read_file("map") == torn
+  })
+}
+
+test "suggest refuses what hide refuses" with scenarios {
+  (options, input, exit_code) = each(
+    ("-m damaged", "alice", 1),
+    ("-m log", "alice", 1),
+    ("-m map --names list", "alice", 2),
+    ("-m map nowhere", "", 2),
+    ("-m map", "ok\nPK\u{3}\u{4}", 2),
+  )
+  with_list("person tom", () => {
+    write_file("damaged", "{known_people}\n".replace("acme", "acne"))
+    result = run_command("suggest {options}", input: input)
+    expect result.exit_code == exit_code and result.stdout.is_empty()
+    expect result.stderr == run_command("hide {options}", input: input).stderr
+  })
+}
+
+test "runs with lists share a mapping file with each other and with suggest" with scenarios {
+  (a, b) = rivals()
+  second = each("hide -m map --names list", "suggest -m map")
+  with_tool(() => {
+    write_file("list", "user {a}\nuser {b}")
+    check_concurrent("hide -m map --names list", second, first_input: a, second_input: "{a} {b}")
+  })
+}
