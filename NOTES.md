@@ -101,7 +101,8 @@
   gives way to another letter. A - or _ at the edge of a part stays.
 - A backslash counts both ways, except in a terminal's code, and in the escape of a letter from À to
   ÿ where an email's would be believed. So "zo\u00eb" is only zoë. The parts that a domain takes
-  along are read as an email's would be. A backslash that begins an original is no gap before it.
+  along are read as an email's would be. One backslash is never both the gap after an original and
+  the start of the next, as in bob\x31.2.3.4, which keeps bob.
 - A % also counts as itself after a ', or if its escape spells no text, as in %dave%.
 - `restore` parts stand-ins that have run together, as those of 张三李四 do, if the second one's
   original doesn't begin with an ASCII letter or digit.

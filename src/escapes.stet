@@ -65,7 +65,7 @@ pub fn first_escape(text: [u8], width: Width = 1) -> Escape? {
 }
 
 // Reads what follows the escape byte.
-fn terminal_code(text: [u8]) -> Escape? {
+pub fn terminal_code(text: [u8]) -> Escape? {
   claim if result is some(code) { code.size > 0 }
 
   // tput and grep write these beside their colors.
@@ -283,9 +283,11 @@ fn Reading.escape_at(self, line: [u8], at: Int, usual: Escape?) -> Escape? {
   }
 
   // Backslashes only ever double, so the first of three is itself.
-  is_doubled = line[at..].first_items(5).skip(0, backslash) is 1 | 2 | 4
-  escape = if is_doubled { character_escape(line[at..]) } else { none }
-  if escape is not none and is_terminal_code(line[at..]) { return escape }
+  count = line[at..].first_items(5).skip(0, backslash)
+  escape = if count is 1 | 2 | 4 { character_escape(line[at..]) } else { none }
+  if escape is not none and is_terminal_code(line[at..]) {
+    return if self == :literal and count > 1 { none } else { escape }  // As in CORP\\e[1mtom.
+  }
 
   match self {
     :usual | :likely => usual

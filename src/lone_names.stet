@@ -39,16 +39,22 @@ pub fn find_all(list: NameList, line: [u8], take usual: Decoded, wholes: [Span])
   chosen = choose(names)
   LoneNames {
     readings,
-    names: chosen.filter(name => not runs_into_next(line, name, chosen, taken)),
+    names: chosen.filter(name => not loses_backslash(line, name, chosen, taken)),
   }
 }
 
-// The backslash of bob\x31.2.3.4 is no gap once it has gone with the address, and `restore`
-// couldn't part the two stand-ins.
-fn runs_into_next(line: [u8], name: LoneName, names: [LoneName], taken: [Span]) -> Bool {
-  end = name.in_line.end
+// One backslash can't be the gap after an original, and begin the next one too, or `restore`
+// couldn't part their stand-ins. What's taken decides which it is, as in bob\x31.2.3.4, and
+// otherwise it's an escape.
+fn loses_backslash(line: [u8], name: LoneName, names: [LoneName], taken: [Span]) -> Bool {
+  Span { start, end } = name.in_line
+  next = taken.partition_point(span => span.start < end)
+  if escapes.escapes_alphanumeric(line[start..]) and taken.get(next - 1)?.end == start {
+    return true
+  }
+
   escapes.escapes_alphanumeric(line[end..])
-    and (taken.get(taken.partition_point(span => span.start < end))?.start == end
+    and (taken.get(next)?.start == end
       or names.get(names.partition_point(it => it.in_line.start < end))?.in_line.start == end)
 }
 

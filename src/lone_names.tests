@@ -129,8 +129,9 @@ test "the parts that a domain takes along are read in the likeliest way" {
   expect_places("domain acme.com, user tom", `CORP\«tom».⟨acme⟩.com ⟨mx⟩.⟨acme⟩.com\x64`)
 }
 
-test "a backslash is no gap before an original that begins with it" {
+test "a backslash isn't both the gap after one original and the start of the next" {
   expect_places("user bob, user n, user al", `bob«\x31.2.3.4» \n«\x61l» \«n»\x61`)
+  expect_places("user 1", `«2001:db8::»\x31 «\x31» C:\Windows`)
 }
 
 test "a percent sign may be a wildcard" {

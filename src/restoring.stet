@@ -100,8 +100,14 @@ fn Restorer.restore_piece(self, mapping: Mapping, text: [u8]) -> List<u8> {
       spec edits = edits + [Edit { at, replacement }]
       out.extend(text[copied..at])
       out.extend(replacement.original)
+      follows_backslash = text[..at].ends_with(`\`)
       at += replacement.size
       copied = at
+
+      // The e of C:\Users\\e[1m is taken for a username, but a listed name may follow the color.
+      if follows_backslash and escapes.terminal_code(text[at..]) is some(code) {
+        escape_end = at + code.size
+      }
     } else {
       // An escape isn't skipped, since the \n of C:\Users\nora.holt only looks like one.
       if escapes.starters.has(text[at]) and escapes.first_escape(rest) is some(escape) {

@@ -1,4 +1,5 @@
 import ./hiding
+import ./list_format
 
 // Translates a reply to this log.
 fn restored(log: Str, reply: Str) -> Text {
@@ -136,4 +137,11 @@ test "no other word is cut in two" {
   zhang = mapping.name_stand_in(:user, "张三")
   reply = concat([alice, alice, " ", zhang, alice, " fr", zhang, " ", alice, zhang, "s"])
   expect restorer.restore(mapping, reply) == reply
+}
+
+test "a listed name comes back after a color whose start was taken for a username" {
+  log = `C:\Users\\e[1mtom`
+  var mapping = Mapping.new([7; 16]), restorer = Restorer.new()
+  hidden = hiding.hide(edit mapping, log, list_format.read("user tom"))
+  expect not hidden.contains("tom") and restorer.restore(mapping, hidden).utf8_lossy() == log
 }
