@@ -48,6 +48,10 @@ const label_ends = words("""
   mills path peak point port press ridge signal soft supply systems tech trade vale ware works
   """)
 
+pub const shortest_label: Int = shortest(label_starts) + shortest(label_ends)
+
+fn shortest(choices: [Text]) -> Int { choices.map(word => word.size).min() else 0 }
+
 fn words(text: Str) -> List<Text> { text.words().map(word => "{word}") }
 
 // Returns a name in lower case. Later attempts end in ever longer numbers, so names never run out.

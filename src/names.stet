@@ -10,7 +10,7 @@ pub type Names {
   pub readonly stand_ins: Map<List<u8>, List<u8>> = Map(),
   pub readonly originals: Map<List<u8>, List<u8>> = Map(),
   pub readonly longest_stand_in: Size = 0,
-  gapless_tails: Set<List<u8>> = Set(),  // How the stand-ins of names that need no gap end.
+  gapless_tails: Set<u64> = Set(),  // How the stand-ins of names that need no gap end.
 }
   // The two maps undo each other, and no name stands in for itself.
   claim every original, stand_in in @stand_ins { @originals.get(stand_in) == original }
@@ -40,12 +40,17 @@ pub fn Names.add(edit self, original: [u8], stand_in: [u8]) -> Bool {
 // Whether the name can come right after another original, as 李四 does in 张三李四.
 pub fn needs_no_gap(original: [u8]) -> Bool { not address_text.is_alphanumeric_at(original, 0) }
 
-// A quick way to rule out that the text ends with the stand-in of such a name.
-pub fn Names.may_end_gapless(self, text: [u8]) -> Bool {
-  not @gapless_tails.is_empty() and @gapless_tails.has(tail(text))
-}
+pub fn Names.has_gapless(self) -> Bool { not @gapless_tails.is_empty() }
 
-fn tail(text: [u8]) -> List<u8> { text.last_items(5).lower_ascii() }
+// A quick way to rule out that the text ends with the stand-in of such a name.
+pub fn Names.may_end_gapless(self, text: [u8]) -> Bool { @gapless_tails.has(tail(text)) }
+
+// The last few bytes in lower case, as one number.
+fn tail(text: [u8]) -> u64 {
+  var bits: u64 = 0
+  for byte in text.last_items(7) { bits = (bits <<% 8) | byte.lower_ascii() }
+  bits
+}
 
 // Returns the original's stand-in, and invents one if it has none yet.
 //

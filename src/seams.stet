@@ -5,7 +5,7 @@
 // vendor sees harborbay.comida.holt@harborbay.com, with no gap for `restore` to start a word at.
 // Nothing at all parts the two listed names of 张三李四, which become ida.holtcora.stanton.
 import ./address_text { alphanumeric }
-import ./inventions
+import ./inventions { Kind }
 import ./mapping { Mapping }
 import ./name_text { Span }
 import ./names { Names }
@@ -83,27 +83,32 @@ fn last_seam(users: Names, text: [u8]) -> Int? {
 fn split_at_listed_names(mapping: Mapping, text: [u8]) -> List<[u8]> {
   from text
 
-  var pieces = List<[u8]>(), start = 0
-  for name in reverse gapless_names(mapping, text) {
-    pieces.push(text[start..name.start])
-    start = name.start
+  if not mapping.users.has_gapless() and not mapping.labels.has_gapless() { return [text] }
+
+  var pieces = List<[u8]>(), start = 0, at = 0
+  while text[at..].find_in(alphanumeric) is some(distance) {
+    word = at + distance
+    at = text.skip(word, alphanumeric)
+
+    // A run of stand-ins ends with a last name, or with a label and whatever it has run into.
+    if at - word <= inventions.shortest_label and text.get(word - 1) != '.' { continue }
+    for name in reverse gapless_names(mapping, text[..at]) {
+      if name.start <= start { continue }
+      pieces.push(text[start..name.start])
+      start = name.start
+    }
   }
 
   pieces.push(text[start..])
   pieces
 }
 
-// Returns them from last to first, since only the last of a run is known to end with its word.
+// Returns the run of such stand-ins that the text ends with, from last to first.
 fn gapless_names(mapping: Mapping, text: [u8]) -> List<Span> {
   var found = List<Span>(), end = text.size
-  while end > 0 {
-    if gapless_start(mapping, text[..end]) is some(start) {
-      found.push(Span { start, end })
-      end = start
-    } else {
-      end = text[..word_start(text[..end])].find_last_where(byte => alphanumeric.has(byte)) else -1
-      end += 1
-    }
+  while gapless_start(mapping, text[..end]) is some(start) {
+    found.push(Span { start, end })
+    end = start
   }
 
   found
@@ -132,9 +137,8 @@ fn last_stand_in(mapping: Mapping, text: [u8]) -> (Int, List<u8>)? {
   for start in max(text.size - longest, 0)..text.size {
     word = text[start..]
     if not word[0].is_letter() { continue }
-    if (mapping.users.original_of(word) else mapping.labels.original_of(word)) is some(original) {
-      return (start, original)
-    }
+    kind = if word.has('.') { Kind.user } else { Kind.label }
+    if mapping.names(kind).original_of(word) is some(original) { return (start, original) }
   }
 
   none
