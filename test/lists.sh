@@ -1,0 +1,53 @@
+#!/bin/sh
+# Runs large logs, large lists and very long lines through `hide --names` and `suggest`.
+set -eu
+
+fail() {
+  echo "$1"
+  exit 1
+}
+
+# Each name stands alone long before an email address shows what it is, batches later.
+awk 'BEGIN {
+  for (i = 0; i < 150000; i++) {
+    printf "sshd: Accepted key for user%d on db.corp%d.com, as CORP\\user%d\n", i % 50000, i % 5000, i % 7
+  }
+  for (i = 0; i < 50000; i++) printf "to=<user%d@corp%d.com>\n", i, i % 5000
+}' > log
+
+"$PROGRAM" suggest --map map log > list 2> /dev/null
+[ ! -e map ] || fail "suggest made a mapping file"
+[ "$(wc -l < list)" -eq 55000 ] || fail "suggest missed a name"
+cat log | "$PROGRAM" suggest --map map 2> /dev/null | cmp - list
+"$PROGRAM" suggest --map map < log 2> /dev/null | cmp - list
+
+"$PROGRAM" hide --map map --names list log > hidden
+if grep -qE 'user[0-9]|corp[0-9]|db\.' hidden; then fail "a listed name was printed"; fi
+"$PROGRAM" restore --map map hidden | cmp - log
+[ -z "$("$PROGRAM" suggest --map map --names list log)" ] || fail "a listed name was suggested"
+
+# The extra entries begin as the log's words do, but replace nothing.
+head -n 10 list > short
+awk 'BEGIN { for (i = 0; i < 50000; i++) printf "user key for %d\ndomain corp%d.org\n", i, i }' |
+  cat short - > long
+
+milliseconds() {
+  start=$(date +%s%N)
+  "$PROGRAM" hide --map map --names "$1" log > "$1.out"
+  echo $((($(date +%s%N) - start) / 1000000))
+}
+
+short=$(milliseconds short)
+long=$(milliseconds long)
+cmp short.out long.out
+[ "$long" -le $((short * 2 + 2000)) ] || fail "a long list took $long ms, and a short one $short ms"
+
+# A search that went back over the line from each name would never finish these.
+printf 'user a\nuser _a\nuser 张\nuser -\ndomain 例\ndomain a.com\nuser a a b\n' > list
+for unit in 'a.' 'a.com.' '_a.' 'a ' '张' '例' '-' '-.' 'a\' '\x61 ' '%a' 'a@a.com a '; do
+  { yes -- "$unit" | head -n 200000 | tr -d '\n'; echo .a.com; } > line
+  timeout 60 "$PROGRAM" suggest --map line-map line > /dev/null 2>&1
+  timeout 60 "$PROGRAM" hide --map line-map --names list line > hidden
+  timeout 60 "$PROGRAM" restore --map line-map hidden > restored
+  sed 's/\\x61/a/g' line | cmp - restored
+done
