@@ -49,11 +49,19 @@ type Width = Int where 1 <= it <= 4
 pub type Meaning = byte(u8) | char(Char) | color
 pub data Escape { meaning: Meaning, size: Int }
 
+// No escape is shorter than what it means.
+spec fn is_long_enough(escape: Escape?) -> Bool {
+  if escape is some(it) {
+    it.size >= if it.meaning is :char(_) { 4 } else { 1 }
+  } else {
+    true
+  }
+}
+
 // Reads the escape that `text` starts with. A terminal's code counts as one escape.
 pub fn first_escape(text: [u8], width: Width = 1) -> Escape? {
-  claim if result is some(escape) {
-    escape.size >= if escape.meaning is :char(_) { 4 } else { 1 }
-  }
+  claim is_long_enough(result)
+  claim if result is some(Escape { meaning: :byte(128..=255), size }) { size >= 2 }
 
   escape = try simple_escape(text, width)
   if escape.meaning is :byte(escapes.escape_byte) | :char('\u{1b}')
@@ -148,9 +156,7 @@ fn percent_escape(text: [u8]) -> Escape? {
 
 // Like `first_escape`, but passes over what's more likely the start of an original.
 fn likely_escape_at(line: [u8], at: Int, width: Width) -> Escape? {
-  claim if result is some(escape) {
-    escape.size >= if escape.meaning is :char(_) { 4 } else { 1 }
-  }
+  claim is_long_enough(result)
 
   escape = try first_escape(line[at..], width)
   end = at + escape.size
@@ -273,6 +279,8 @@ pub fn decode(line: [u8], reading: Reading = :usual) -> Decoded {
 }
 
 fn Reading.escape_at(self, line: [u8], at: Int, usual: Escape?) -> Escape? {
+  claim if is_long_enough(usual) { is_long_enough(result) }
+
   if self == :usual or line[at] is not '\\' | '%' { return usual }
   if line[at] == '%' {
     return if self == :literal and usual is not none {
@@ -311,8 +319,12 @@ fn sure_percent_escape(line: [u8], at: Int) -> Escape? {
 
 // Like `first_escape`, but reads all the escaped bytes of a character together.
 fn character_escape(text: [u8]) -> Escape? {
+  claim is_long_enough(result)
+
   var bytes = List<u8>(), size = 0
   while bytes.size < 4 and first_escape(text[size..], 4) is some(next) {
+    invariant size >= 2 * bytes.size and every byte in bytes { byte >= 128 }
+
     :byte(byte) = next.meaning else break
     if byte < 128 { break }
     bytes.push(byte)

@@ -35,7 +35,6 @@ pub fn find_all(list: NameList, line: [u8], take usual: Decoded, wholes: [Span])
     names.append(candidates(list, decoded, reading, taken, domain_ends))
   }
 
-  names.sort_by(name => name.rank())
   chosen = choose(names)
   LoneNames {
     readings,
@@ -62,15 +61,38 @@ fn in_line(decoded: Decoded, span: Span) -> Span {
   Span { start: decoded.line_position(span.start), end: decoded.line_position(span.end) }
 }
 
-// Keeps each name that begins after the last one kept.
+// Of names that overlap, keeps the one that ranks first.
 fn choose(names: [LoneName]) -> List<LoneName> {
+  claim every winner in result { names.has(winner) }
+  claim every i in 1..result.size { result[i - 1].in_line.end <= result[i].in_line.start }
+
+  // No name is left whole. It's kept, or else it begins inside one that is, and that outranks it.
+  claim every name in names {
+    any winner in result { covers(winner, name) }
+  }
+
+  ranked = names.sorted_by(name => name.rank())
   var chosen = List<LoneName>()
-  for name in names {
+  for at, name in ranked {
+    invariant every winner in chosen { ranked[..at].has(winner) }
+    invariant every i in 1..chosen.size { chosen[i - 1].in_line.end <= chosen[i].in_line.start }
+    invariant every done in ranked[..at] {
+      any winner in chosen { covers(winner, done) }
+    }
+
     if chosen.last() is some(last) and name.in_line.start < last.in_line.end { continue }
     chosen.push(name)
   }
 
   chosen
+}
+
+spec fn covers(winner: LoneName, name: LoneName) -> Bool {
+  (first, other) = (winner.in_line, name.in_line)
+  winner == name
+    or first.start < other.start < first.end
+    or first.start == other.start and other.end < first.end
+    or first == other and Int(winner.entry.class) <= Int(name.entry.class)
 }
 
 // Returns every listed name that stands alone in this reading, even those that overlap. A domain

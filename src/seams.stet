@@ -23,42 +23,62 @@ pub fn split(mapping: Mapping, text: [u8]) -> List<[u8]> {
   // It cuts nowhere else, which could hide a stand-in from `restore`.
   claim every piece in result[1..] { starts_with_name(mapping, piece) }
 
-  split_at_emails(mapping.users, text).flat_map(piece => split_at_listed_names(mapping, piece))
+  found = (email_usernames(mapping, text) + listed_names(mapping, text)).sorted_by(it => it.start)
+  var pieces = List<[u8]>(), latest = Span { start: 0, end: 0 }
+  for name in found {
+    invariant 0 <= latest.start <= latest.end <= text.size
+    invariant pieces.flat_map(piece => piece) == text[..latest.start]
+    invariant every i in 1..pieces.size { starts_with_name(mapping, pieces[i]) }
+    invariant pieces.is_empty() or is_stand_in(mapping, text, latest)
+
+    if name.start < latest.end { continue }  // Both searches may have found it.
+    proof if not pieces.is_empty() { begins_piece(mapping, text, latest, name.start) }
+    pieces.push(text[latest.start..name.start])
+    latest = name
+  }
+
+  proof if not pieces.is_empty() { begins_piece(mapping, text, latest, text.size) }
+  pieces.push(text[latest.start..])
+  pieces
+}
+
+proof fn begins_piece(mapping: Mapping, text: [u8], name: Span, end: Int) {
+  require is_stand_in(mapping, text, name), name.end <= end <= text.size
+  claim starts_with_name(mapping, text[name.start..end])
+
+  prove text[name.start..end][..name.end - name.start] == text[name.start..name.end]
 }
 
 spec fn starts_with_name(mapping: Mapping, text: [u8]) -> Bool {
-  any end in 0..=text.size {
-    mapping.users.knows(text[..end]) or mapping.labels.knows(text[..end])
-  }
+  any end in 0..=text.size { knows(mapping, text[..end]) }
 }
 
-fn split_at_emails(users: Names, text: [u8]) -> List<[u8]> {
-  from text
-  claim result.flat_map(piece => piece) == text
-  claim every piece in result[1..] { starts_with_username(users, piece) }
+spec fn is_stand_in(mapping: Mapping, text: [u8], name: Span) -> Bool {
+  0 <= name.start <= name.end <= text.size and knows(mapping, text[name.start..name.end])
+}
 
-  var pieces = List<[u8]>(), start = 0, at = 0
+spec fn knows(mapping: Mapping, word: [u8]) -> Bool {
+  mapping.users.knows(word) or mapping.labels.knows(word)
+}
+
+fn email_usernames(mapping: Mapping, text: [u8]) -> List<Span> {
+  claim every name in result { is_stand_in(mapping, text, name) }
+
+  var found = List<Span>(), at = 0
   while text[at..].find_in(after_username) is some(distance) {
-    invariant 0 <= start <= at <= text.size
-    invariant every i in 1..pieces.size { starts_with_username(users, pieces[i]) }
-    invariant pieces.is_empty() or starts_with_username(users, text[start..at])
+    invariant every name in found { is_stand_in(mapping, text, name) }
 
     previous_sign = max(at - 1, 0)
     at += distance
-    if last_seam(users, text[previous_sign..at].trim_end_chars(".")) is some(offset) {
-      pieces.push(text[start..previous_sign + offset])
-      start = previous_sign + offset
+    before = text[previous_sign..at].trim_end_chars(".")
+    if last_seam(mapping.users, before) is some(offset) {
+      found.push(Span { start: previous_sign + offset, end: previous_sign + before.size })
     }
 
     at += 1
   }
 
-  pieces.push(text[start..])
-  pieces
-}
-
-spec fn starts_with_username(users: Names, text: [u8]) -> Bool {
-  any end in 0..=text.size { users.knows(text[..end]) }
+  found
 }
 
 // Returns where the stand-in that ends the text begins, if that's in the middle of a word.
@@ -80,35 +100,28 @@ fn last_seam(users: Names, text: [u8]) -> Int? {
   none
 }
 
-fn split_at_listed_names(mapping: Mapping, text: [u8]) -> List<[u8]> {
-  from text
+fn listed_names(mapping: Mapping, text: [u8]) -> List<Span> {
+  claim every name in result { is_stand_in(mapping, text, name) }
 
-  if not mapping.users.has_gapless() and not mapping.labels.has_gapless() { return [text] }
+  var found = List<Span>(), at = 0
+  if not mapping.users.has_gapless() and not mapping.labels.has_gapless() { return found }
 
-  var pieces = List<[u8]>(), start = 0, at = 0
   while text[at..].find_in(alphanumeric) is some(distance) {
+    invariant every name in found { is_stand_in(mapping, text, name) }
+
     word = at + distance
     at = text.skip(word, alphanumeric)
 
     // A run of stand-ins ends with a last name, or with a label and whatever it has run into.
     if at - word <= inventions.shortest_label and text.get(word - 1) != '.' { continue }
-    for name in reverse gapless_names(mapping, text[..at]) {
-      if name.start <= start { continue }
-      pieces.push(text[start..name.start])
-      start = name.start
+
+    var end = at
+    while gapless_start(mapping, text[..end]) is some(start) {
+      invariant every name in found { is_stand_in(mapping, text, name) }
+
+      found.push(Span { start, end })
+      end = start
     }
-  }
-
-  pieces.push(text[start..])
-  pieces
-}
-
-// Returns the run of such stand-ins that the text ends with, from last to first.
-fn gapless_names(mapping: Mapping, text: [u8]) -> List<Span> {
-  var found = List<Span>(), end = text.size
-  while gapless_start(mapping, text[..end]) is some(start) {
-    found.push(Span { start, end })
-    end = start
   }
 
   found
@@ -117,6 +130,8 @@ fn gapless_names(mapping: Mapping, text: [u8]) -> List<Span> {
 // Returns where the stand-in that ends the text begins, if its name needs no gap, and it comes
 // right after another stand-in. An IPv6 address can end with ::, though its stand-in doesn't.
 fn gapless_start(mapping: Mapping, text: [u8]) -> Int? {
+  claim if result is some(start) { 0 <= start < text.size and knows(mapping, text[start..]) }
+
   if not mapping.users.may_end_gapless(text) and not mapping.labels.may_end_gapless(text) {
     return none
   }
@@ -133,6 +148,8 @@ fn gapless_start(mapping: Mapping, text: [u8]) -> Int? {
 
 // Returns where the longest stand-in that ends the text begins, and its original.
 fn last_stand_in(mapping: Mapping, text: [u8]) -> (Int, List<u8>)? {
+  claim if result is some((start, _)) { 0 <= start < text.size and knows(mapping, text[start..]) }
+
   longest = max(mapping.users.longest_stand_in, mapping.labels.longest_stand_in)
   for start in max(text.size - longest, 0)..text.size {
     word = text[start..]
