@@ -532,6 +532,18 @@ test "a listed user is hidden where it stands alone" with scenarios {
   )
 }
 
+test "a reply about listed names is translated without the list" with scenarios {
+  reply = "Ask Ravi.Novak why CORA.STANTON uses cora.stanton-laptop at 73.48.47.80.\n"
+    + "Delete backup_cora.stanton.tar, and tell ida.holt.\n"
+  with_list("user alice\nuser Bob Jones", () => {
+    _ = run_command("hide -m map --names list", input: "ALICE, Bob Jones, 81.2.69.142")
+    expect run_command("restore -m map", input: reply) == CommandResult {
+      stdout: "Ask Bob Jones why ALICE uses alice-laptop at 81.2.69.142.\n"
+        + "Delete backup_alice.tar, and tell cora.\n",
+    }
+  })
+}
+
 test "a listed domain is hidden as it is after an @" with scenarios {
   expect_listed(
     "user acme.com\ndomain acme\ndomain acme.com\ndomain web01\ndomain tom\nuser tom\n",
