@@ -193,6 +193,8 @@ proof fn keeps_ipv4_marker(key: SecretKey, half: Half, word: u64, count: BitCoun
 
   if count > 0 {
     keeps_ipv4_marker(key, half, word, count - 1)
+
+    // The bits so far could still lead to ::ffff:0.0.0.0/104, so the next one isn't flipped.
     prove unchanged_networks[0] == Prefix { high: 0, low: 0xffff_0000_0000, length: 104 }
     if half == :first {
       prove leading(word, count - 1) == 0 by bits

@@ -75,7 +75,6 @@ fn choose(names: [LoneName]) -> List<LoneName> {
   var chosen = List<LoneName>()
   for at, name in ranked {
     invariant every winner in chosen { ranked[..at].has(winner) }
-    invariant every i in 1..chosen.size { chosen[i - 1].in_line.end <= chosen[i].in_line.start }
     invariant every done in ranked[..at] {
       any winner in chosen { covers(winner, done) }
     }

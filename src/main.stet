@@ -102,6 +102,7 @@ fn restore(map: Path, edit input: Batches) {
   var next = next_batch(edit input), contents = map_file.load(map), restorer = Restorer.new()
   warn_unless_private(map)
   while next is some(batch) {
+    // The index is never stale, and each batch but the one in hand has been printed.
     invariant restorer.is_for(contents.mapping)
     invariant last next_batch returned latest and latest == next
     invariant print.calls.size == next_batch.calls.size - 1

@@ -29,7 +29,6 @@ pub fn find_all(list: NameList, line: [u8]) -> List<Place> {
 fn place_of(decoded: Decoded, find: Find) -> Place {
   claim if find.start <= find.end { result.start <= result.end }
 
-  proof if find.start <= find.end { escapes.keeps_order(decoded, find.start, find.end) }
   Place {
     start: decoded.line_position(find.start),
     end: decoded.line_position(find.end),

@@ -26,8 +26,6 @@ pub fn split(mapping: Mapping, text: [u8]) -> List<[u8]> {
   found = (email_usernames(mapping, text) + listed_names(mapping, text)).sorted_by(it => it.start)
   var pieces = List<[u8]>(), latest = Span { start: 0, end: 0 }
   for name in found {
-    invariant 0 <= latest.start <= latest.end <= text.size
-    invariant pieces.flat_map(piece => piece) == text[..latest.start]
     invariant every i in 1..pieces.size { starts_with_name(mapping, pieces[i]) }
     invariant pieces.is_empty() or is_stand_in(mapping, text, latest)
 
@@ -45,8 +43,6 @@ pub fn split(mapping: Mapping, text: [u8]) -> List<[u8]> {
 proof fn begins_piece(mapping: Mapping, text: [u8], name: Span, end: Int) {
   require is_stand_in(mapping, text, name), name.end <= end <= text.size
   claim starts_with_name(mapping, text[name.start..end])
-
-  prove text[name.start..end][..name.end - name.start] == text[name.start..name.end]
 }
 
 spec fn starts_with_name(mapping: Mapping, text: [u8]) -> Bool {
@@ -66,8 +62,6 @@ fn email_usernames(mapping: Mapping, text: [u8]) -> List<Span> {
 
   var found = List<Span>(), at = 0
   while text[at..].find_in(after_username) is some(distance) {
-    invariant every name in found { is_stand_in(mapping, text, name) }
-
     previous_sign = max(at - 1, 0)
     at += distance
     before = text[previous_sign..at].trim_end_chars(".")
@@ -107,8 +101,6 @@ fn listed_names(mapping: Mapping, text: [u8]) -> List<Span> {
   if not mapping.users.has_gapless() and not mapping.labels.has_gapless() { return found }
 
   while text[at..].find_in(alphanumeric) is some(distance) {
-    invariant every name in found { is_stand_in(mapping, text, name) }
-
     word = at + distance
     at = text.skip(word, alphanumeric)
 
@@ -117,8 +109,6 @@ fn listed_names(mapping: Mapping, text: [u8]) -> List<Span> {
 
     var end = at
     while gapless_start(mapping, text[..end]) is some(start) {
-      invariant every name in found { is_stand_in(mapping, text, name) }
-
       found.push(Span { start, end })
       end = start
     }
