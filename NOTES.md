@@ -124,6 +124,7 @@ Each of these shows part or all of an original, since hiding it would also repla
   is taken for a username, as right after /home/ or /home/CORP/.
 - The rest of a listed name that overlaps something that comes first, as the Jones of Bob Jones does
   in /home/Bob Jones/x, and a listed name that's a domain's ending, as li is in acme.li.
+- A listed name that a byte which isn't UTF-8 touches, or that only a color parts from a word.
 
 And each of these gives a name a second stand-in:
 - In C:\Users\Alice Error and C:\Users\alice HTTP/1.1, the next word is taken for part of the name.

@@ -1,34 +1,73 @@
 # standin
 
 Replaces the email addresses, IP addresses and home folder usernames in a log with believable
-inventions, so that you can send it to a vendor. Colleagues still share a domain, and neighboring
-machines still share a subnet. A private mapping file translates the vendor's reply back.
+inventions, so that you can send it to a vendor. It also replaces the names that you list, wherever
+they stand alone. Colleagues still share a domain, and neighboring machines still share a subnet. A
+private mapping file translates the vendor's reply back.
 
 Build it with `stet release -o out/standin`, and put out/ on your PATH.
 
+Have `suggest` draft a list of names, edit it, hide the log, and translate the reply:
+
     $ cat app.log
-    login alice@acme.com from 81.2.69.142
-    bob@acme.com from 81.2.69.7 opened /home/alice/notes.txt
-    $ standin hide --map private.map app.log > for-vendor.log
+    Accepted publickey for alice from 81.2.69.142
+    sudo: alice : PWD=/home/alice ; USER=root
+    From: Bob Jones <bob@acme.com> relay=mx.acme.com cc=root@acme.com
+    $ (umask 077; standin suggest --map private.map app.log > names.txt)
+    standin: there's no mapping file, so only this log's names are known.
+    $ cat names.txt
+    user alice # 2
+    domain acme.com # 1
+    user bob # 1
+    user root # 1
+    $ vi names.txt    # Take out root, and add "user Bob Jones".
+    $ standin hide --map private.map --names names.txt app.log > for-vendor.log
     standin: started a new mapping file. Keep it private.
     $ cat for-vendor.log
-    login selma.vaughn@garnetware.com from 74.4.215.28
-    enzo.kendall@garnetware.com from 74.4.215.229 opened /home/selma.vaughn/notes.txt
-    $ echo "Ask selma.vaughn, and block 74.4.215.0/24" | standin restore --map private.map
-    Ask alice, and block 81.2.69.0/24
+    Accepted publickey for keiko.nakamura from 83.63.236.239
+    sudo: keiko.nakamura : PWD=/home/keiko.nakamura ; USER=root
+    From: Ingrid.Maddox <derek.mercer@ambergate.com> relay=marblegoods.ambergate.com cc=clara.ramsey@ambergate.com
+    $ echo "Ask Ingrid.Maddox, and block 83.63.236.0/24" | standin restore --map private.map
+    Ask Bob Jones, and block 81.2.69.0/24
 
 Your stand-ins will differ, since each mapping file has a random key. Use the same file to get the
 same stand-ins in other logs, even in runs that overlap. Never send it, since it lists every
 original. `hide` refuses one that others can read, until you run `chmod 600` on it. With no log
-named, both commands read standard input, and keep up with `tail -f`.
+named, each command reads standard input. `hide` and `restore` keep up with `tail -f`.
 
-The exit code is 1 for trouble with the mapping file, 2 for a wrong option or input that can't be
-read, and 3 if output was lost.
+**A list is as private as the mapping file,** since it names your customers. Never send it. Nothing
+checks who can read it, so set its mode yourself.
+
+The exit code is 1 for trouble with the mapping file, 2 for a wrong option, a bad list or input
+that can't be read, and 3 if output was lost.
+
+## Names that stand alone
+Each line of a list is `user NAME` or `domain NAME`, and `#` begins a comment. Write `%23` for a `#`
+in a name. `--names` is optional, and `restore` needs no list.
+- A name stands alone, in any capitals, where no letter or digit touches it. So `alice-laptop` loses
+  `alice`, and `malice` stays. Chinese and Japanese characters don't count as letters.
+- It gets the stand-in that it has in an email address. `domain acme.com` takes along the `mx` of
+  `mx.acme.com`, and `domain web01`, with no dot, is replaced by itself.
+- Email addresses, IP addresses and home folders come first. Then the entry that starts first wins,
+  and then the longest. On a tie, a domain with a dot beats a user, who beats a domain without one.
+- A backslash counts both ways, so `CORP\tom` and `INFO\ttom` both lose `tom`.
+- A list of 100,000 entries is about as fast as one of ten. `hide` reads it once, as it starts.
+
+`suggest` knows the usernames and the parts of domains that are in the mapping file, or in the log's
+email addresses and home folders. It prints those that stand alone, with the number of places. With
+`--names`, it prints only what that list lacks, so add its lines to the list. It prints nothing
+until the log ends, and keeps a piped log in memory. It never makes or changes a mapping file.
 
 ## Read the result before you send it
-- **A name that stands alone isn't replaced,** as in `user=alice`, `alice@laptop`, `db.acme.com` or
-  `ip-10-0-1-5`. Nor are MAC addresses, or anything in base64, HTML entities or quoted-printable.
-  Such a name can give away the stand-in beside it.
+- **A name that stands alone stays unless it's listed,** and can give away the stand-in beside it.
+  `suggest` can't know one that's never in an email address or a home folder, such as `Bob Jones`.
+- A listed name stays in another spelling, such as `alice2`, `Jones, Bob`, `Bob+Jones`, one that's
+  split across lines or one in another encoding. It also stays where a byte that isn't UTF-8 touches
+  it, or where only a color parts it from a word.
+- What comes first can leave part of a listed name, as `/home/Bob Jones/x` leaves `Jones`, or all of
+  one that's a domain's ending, as `acme.li` leaves `li`.
+- `ip-10-0-1-5` and MAC addresses aren't replaced, and nor is anything in base64, HTML entities or
+  quoted-printable.
 - Bounce addresses such as `<list-alice=acme.com@lists.org>` are hidden, and so are
   `/home/acme.com/alice`, `/home/a/alice`, a backup's `home/alice/` and `AzureAD\tom@acme.com`. But a
   bounce address needs its angle brackets, and `home/alice/` its last slash.
@@ -36,7 +75,7 @@ read, and 3 if output was lost.
 - Colors and the escapes of URLs, JSON and C are seen through, as in `alice%40acme.com` or
   `\u003calice@acme.com\u003e`. `hide` stops at a line that it sees is compressed or UTF-16.
 - When in doubt it replaces, so a version such as `120.0.0.0` or a route such as `/home/feed`
-  changes too.
+  changes too. A listed `nancy` takes the `n` of a `\n` that `ancy` follows.
 - Some things show on purpose: a domain's ending, such as `.com` or `.co.uk`, whether an address is
   private, and addresses such as `127.0.0.1`. Anyone who learns one real address also learns the
   leading bits that others share with it.
@@ -52,11 +91,14 @@ These are proved for every key and every input:
 - `hide` prints the mapping's stand-in in the place of each thing that it finds, and every other
   byte once and in order. So a name that's found twice as a username gets one stand-in. It checks
   all of its input for what it can't search before printing that part.
+- Among the listed names that were found in a line, those that are chosen don't overlap. Any other
+  begins inside a chosen one that starts first, is longer, or wins or shares the tie. That a chosen
+  name is then replaced is only tested, and NOTES.md has one rare exception.
 - `restore` replaces a stand-in by the original that the mapping holds for it, and copies every
   other byte, apart from subnets. It misses no stand-in that's a word of its own, unless another
   begins inside it.
 - `hide` adds lines to a mapping file only after seeing a mode that lets neither its group nor
-  others read it, and syncs them before it prints. `restore` writes to no file.
+  others read it, and syncs them before it prints. `restore` and `suggest` write to no file.
 
 The proofs don't rule out a panic, and they stop short of these, which are only tested:
 - **Finding things.** That's what counts as an email address, an IP address or a home folder, which
@@ -65,6 +107,9 @@ The proofs don't rule out a panic, and they stop short of these, which are only 
   it's also that every invention has the form of a word, and finding one right after an escape or
   run together with something else. These are tested on examples, and on generated logs that go
   through several runs with one mapping file.
+- **Listed names.** That's reading a list, finding every name that stands alone, which of its parts
+  get a stand-in, that the rest comes out as it does with no list, and all that `suggest` prints.
+  These are tested on examples, against a slow model, and on generated logs and lists.
 - **That a stand-in hides anything.** The proofs would allow an address to stay as it is, or a
   name's stand-in to contain it.
 - **Translating a subnet,** which is an address that wasn't given out and has a slash after it.
