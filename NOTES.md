@@ -1,14 +1,17 @@
 # Notes
 
 ## Open questions about the spec
-- **Should `suggest --names` learn the parts of a listed domain?** It knows what `hide` finds with
-  no list. So with `domain acme.com` listed, it offers `domain acme` only once the mapping file
-  holds acme, or the log has it in an email address.
+- **Should `keep 10.0.0.1` keep the host of alice@10.0.0.1?** It covers all of an IP address, but
+  only part of an email address. Today the email is replaced in full, as bob@acme.com is under
+  `keep acme.com`.
+- **What if kept text is also somebody's stand-in?** It's left as written, and `restore`, which has
+  no list, translates it as it would any such text. That's likeliest for a kept private address or
+  subnet. `hide` can't rule it out, since the original of that stand-in may come later.
 
 ## Rules that must always hold
 1. Every email address, IP address and home folder's username is replaced by its stand-in, and the
    rest of the log is untouched, but for listed names. No part of such a username is left, apart
-   from the limits below.
+   from the limits below. What's kept is the one exception, here and in rules 8 and 10.
 2. One original always gets the same stand-in, in every run that uses the same mapping file.
 3. Two originals never share a stand-in.
 4. Two network addresses share exactly as many leading bits afterward as before.
@@ -22,6 +25,10 @@
 10. Hiding a log with the list that `suggest` printed for it, unedited, leaves no name that it knew
     standing alone, apart from the same limits.
 11. `suggest` never makes or changes a mapping file.
+12. Nothing is kept unless one match of a `keep` entry covers all of it. What's kept is printed
+    exactly as written, and gets no stand-in there.
+13. A `keep` entry doesn't change what's found, and a list with none keeps nothing.
+14. `suggest` learns no name from what's kept, doesn't count it, and never prints a `keep` line.
 
 ## Other rules
 - A network address is an IPv4 or IPv6 one, and not a MAC address.
@@ -107,6 +114,18 @@
 - `restore` parts stand-ins that have run together, as those of 张三李四 do, if the second one's
   original doesn't begin with an ASCII letter or digit.
 - `suggest` warns of a mapping file that isn't private, as `restore` does.
+- `suggest` doesn't learn the parts of a listed domain.
+
+### Kept text
+- Every match of a `keep` entry counts, even if it overlaps another. Two never add up to cover one
+  thing.
+- All of an email address includes its tags, any quotes around its username, and its ending or the
+  IP address after its @. A domain with no username, as in ***@acme.com, includes its @.
+- A home folder's username includes its tags, but not the /home/ before it, or a dot after it. So
+  `keep feed` keeps /home/feed. Each name of /home/CORP/alice is kept or replaced by itself.
+- An IPv4 address in its ::ffff: form is only covered along with the ::ffff:.
+- What's kept isn't added to the mapping file. A name that's already there stays, so `suggest` still
+  knows it, and counts it where it isn't kept.
 
 ### Limits where text reads two ways
 Each of these shows part or all of an original, since hiding it would also replace harmless text:
