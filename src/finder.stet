@@ -6,13 +6,18 @@ import ./inventions { Kind }
 import ./name_text { Domain, Span }
 
 pub type Private = address(Addr) | name(Kind)
-pub data Find { start: Int, end: Int, what: Private }
+
+// `part_of` is all of the email address, the IP address or the home folder's username.
+pub data Find { start: Int, end: Int, what: Private, part_of: Span }
 
 // Each of `wholes` is all of an email address, an IP address or a home folder, with what's kept of
 // it, such as .com or /home/.
 pub data Survey { finds: List<Find>, wholes: List<Span> }
 
 const dotted_digits = ascii_set("0123456789.")
+
+// A folder's name may end with these, but they're no part of a username.
+const name_trailers = ascii_set(".+=")
 
 // Each `take_` method tries one thing at `at`, and moves past it if it's there.
 type Finder {
@@ -21,6 +26,9 @@ type Finder {
   finds: List<Find> = [],
   no_email_before: Int = 0,  // Without this, a long word would be read again from each letter.
   brackets_end: Int = 0,     // Where the brackets close around the latest email with an = in it.
+
+  // The latest email that has an IP address for its domain.
+  host_email: Span = Span { start: 0, end: 0 },
 }
 
 // Whether the finds are in order, don't overlap, and end by `limit`.
@@ -83,7 +91,13 @@ fn Finder.take_address(edit self) -> Bool {
 
   ipv6 = if starts_word { address_text.likely_ipv6_at(@line, @at) } else { none }
   found = ipv6 else address_text.likely_ipv4_at(@line, @at) else return false
-  @finds.push(Find { start: @at, end: found.end, what: :address(found.address) })
+  part_of = if @at < @host_email.end {
+    Span { start: @host_email.start, end: max(found.end, @host_email.end) }
+  } else {
+    Span { start: @at, end: found.end }
+  }
+
+  @finds.push(Find { start: @at, end: found.end, what: :address(found.address), part_of })
   @at = found.end
   true
 }
@@ -110,15 +124,17 @@ fn Finder.take_email_of(edit self, username: Span, sign: Int) -> Bool {
   if @line.get(sign) != '@' { return false }
 
   found = name_text.domain_at(@line, sign + 1)
-  if found?.has_public_ending != true and host_address_end(@line, sign + 1) is not none {
-    @add_username(username, name_text.email_separators)
+  if found?.has_public_ending != true and host_address_end(@line, sign + 1) is some(end) {
+    @host_email = Span { start: @at, end }
+    @add_username(username, name_text.email_separators, @host_email)
     @at = sign + 1
     return true
   }
 
   domain = found else return false
-  @add_username(username, name_text.email_separators)
-  @add_domain(domain)
+  email = Span { start: @at, end: domain.end }
+  @add_username(username, name_text.email_separators, email)
+  @add_domain(domain, email)
   true
 }
 
@@ -132,7 +148,7 @@ fn Finder.take_lone_domain(edit self) -> Bool {
   follows_name =
     is_alphanumeric_at(@line, @at - 1) or @line.get(@at - 1) is some('*' | '>' | ']' | '}')
   if not domain.has_public_ending and not follows_name { return false }
-  @add_domain(domain)
+  @add_domain(domain, Span { start: @at, end: domain.end })
   true
 }
 
@@ -154,21 +170,23 @@ fn Finder.take_home_name(edit self, home: home_text.Home) {
   if @at < @line.size and @take_email() { return }
 
   end = home_text.name_end(@line, home)
-  @add_username(Span { start: home.start, end }, name_text.tag_separators)
+  size = @line[home.start..end].trim_end_chars(name_trailers).size
+  username = Span { start: home.start, end: home.start + size }
+  @add_username(username, name_text.tag_separators, username)
   @at = end
 }
 
-fn Finder.add_username(edit self, username: Span, separators: AsciiSet) {
+fn Finder.add_username(edit self, username: Span, separators: AsciiSet, part_of: Span) {
   claim if are_in_order(old @finds, username.start) and username.start <= username.end {
     are_in_order(@finds, username.end)
   }
 
   for part in name_text.username_parts(@line, username, separators) {
-    @finds.push(Find { start: part.start, end: part.end, what: :name(:user) })
+    @finds.push(Find { start: part.start, end: part.end, what: :name(:user), part_of })
   }
 }
 
-fn Finder.add_domain(edit self, domain: Domain) {
+fn Finder.add_domain(edit self, domain: Domain, part_of: Span) {
   claim every start: Int {
     if are_in_order(old @finds, start) and name_text.are_within(domain.labels, start, domain.end) {
       are_in_order(@finds, domain.end)
@@ -176,7 +194,7 @@ fn Finder.add_domain(edit self, domain: Domain) {
   }
 
   for label in domain.labels {
-    @finds.push(Find { start: label.start, end: label.end, what: :name(:label) })
+    @finds.push(Find { start: label.start, end: label.end, what: :name(:label), part_of })
   }
 
   @at = domain.end

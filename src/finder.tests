@@ -173,6 +173,21 @@ test "a name needn't be UTF-8" {
   expect find_all(line).map(find => (find.start, find.end)) == [(3, 7), (8, 12)]
 }
 
+test "each find knows all of what it's part of" {
+  (line, expected) = each(
+    ("to=al+news@mx.acme.co.uk.", "al+news@mx.acme.co.uk"),
+    (`"Al B"@acme.com <a=b@acme.com>`, `"Al B"@acme.com, a=b@acme.com`),
+    ("***@acme.com", "@acme.com"),
+    ("al@10.0.0.1 10.0.0.2:80", "al@10.0.0.1, 10.0.0.2"),
+    ("al@[IPv6:2001:db8::1] ::ffff:10.0.0.1", "al@[IPv6:2001:db8::1], ::ffff:10.0.0.1"),
+    ("/home/al+news/x ~bob/ /home/eve.+", "al+news, bob, eve"),
+    (`/home/CORP/al /home/al@acme.com/x C:\Users\Al B\x`, "CORP, al, al@acme.com, Al B"),
+  )
+  var wholes = find_all(line).map(find => "{line[find.part_of.start..find.part_of.end]}")
+  wholes.dedup()
+  expect wholes.join(", ") == expected
+}
+
 const awkward_pieces: List<Text> = [
   "a", "bob", "1", "25", "fe80", "com", "é", "张", "“", ".", ":", "::", "@", "+", "-", "_", "'",
   "\"", " ", "[", "10.0.0.1", "acme.com", "/", "\\", "/home/", "C:\\Users\\", "~", "Bob", "<", "=",
@@ -185,6 +200,7 @@ test "the finds are in order, whatever the line holds" (picks: List<u8>, noise: 
   var at = 0
   for find in find_all(line) {
     expect at <= find.start < find.end <= line.size
+    expect 0 <= find.part_of.start <= find.start and find.end <= find.part_of.end <= line.size
     at = find.end
   }
 }

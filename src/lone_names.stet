@@ -201,7 +201,9 @@ pub fn LoneName.parts(self, text: [u8]) -> List<Find> {
     :dotted_domain => private_labels(text, @in_text)
   }
 
-  spans.map(span => Find { start: span.start, end: span.end, what: :name(@entry.kind()) })
+  spans.map(span => {
+    Find { start: span.start, end: span.end, what: :name(@entry.kind()), part_of: @in_text }
+  })
 }
 
 // No email's username has both a space and a sign, so Smith & Jones is read as a Windows profile.
