@@ -3,7 +3,7 @@
 import ./address_text { alphanumeric, is_alphanumeric_at, longest_ipv6 }
 import ./finder
 import ./home_text
-import ./name_text
+import ./name_text { Span }
 
 pub const starters = ascii_set("%\\#\u{1b}")
 const backslash = ascii_set("\\")
@@ -457,6 +457,10 @@ pub fn Decoded.line_position(self, position: Int) -> Int {
   passed = @anchors.partition_point(anchor => anchor.0 <= position)
   (in_text, in_line) = @anchors[..passed].last() else return position
   in_line + position - in_text
+}
+
+pub fn Decoded.line_span(self, span: Span) -> Span {
+  Span { start: @line_position(span.start), end: @line_position(span.end) }
 }
 
 // What's in order in the text is in order in the line.

@@ -3,6 +3,7 @@
 //     user Bob Jones
 //     domain acme.com  # a comment
 //     user dev%232     # That's dev#2.
+//     keep home/feed
 import unicode
 import ./address_text { alphanumeric }
 import ./inventions { Kind }
@@ -10,6 +11,8 @@ import ./name_list { NameList }
 import ./name_text
 
 pub data BadLine { line_number: Int }
+
+type Line = hide(Kind, List<u8>) | keep(List<u8>)
 
 const blanks = ascii_set(" \t")
 const controls = ascii_set_where(c => c < 32 or c == 127)
@@ -20,22 +23,25 @@ pub fn read(file: [u8]) -> NameList {
     line_number += 1
     text = trim(line.cut('#').0)
     if text.is_empty() { continue }
-    (kind, name) = read_entry(text) else fail BadLine { line_number }
-    list.add(kind, name)
+    match read_entry(text) else fail BadLine { line_number } {
+      :hide(kind, name) => list.add(kind, name)
+      :keep(kept) => list.keep(kept)
+    }
   }
 
   list
 }
 
 // What could never be found is refused, since its owner would believe it hidden.
-fn read_entry(text: [u8]) -> (Kind, List<u8>)? {
+fn read_entry(text: [u8]) -> Line? {
   gap = try text.find_in(blanks)
   spelling = trim(text[gap..])
   if spelling.find_in(controls) is not none { return none }
 
   name = unescaped(spelling)
-  if text[..gap] == "user".bytes { return (:user, name) }
-  if text[..gap] == "domain".bytes and is_domain(name) { (:label, name) } else { none }
+  if text[..gap] == "user".bytes { return :hide(:user, name) }
+  if text[..gap] == "keep".bytes { return :keep(name) }
+  if text[..gap] == "domain".bytes and is_domain(name) { :hide(:label, name) } else { none }
 }
 
 pub fn is_domain(name: [u8]) -> Bool { name.split('.').all(is_label) }

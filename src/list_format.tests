@@ -29,6 +29,13 @@ test "a percent sign begins an escape only as it would in a log" {
     == ["dev#2", "100%", "a%41%41"]
 }
 
+test "a text to keep is read as a user's name is, but isn't a name" {
+  list = read("  keep \t Dev%232 a  # a comment\r\nkeep dev")
+  text = "DEV#2 A b"
+  expect list.keep_sizes(text, tokens.split(text)) == [1, 5]
+  expect list.names.is_empty() and list.matches(text, tokens.split(text)).is_empty()
+}
+
 test "any other line is refused, by its number" {
   line = each(
     "person tom",
@@ -44,6 +51,10 @@ test "any other line is refused, by its number" {
     "domain *.acme.com",
     "domain @acme.com",
     "domain -",
+    "keep",
+    "keep  # nothing",
+    "Keep tom",
+    "keep tom\rkeep bob",
   )
   expect read("user alice\n\n{line}\nuser bob") fails BadLine { line_number: 3 }
 }

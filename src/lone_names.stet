@@ -3,7 +3,7 @@ import ./escapes { Decoded }
 import ./finder { Find }
 import ./name_list { Entry, NameList }
 import ./name_text { Span }
-import ./tokens { Token }
+import ./tokens { Token, is_word }
 
 const joiners = ascii_set("-_")
 
@@ -25,7 +25,7 @@ pub data LoneNames { readings: List<Decoded>, names: List<LoneName> }
 
 // `wholes` are what's found without a list, in the usual reading.
 pub fn find_all(list: NameList, line: [u8], take usual: Decoded, wholes: [Span]) -> LoneNames {
-  taken = wholes.map(whole => in_line(usual, whole))
+  taken = wholes.map(whole => usual.line_span(whole))
   readings = escapes.readings(line, usual)
   var names = List<LoneName>()
   for reading, decoded in readings {
@@ -55,10 +55,6 @@ fn loses_backslash(line: [u8], name: LoneName, names: [LoneName], taken: [Span])
   escapes.escapes_alphanumeric(line[end..])
     and (taken.get(next)?.start == end
       or names.get(names.partition_point(it => it.in_line.start < end))?.in_line.start == end)
-}
-
-fn in_line(decoded: Decoded, span: Span) -> Span {
-  Span { start: decoded.line_position(span.start), end: decoded.line_position(span.end) }
 }
 
 // Of names that overlap, keeps the one that ranks first.
@@ -142,7 +138,7 @@ fn lone_name(
   in_text: Span,
   entry_size: Int,
 ) -> LoneName {
-  LoneName { entry, in_line: in_line(decoded, in_text), reading, in_text, entry_size }
+  LoneName { entry, in_line: decoded.line_span(in_text), reading, in_text, entry_size }
 }
 
 // Returns the domain that would take along the token at `at`. `reaching` would take along the next
@@ -177,8 +173,6 @@ fn reach_back(
 fn farther(first: LoneName?, second: LoneName?) -> LoneName? {
   if (second?.in_text.end else 0) > (first?.in_text.end else 0) { second } else { first }
 }
-
-fn is_word(all: [Token], at: Int) -> Bool { all.get(at)?.sort == :word }
 
 // Returns the runs of tokens, by their indexes, that overlap nothing that's taken.
 fn free_runs(decoded: Decoded, all: [Token], taken: [Span]) -> List<Span> {

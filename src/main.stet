@@ -27,7 +27,7 @@ type Command =
   | suggest(file: cli.FileOrDash?, Listing)  // draft a list of the names that stand alone in a log
 
 data Listing {
-  names: cli.File?,  // a list of names to replace where they stand alone
+  names: cli.File?,  // a list of names to replace where they stand alone, and of text to keep
 }
 
 Options is cli.Cli { map as "-m --map MAP", command as "COMMAND" }
@@ -157,7 +157,7 @@ fn read_list(listing: Listing) -> NameList {
     message = match e {
       io.Error(error) => "{error}"
       list_format.BadLine(bad) => {
-        "line {bad.line_number} of {file.text()} isn't `user NAME` or `domain NAME`"
+        "line {bad.line_number} of {file.text()} isn't `user NAME`, `domain NAME` or `keep TEXT`"
       }
     }
 

@@ -588,7 +588,7 @@ test "a listed name is hidden among colors and escapes" with scenarios {
 test "a bad list is refused before anything is printed or saved" with scenarios {
   with_list("user alice\n\nperson tom\n", () => {
     expect run_command("hide -m new --names list log")
-      == failure(2, "line 3 of list isn't `user NAME` or `domain NAME`")
+      == failure(2, "line 3 of list isn't `user NAME`, `domain NAME` or `keep TEXT`")
     expect run_command("hide -m new --names x log") == failure(2, `"x": no such file or folder`)
     expect read_file("new") is none
   })
@@ -681,5 +681,105 @@ test "runs with lists share a mapping file with each other and with suggest" wit
   with_tool(() => {
     write_file("list", "user {a}\nuser {b}")
     check_concurrent("hide -m map --names list", second, first_input: a, second_input: "{a} {b}")
+  })
+}
+
+const known_services = """
+  standin-map-1 07070707070707070707070707070707 1f429070
+  user alice cora.stanton f2a495e5
+  user bob omar.reyes 3cb3e24a
+  user serial-getty ida.holt d953ed12
+  user feed-reader ravi.novak 1a1fe110
+  user feed enzo.kendall 751170a9
+  user bob%20jones derek.romano 070035a1
+  label acme harborbay 47ba506d
+  label tty1 quillvale 67ccc9a8
+  label service mapletech d1dfb203
+  label eu fernworks 0c010ed9
+  label status cedarvale 22a6b678
+  saved f9b26643 602774f1
+  """
+
+const harmless = "keep getty@tty1.service\nkeep Chrome/120.0.0.0\nkeep home/feed  # a route\n"
+
+// The log is hidden, and comes back without the list.
+fn expect_kept(list: Str, lines: [Text], hidden_lines: [Text]) {
+  (original, hidden) = (lines.join("\n") + "\n", hidden_lines.join("\n") + "\n")
+  with_list(list, () => {
+    write_file("map", "{known_services}\n")
+    set_mode("map", 0o600)
+    expect run_command("hide -m map --names list", input: original)
+      == CommandResult { stdout: hidden }
+    expect run_command("restore -m map", input: hidden) == CommandResult { stdout: original }
+  })
+}
+
+test "what's kept is printed as written, and isn't added to the mapping file" with scenarios {
+  text = """
+    Started getty@tty1.service.
+    "GET /home/feed?page=2 HTTP/1.1" "Mozilla/5.0 Chrome/120.0.0.0 Safari/537.36"
+    GET https://example.org/home/feed/7
+    to=<support@vendor.com> Support@Vendor.COM ?to=support%40vendor.com
+    Started \u{1b}[1mgetty\u{1b}[0m@tty1.service
+
+    """
+  with_list("{harmless}\n  keep   support@vendor.com  \n", () => {
+    expect run_command("hide -m map --names list", input: text) == CommandResult { stdout: text }
+    expect read_file("map") == "{known_people}\n"
+  })
+}
+
+test "what's beside kept text is still hidden" with scenarios {
+  expect_kept(
+    "{harmless}keep support@vendor.com\n",
+    [
+      `81.2.69.142 "GET /home/feed?u=alice%40acme.com" Chrome/120.0.0.0`,
+      "getty@tty1.service: chdir /home/alice/feed",
+      "alice@acme.com,support@vendor.com,bob@acme.com",
+    ],
+    [
+      `73.48.47.80 "GET /home/feed?u=cora.stanton%40harborbay.com" Chrome/120.0.0.0`,
+      "getty@tty1.service: chdir /home/cora.stanton/feed",
+      "cora.stanton@harborbay.com,support@vendor.com,omar.reyes@harborbay.com",
+    ],
+  )
+}
+
+test "what's only partly covered is replaced in full" with scenarios {
+  expect_kept(
+    "{harmless}keep acme.com\nkeep alice@acme\nkeep 81.2.69\n",
+    ["serial-getty@tty1.service /home/feed-reader/x", "bob@acme.com alice@acme.com 81.2.69.142"],
+    [
+      "ida.holt@quillvale.mapletech /home/ravi.novak/x",
+      "omar.reyes@harborbay.com cora.stanton@harborbay.com 73.48.47.80",
+    ],
+  )
+}
+
+test "a listed name is replaced everywhere but in kept text" with scenarios {
+  expect_kept(
+    "user feed\nuser bob\nuser bob jones\ndomain acme.com\n"
+      + "keep home/feed\nkeep status.acme.com\nkeep ask bob\n",
+    [
+      "feed opened /home/feed and home/feed",
+      "status.acme.com eu.status.acme.com acme.com",
+      "ask bob, or ask bob jones, or tell bob",
+      "feed can't open /home/feed. Is status.acme.com or eu.status.acme.com down?",
+    ],
+    [
+      "enzo.kendall opened /home/feed and home/feed",
+      "status.acme.com fernworks.cedarvale.harborbay.com harborbay.com",
+      "ask bob, or ask derek.romano, or tell omar.reyes",
+      "enzo.kendall can't open /home/feed. Is status.acme.com or "
+        + "fernworks.cedarvale.harborbay.com down?",
+    ],
+  )
+}
+
+test "a keep entry with no text is refused" with scenarios {
+  with_list("user alice\nkeep home/feed\nkeep  # nothing\n", () => {
+    expect run_command("{each("hide", "suggest")} -m new --names list", input: "alice\n")
+      == failure(2, "line 3 of list isn't `user NAME`, `domain NAME` or `keep TEXT`")
+    expect read_file("new") is none
   })
 }

@@ -1,5 +1,5 @@
-// The names that are to be replaced where they stand alone. They're kept as a tree of tokens, so
-// that looking for all of them takes no longer than looking for one.
+// The names that are to be replaced where they stand alone, and the texts that are to be kept.
+// They're held as a tree of tokens, so that looking for all of them takes no longer than for one.
 import ./inventions { Kind }
 import ./name_text { Span }
 import ./tokens { Token }
@@ -23,6 +23,7 @@ data Node {
   user: Entry? = none,
   domain: Entry? = none,
   with_any_ending: Int? = none,  // The index of a name that makes an entry with each ending.
+  is_kept: Bool = false,
 }
 
 // A node's id, and the folded token that leads on from it.
@@ -30,30 +31,44 @@ data Step { from: Int, token: List<u8> }
 
 const root = 0
 
-pub type NameList { pub readonly names: List<List<u8>> = [], nodes: Map<Step, Node> = Map() }
+pub type NameList {
+  pub readonly names: List<List<u8>> = [],
+  pub readonly has_keep_entries: Bool = false,
+  nodes: Map<Step, Node> = Map(),
+}
 
 pub fn NameList.new() -> NameList { NameList {} }
 
 pub fn NameList.add(edit self, kind: Kind, name: [u8], with_any_ending: Bool = false) {
+  entry = Entry { class: class_of(kind, name), index: @names.size }
+  @edit_node(name, (edit node) => {
+    match kind {
+      :user => node.user = node.user else entry
+      :label => node.domain = node.domain else entry
+    }
+
+    if with_any_ending { node.with_any_ending = node.with_any_ending else entry.index }
+  })
+
+  @names.push(name)
+}
+
+pub fn NameList.keep(edit self, text: [u8]) {
+  @edit_node(text, (edit node) => { node.is_kept = true })
+  @has_keep_entries = true
+}
+
+// Adds the text's tokens to the tree, and changes the node at which they end.
+fn NameList.edit_node(edit self, text: [u8], change: fn(edit Node)) {
   var from = root
-  for token in tokens.split(name) {
+  for token in tokens.split(text) {
     var step = Step { from, token: [] }
-    tokens.add_folded(edit step.token, name[token.start..token.end])
+    tokens.add_folded(edit step.token, text[token.start..token.end])
     new_id = @nodes.size + 1
     edit node = @nodes.get_or_insert(step, Node { id: new_id })
     from = node.id
-    if token.end == name.size {
-      entry = Entry { class: class_of(kind, name), index: @names.size }
-      match kind {
-        :user => node.user = node.user else entry
-        :label => node.domain = node.domain else entry
-      }
-
-      if with_any_ending { node.with_any_ending = node.with_any_ending else entry.index }
-    }
+    if token.end == text.size { change(edit node) }
   }
-
-  @names.push(name)
 }
 
 fn class_of(kind: Kind, name: [u8]) -> Class {
@@ -65,16 +80,33 @@ fn class_of(kind: Kind, name: [u8]) -> Class {
 pub fn NameList.matches(self, text: [u8], run: [Token]) -> List<Match> {
   var matches = List<Match>(), with_endings = List<Match>(), step = Step { from: root, token: [] }
   for at, token in run {
-    step.token.clear()
-    tokens.add_folded(edit step.token, text[token.start..token.end])
-    node = @nodes.get(step) else break
-    step.from = node.id
+    node = @follow(edit step, text[token.start..token.end]) else break
     if node.user is some(entry) { matches.push(Match { entry, size: at + 1 }) }
     if node.domain is some(entry) { matches.push(Match { entry, size: at + 1 }) }
     if node.with_any_ending is some(index) { with_endings.append(endings(text, run, at, index)) }
   }
 
   matches + with_endings
+}
+
+// Returns the number of tokens in each `keep` entry that these tokens of the text begin with.
+pub fn NameList.keep_sizes(self, text: [u8], run: [Token]) -> List<Int> {
+  var sizes = List<Int>(), step = Step { from: root, token: [] }
+  for at, token in run {
+    node = @follow(edit step, text[token.start..token.end]) else break
+    if node.is_kept { sizes.push(at + 1) }
+  }
+
+  sizes
+}
+
+// Moves `step` on by one token, and returns the node that it leads to.
+fn NameList.follow(self, edit step: Step, token: [u8]) -> read Node? {
+  step.token.clear()
+  tokens.add_folded(edit step.token, token)
+  node = try @nodes.get(step)
+  step.from = node.id
+  node
 }
 
 // Returns a match for each ending that an email would keep, after the label that ends with token

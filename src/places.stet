@@ -3,14 +3,28 @@ import addr { Addr }
 import ./escapes { Decoded }
 import ./finder { Find }
 import ./inventions { Kind }
+import ./kept { Kept }
 import ./lone_names
 import ./name_list { NameList }
+import ./name_text { Span }
 
 // A name has no escapes, though the line may spell it with some.
 pub type Original = address(Addr) | name(Kind, List<u8>)
-pub data Place { start: Int, end: Int, original: Original }
+
+// `part_of` is what a `keep` entry has to cover.
+pub data Place { start: Int, end: Int, original: Original, part_of: Span }
 
 pub fn find_all(list: NameList, line: [u8]) -> List<Place> {
+  var places = found_in(list, line)
+  if places.is_empty() { return places }
+
+  kept = Kept.new(list, line)
+  places.retain(place => not kept.covers(place.part_of))
+  places
+}
+
+// Returns all that would be replaced if nothing were kept.
+fn found_in(list: NameList, line: [u8]) -> List<Place> {
   decoded = escapes.decode(line)
   survey = finder.survey(decoded.text)
   var places = survey.finds.map(find => place_of(decoded, find))
@@ -36,5 +50,6 @@ fn place_of(decoded: Decoded, find: Find) -> Place {
       :address(address) => :address(address)
       :name(kind) => :name(kind, decoded.text[find.start..find.end])
     },
+    part_of: decoded.line_span(find.part_of),
   }
 }

@@ -29,6 +29,8 @@ pub fn split(text: [u8]) -> List<Token> {
   tokens
 }
 
+pub fn is_word(all: [Token], at: Int) -> Bool { all.get(at)?.sort == :word }
+
 // A byte that isn't UTF-8 counts as a letter, as it does in an email address.
 fn character_at(text: [u8], at: Int) -> (Sort, Int) {
   if text[at] < 128 {
