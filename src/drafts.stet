@@ -2,6 +2,7 @@
 import ./escapes
 import ./finder
 import ./inventions { Kind }
+import ./kept { Kept }
 import ./list_format
 import ./lone_names
 import ./mapping { Mapping }
@@ -28,8 +29,14 @@ pub fn Draft.learn_mapping(edit self, mapping: Mapping) {
 pub fn Draft.learn_log(edit self, text: [u8]) {
   for line in text.split_inclusive('\n') {
     decoded = escapes.decode(line)
-    for find in finder.find_all(decoded.text) {
-      if find.what is :name(kind) { @learn(kind, decoded.text[find.start..find.end]) }
+    finds = finder.find_all(decoded.text)
+    if finds.is_empty() { continue }
+
+    kept = Kept.new(@list, line)
+    for find in finds {
+      if find.what is :name(kind) and not kept.covers(decoded.line_span(find.part_of)) {
+        @learn(kind, decoded.text[find.start..find.end])
+      }
     }
   }
 }
@@ -45,8 +52,14 @@ pub fn Draft.count(edit self, text: [u8]) {
   for line in text.split_inclusive('\n') {
     decoded = escapes.decode(line)
     wholes = finder.survey(decoded.text).wholes
-    for name in lone_names.find_all(@list, line, decoded, wholes).names {
-      if name.entry.index >= @listed_count { @counts.increment(name.entry) }
+    found = lone_names.find_all(@list, line, decoded, wholes).names
+    if found.is_empty() { continue }
+
+    kept = Kept.new(@list, line)
+    for name in found {
+      if name.entry.index >= @listed_count and not kept.covers(name.in_line) {
+        @counts.increment(name.entry)
+      }
     }
   }
 }

@@ -35,4 +35,20 @@ test "listed entries take part, but aren't printed" {
   expect draft(log, "user BOB\ndomain acme\ndomain ACME.com") == "domain acme.org # 1\n"
 }
 
+test "no name is learned from what's kept, but one is from what's partly covered" {
+  log = "user@1000.service /home/feed bob@acme.com\nuser 1000 service feed bob acme"
+  expect draft(log, "keep user@1000.service\nkeep home/feed\nkeep bob@acme")
+    == "domain acme # 1\nuser bob # 1\n"
+}
+
+test "a name isn't counted where it's kept" {
+  log = "bob@acme.com: ask bob, tell bob, www.acme.com, eu.www.acme.com"
+  expect draft(log, "keep ask bob\nkeep www.acme.com") == "domain acme.com # 1\nuser bob # 1\n"
+  expect draft(log, "keep bob\nkeep www.acme.com\nkeep eu.www.acme.com").is_empty()
+}
+
+test "nothing is counted inside a kept email address or home folder" {
+  expect draft("al@x.org /home/home /home/feed al@y.org", "keep al@y.org\nkeep feed").is_empty()
+}
+
 expect draft(`C:\Users\Dev #2\x is dev #2's`) == "user dev %232 # 1\n"

@@ -783,3 +783,16 @@ test "a keep entry with no text is refused" with scenarios {
     expect read_file("new") is none
   })
 }
+
+test "suggest neither learns from kept text nor counts it" with scenarios {
+  text = """
+    session opened for user alice(uid=1000)
+    Started user@1000.service
+    alice opened /home/alice/Alice in Wonderland.txt
+
+    """
+  with_list("keep user@1000.service\nkeep alice in wonderland\n", () => {
+    result = run_command("suggest -m {each("new", "map")} --names list", input: text)
+    expect result.exit_code == 0 and result.stdout == "user alice # 2\n"
+  })
+}
