@@ -1,0 +1,37 @@
+#!/bin/sh
+# Runs large logs, large lists and very long lines through `keep` entries.
+set -eu
+
+fail() {
+  echo "$1"
+  exit 1
+}
+
+awk 'BEGIN {
+  for (i = 0; i < 100000; i++) {
+    printf "getty@tty%d.service: user%d opened /home/user%d, as tty%d\n", i % 50000, i % 9, i % 9, i % 9
+  }
+}' > log
+
+# Each unit has an entry, and each of the other entries covers only part of one.
+awk 'BEGIN { for (i = 0; i < 50000; i++) printf "keep getty@tty%d.service\nkeep getty@tty%d\n", i, i }' > long
+
+"$PROGRAM" suggest --map map --names long log > suggested 2> /dev/null
+[ "$(grep -c '^user user' suggested)" -eq 9 ] || fail "suggest missed a name"
+[ "$(wc -l < suggested)" -eq 9 ] || fail "suggest learned from what's kept"
+
+cat suggested >> long
+"$PROGRAM" hide --map map --names long log > hidden 2> /dev/null
+[ "$(grep -c '^getty@tty[0-9]*\.service: ' hidden)" -eq 100000 ] || fail "a unit wasn't kept"
+if grep -q 'user[0-9]' hidden; then fail "a name was printed"; fi
+if grep -q getty map; then fail "a kept name was saved"; fi
+"$PROGRAM" restore --map map hidden | cmp - log
+
+# Trying each match on each thing that's found would never finish these.
+printf 'user a\nuser 张\nkeep a a\nkeep 张张\nkeep a@a.com\nkeep 1.2.3.4\nkeep home/a\n' > list
+for unit in 'a ' '张' 'a@a.com ' '1.2.3.4,' '/home/a/ ' 'a%40a.com\t'; do
+  { yes -- "$unit" | head -n 200000 | tr -d '\n'; echo; } > line
+  timeout 60 "$PROGRAM" suggest --map map --names list line > suggested
+  [ ! -s suggested ] || fail "suggest counted what's kept"
+  timeout 60 "$PROGRAM" hide --map map --names list line | cmp - line
+done
