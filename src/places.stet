@@ -3,7 +3,7 @@ import addr { Addr }
 import ./escapes { Decoded }
 import ./finder { Find }
 import ./inventions { Kind }
-import ./kept { Kept }
+import ./kept { Kept, is_covered, matches }
 import ./lone_names
 import ./name_list { NameList }
 import ./name_text { Span }
@@ -13,8 +13,23 @@ pub type Original = address(Addr) | name(Kind, List<u8>)
 
 // `part_of` is what a `keep` entry has to cover.
 pub data Place { start: Int, end: Int, original: Original, part_of: Span }
+  where part_of.start <= start and end <= part_of.end
 
 pub fn find_all(list: NameList, line: [u8]) -> List<Place> {
+  // A place is left out just when one match covers all of what it's part of.
+  claim every place: Place {
+    result.has(place)
+      == (found_in(list, line).has(place) and not is_covered(place.part_of, matches(list, line)))
+  }
+
+  // Nothing escapes hiding but text that's inside one match.
+  claim every place in found_in(list, line) {
+    result.has(place)
+      or is_covered(Span { start: place.start, end: place.end }, matches(list, line))
+  }
+
+  claim if not list.has_keep_entries { result == found_in(list, line) }
+
   var places = found_in(list, line)
   if places.is_empty() { return places }
 
