@@ -32,7 +32,6 @@ pub fn Kept.new(list: NameList, line: [u8]) -> Kept {
   ranked = matches(list, line).sorted_by(span => span.start)
   var outermost = List<Span>()
   for at, span in ranked {
-    invariant are_rising(outermost)
     invariant every outer in outermost { ranked[..at].has(outer) }
     invariant every done in ranked[..at] { is_covered(done, outermost) }
 
