@@ -11,7 +11,7 @@
 ## Rules that must always hold
 1. Every email address, IP address and home folder's username is replaced by its stand-in, and the
    rest of the log is untouched, but for listed names. No part of such a username is left, apart
-   from the limits below. What's kept is the one exception, here and in rules 8 and 10.
+   from the limits below. What's kept is the one exception, here and in rules 4, 8 and 10.
 2. One original always gets the same stand-in, in every run that uses the same mapping file.
 3. Two originals never share a stand-in.
 4. Two network addresses share exactly as many leading bits afterward as before.

@@ -42,8 +42,8 @@ The exit code is 1 for trouble with the mapping file, 2 for a wrong option, a ba
 that can't be read, and 3 if output was lost.
 
 ## Names that stand alone
-Each line of a list is `user NAME` or `domain NAME`, and `#` begins a comment. Write `%23` for a `#`
-in a name. `--names` is optional, and `restore` needs no list.
+Each line of a list is `user NAME`, `domain NAME` or `keep TEXT`, and `#` begins a comment. Write
+`%23` for a `#` in a name. `--names` is optional, and `restore` needs no list.
 - A name stands alone, in any capitals, where no letter or digit touches it. So `alice-laptop` loses
   `alice`, and `malice` stays. Chinese and Japanese characters don't count as letters.
 - It gets the stand-in that it has in an email address. `domain acme.com` takes along the `mx` of
@@ -57,6 +57,36 @@ in a name. `--names` is optional, and `restore` needs no list.
 email addresses and home folders. It prints those that stand alone, with the number of places. With
 `--names`, it prints only what that list lacks, so add its lines to the list. It prints nothing
 until the log ends, and keeps a piped log in memory. It never makes or changes a mapping file.
+
+## Keeping what only looks private
+A `keep` line leaves text that the vendor needs exactly as written:
+
+    $ cat names.txt
+    keep getty@tty1.service
+    keep Chrome/120.0.0.0
+    keep home/feed  # a route
+    $ cat web.log
+    Started getty@tty1.service and serial-getty@tty1.service
+    81.2.69.142 "GET /home/feed" Chrome/120.0.0.0
+    $ standin hide --map private.map --names names.txt web.log
+    Started getty@tty1.service and ida.holt@quillvale.mapletech
+    83.63.236.239 "GET /home/feed" Chrome/120.0.0.0
+
+**Kept text reaches the vendor,** wherever it matches. So `keep home/feed` also shows the folder of
+a customer whose username is feed. Make each entry as long as you can.
+- The text matches as a user's name does: where it stands alone, in any capitals, through colors and
+  escapes. Leave the first slash off a route, or it won't match in `example.org/home/feed`.
+- One match has to cover all of an email address, an IP address, a home folder's username, or a
+  listed name with the parts that it takes along. What's only partly covered is replaced in full. So
+  `keep acme.com` does nothing for `bob@acme.com`, and nor does `keep 10.0.0.1` for `bob@10.0.0.1`.
+- An entry doesn't change what's found. With `user feed` listed too, `feed` is replaced everywhere
+  but in the route.
+- `suggest --names` learns no name from what's kept, doesn't count it, and never prints a `keep`
+  line. It still knows a name that an earlier `hide` put in the mapping file, such as `1000`.
+- What's kept in one place and replaced in another can give its stand-in away. A kept address no
+  longer shares a subnet with its neighbors' stand-ins.
+- `restore` can't tell kept text from a stand-in that's spelled the same, so it translates both. It
+  may also translate a kept subnet. That's likeliest with private addresses, such as `10.1.0.0/16`.
 
 ## Read the result before you send it
 - **A name that stands alone stays unless it's listed,** and can give away the stand-in beside it.
@@ -75,7 +105,7 @@ until the log ends, and keeps a piped log in memory. It never makes or changes a
 - Colors and the escapes of URLs, JSON and C are seen through, as in `alice%40acme.com` or
   `\u003calice@acme.com\u003e`. `hide` stops at a line that it sees is compressed or UTF-16.
 - When in doubt it replaces, so a version such as `120.0.0.0` or a route such as `/home/feed`
-  changes too. A listed `nancy` takes the `n` of a `\n` that `ancy` follows.
+  changes too, unless you keep it. A listed `nancy` takes the `n` of a `\n` that `ancy` follows.
 - Some things show on purpose: a domain's ending, such as `.com` or `.co.uk`, whether an address is
   private, and addresses such as `127.0.0.1`. Anyone who learns one real address also learns the
   leading bits that others share with it.
@@ -83,14 +113,18 @@ until the log ends, and keeps a piped log in memory. It never makes or changes a
 
 ## What's proved, and what's tested
 These are proved for every key and every input:
-- Two IPv4 addresses, or two IPv6 ones, share exactly as many leading bits afterward as before. Two
-  machines never share a stand-in, even if one is written as ::ffff:a.b.c.d. An address's stand-in
-  depends only on it and the key.
+- The stand-ins of two IPv4 addresses, or two IPv6 ones, share exactly as many leading bits as the
+  addresses do. Two machines never share a stand-in, even if one is written as ::ffff:a.b.c.d. An
+  address's stand-in depends only on it and the key.
 - Within a mapping, a username or a part of a domain keeps its stand-in, never shares it with
   another of its kind, and is never its own.
-- `hide` prints the mapping's stand-in in the place of each thing that it finds, and every other
-  byte once and in order. So a name that's found twice as a username gets one stand-in. It checks
-  all of its input for what it can't search before printing that part.
+- `hide` prints the mapping's stand-in in the place of each thing that it finds and doesn't keep,
+  and every other byte once and in order. So a name that's replaced twice as a username gets one
+  stand-in. It checks all of its input for what it can't search before printing that part.
+- `hide` keeps a thing just when one of the `keep` matches that were found covers all of what it's
+  part of, and keeps nothing if no `keep` entry was read. Finding the matches, and how far an email
+  address or a name reaches, are only tested. That a thing lies inside what it's part of is checked
+  on every call.
 - Among the listed names that were found in a line, those that are chosen don't overlap. Any other
   begins inside a chosen one that starts first, is longer, or wins or shares the tie. That a chosen
   name is then replaced is only tested, and NOTES.md has one rare exception.
@@ -110,6 +144,9 @@ The proofs don't rule out a panic, and they stop short of these, which are only 
 - **Listed names.** That's reading a list, finding every name that stands alone, which of its parts
   get a stand-in, that the rest comes out as it does with no list, and all that `suggest` prints.
   These are tested on examples, against a slow model, and on generated logs and lists.
+- **Kept text.** That's reading a `keep` line, where it matches, how much it has to cover, that it
+  doesn't change what's found, and that `suggest` passes over it. The last is tested on examples,
+  and the rest also against a slow model and on generated logs and lists.
 - **That a stand-in hides anything.** The proofs would allow an address to stay as it is, or a
   name's stand-in to contain it.
 - **Translating a subnet,** which is an address that wasn't given out and has a slash after it.
