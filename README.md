@@ -118,19 +118,18 @@ These are proved for every key and every input:
   address's stand-in depends only on it and the key.
 - Within a mapping, a username or a part of a domain keeps its stand-in, never shares it with
   another of its kind, and is never its own.
-- `hide` prints the mapping's stand-in in the place of each thing that it finds and doesn't keep,
-  and every other byte once and in order. So a name that's replaced twice as a username gets one
-  stand-in. It checks all of its input for what it can't search before printing that part.
-- `hide` keeps a thing just when one of the `keep` matches that were found covers all of what it's
-  part of, and keeps nothing if no `keep` entry was read. Finding the matches, and how far an email
-  address or a name reaches, are only tested. That a thing lies inside what it's part of is checked
-  on every call.
-- Among the listed names that were found in a line, those that are chosen don't overlap. Any other
-  begins inside a chosen one that starts first, is longer, or wins or shares the tie. That a chosen
-  name is then replaced is only tested, and NOTES.md has one rare exception.
+- `hide` replaces each thing that it finds, and doesn't keep, by its stand-in. It prints every other
+  byte once and in order. So a name gets one stand-in wherever it's found as a username.
+- `hide` prints no line before checking it for what it can't search, such as compressed data.
+- An address or a name that `hide` would replace is kept if one match of a `keep` entry covers all
+  of it, and not otherwise. Where an entry matches is only tested, and so is where the address or
+  the name begins and ends.
+- Where listed names overlap, the one that starts first is chosen, and then the longest. One that
+  loses always begins inside a chosen one. Which kind of entry wins a tie is only tested. So is that
+  a chosen name is then replaced, and NOTES.md has one rare exception to that.
 - `restore` replaces a stand-in by the original that the mapping holds for it, and copies every
-  other byte, apart from subnets. It misses no stand-in that's a word of its own, unless another
-  begins inside it.
+  other byte, apart from subnets. It misses no stand-in that's a word of its own, unless that
+  overlaps another stand-in or a subnet.
 - `hide` adds lines to a mapping file only after seeing a mode that lets neither its group nor
   others read it, and syncs them before it prints. `restore` and `suggest` write to no file.
 
@@ -140,13 +139,15 @@ The proofs don't rule out a panic, and they stop short of these, which are only 
   inside an original, what can't be searched, and how an address is read and spelled. For a reply,
   it's also that every invention has the form of a word, and finding one right after an escape or
   run together with something else. These are tested on examples, and on generated logs that go
-  through several runs with one mapping file.
+  through several runs with one mapping file. **An original that's misread can reach the vendor, or
+  get a second stand-in, despite the proofs.**
 - **Listed names.** That's reading a list, finding every name that stands alone, which of its parts
   get a stand-in, that the rest comes out as it does with no list, and all that `suggest` prints.
   These are tested on examples, against a slow model, and on generated logs and lists.
 - **Kept text.** That's reading a `keep` line, where it matches, how much it has to cover, that it
-  doesn't change what's found, and that `suggest` passes over it. The last is tested on examples,
-  and the rest also against a slow model and on generated logs and lists.
+  doesn't change what's found, and that a list with no `keep` line keeps nothing. These are tested
+  on examples, against a slow model, and on generated logs and lists. That `suggest` passes over
+  kept text is tested on examples.
 - **That a stand-in hides anything.** The proofs would allow an address to stay as it is, or a
   name's stand-in to contain it.
 - **Translating a subnet,** which is an address that wasn't given out and has a slash after it.
