@@ -208,6 +208,25 @@ test "a mistake on the command line makes no mapping file" with scenarios {
   })
 }
 
+test "an option that's given twice is refused, and nothing is printed or saved" with scenarios {
+  (arguments, option) = each(
+    ("hide --map map --names list --names keep", "--names"),
+    ("hide -m new --names=list log --names list", "--names"),
+    ("suggest -m map --names list --names=keep", "--names"),
+    ("hide --map map -m new", "--map"),
+    ("hide -mnew -mnew", "--map"),
+    ("--map=map hide --map new", "--map"),
+    ("-m new restore -m map", "--map"),
+    ("-m new -m map suggest", "--map"),
+  )
+  with_list("user alice", () => {
+    write_file("keep", "keep home/feed")
+    result = run_command(arguments, input: "alice opened /home/feed and /home/eve\n")
+    expect result.exit_code == 2 and result.stdout.is_empty() and result.stderr.contains(option)
+    expect read_file("map") == "{known_people}\n" and read_file("new") is none
+  })
+}
+
 test "a reader that goes away ends the tool with 141" with scenarios {
   with_tool(() => {
     process = start_command("hide -m map log")
