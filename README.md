@@ -38,8 +38,8 @@ named, each command reads standard input. `hide` and `restore` keep up with `tai
 **A list is as private as the mapping file,** since it names your customers. Never send it. Nothing
 checks who can read it, so set its mode yourself.
 
-The exit code is 1 for trouble with the mapping file, 2 for a wrong option, a bad list or input
-that can't be read, and 3 if output was lost.
+The exit code is 1 for trouble with the mapping file, 2 for an option that's wrong or given twice, a
+bad list or input that can't be read, and 3 if output was lost. To use two lists, join them in one.
 
 ## Names that stand alone
 Each line of a list is `user NAME`, `domain NAME` or `keep TEXT`, and `#` begins a comment. Write

@@ -209,7 +209,7 @@ fn run(options: Options) {
 }
 
 fn main() -> u8 {
-  options = cli.read<Options>("standin") catch e { return cli.report(e) }
+  options = cli.read<Options>("standin", reject_repeats: true) catch e { return cli.report(e) }
   run(options) catch failure {
     return io.report(failure.exit_code, "standin: {system.unquoted_line(failure.message)}")
   }
