@@ -815,3 +815,53 @@ test "suggest neither learns from kept text nor counts it" with scenarios {
     expect result.exit_code == 0 and result.stdout == "user alice # 2\n"
   })
 }
+
+const known_staff = """
+  standin-map-1 07070707070707070707070707070707 1f429070
+  user alice cora.stanton f2a495e5
+  user corp maya.ortega 263d2424
+  user CORP MAYA.ORTEGA 8563f99e
+  user acme.com selma.vaughn 8c88c689
+  user a clara.thorne e790bd35
+  user john%20smith daria.oliveira 9b2fb53a
+  user John%20Smith Daria.Oliveira 0928a915
+  user bob%20jones derek.romano 070035a1
+  user Bob%20Jones Derek.Romano bb0dad25
+  user %C3%A9mile vera.yilmaz f36d5b93
+  label acme harborbay 47ba506d
+  saved f1852aff 39e0f8d8
+  """
+
+fn with_staff(list: Str, scene: fn()) {
+  with_list(list, () => {
+    write_file("map", "{known_staff}\n")
+    set_mode("map", 0o600)
+    scene()
+  })
+}
+
+// Each line is hidden as the text beside it, and comes back, though a name has no escapes then.
+fn expect_staff(list: Str, lines: [(Text, Text)]) {
+  (original, hidden) = (lines.map(it => it.0).join("\n"), lines.map(it => it.1).join("\n"))
+  with_staff(list, () => {
+    expect run_command("hide -m map --names list", input: original)
+      == CommandResult { stdout: hidden }
+    expect run_command("restore -m map", input: hidden)
+      == CommandResult { stdout: original.replace(`b\040J`, "b J").replace(`\303\251`, "é") }
+  })
+}
+
+test "a home folder after a colon or a one-letter folder doesn't show its user" with scenarios {
+  expect_staff("", [
+    ("PATH=/usr/bin:/home/CORP/alice/bin", "PATH=/usr/bin:/home/MAYA.ORTEGA/cora.stanton/bin"),
+    ("jar:file:/home/acme.com/alice/app.jar", "jar:file:/home/selma.vaughn/cora.stanton/app.jar"),
+    (
+      "x:*:1001:1001:Staff:/home/CORP/alice:/bin/bash",
+      "x:*:1001:1001:Staff:/home/MAYA.ORTEGA/cora.stanton:/bin/bash",
+    ),
+    ("/u/home/a/alice/x", "/u/home/clara.thorne/cora.stanton/x"),
+    ("rsync nas:/home/alice backup/today", "rsync nas:/home/cora.stanton backup/today"),
+    ("C:/Users/John Smith/x", "C:/Users/Daria.Oliveira/x"),
+    ("/c/Users/John Smith/x", "/c/Users/Daria.Oliveira/x"),
+  ])
+}
