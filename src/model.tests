@@ -396,6 +396,47 @@ test "what follows a path is hidden as it is by itself" (
   expect hidden == concat([open, parent.path, name, close, hiding.hide(edit mapping, rest)])
 }
 
+const path_pieces: List<Text> = [
+  "u", "C", "nas", "bin", "7", "é", "-", "_", ".", ":", "/", "/", "=", "*", " ",
+]
+
+test "a home folder is hidden as it is by itself, whatever comes before its path" (
+  picks: List<u8>,
+  user: User,
+) {
+  before = spelled(picks.first_items(6), path_pieces) + each("", ":", "/u")
+  initial = "{user.text.char_list()[0]}".replace("_", "CORP")
+  group = each("", "CORP/", `CORP\`, "acme.com/", "{initial}/")
+  path = each("/home/", "/home2/") + group + user.text + each("", "/x", ":/bin/sh")
+  var mapping = Mapping.new([7; 16])
+  expect hiding.hide(edit mapping, before + path)
+    == concat([hiding.hide(edit mapping, before), hiding.hide(edit mapping, path)])
+}
+
+test "what follows a path on another host is left as it is" (user: User) {
+  // A name with a capital may be the first word of a profile's.
+  name = unicode.lower(user.text)
+  host = each("nas:", "NAS:", "db-a:", "web01:", "file:", "/usr/bin:")
+  path = each("/home/", "/home/CORP/") + name
+  rest = each(" backup/today", " Documents/x", ` to backup\x`)
+  var mapping = Mapping.new([7; 16])
+  expect hiding.hide(edit mapping, host + path + rest)
+    == concat([host, hiding.hide(edit mapping, path), rest])
+}
+
+test "no word of a profile's name is left where the path may be on Windows" {
+  before = each("C:", "file:///c:", "/c", "/mnt/c", "nas:", "dirC:")
+  parent = each("/Users/", "/users/", "/Home/", "/home/")
+  name = each("Zq Zq", "Zq van Zq", "Zq & Zq", "zq(zq)", "zq zq")
+
+  // This can't be told from nas:/home/alice backup/today.
+  if before is "nas:" | "dirC:" and parent == "/home/" and name == "zq zq" { return }
+
+  var mapping = Mapping.new([7; 16])
+  expect hiding.hide(edit mapping, "{before}{parent}{name}/x")
+    == concat([before, parent, mapping.name_stand_in(:user, name), "/x"])
+}
+
 test "a folder holds home folders just if an email would keep its ending" (picks: List<u8>) {
   ending = each(spelled(picks.first_items(3), ["d", "E", "7", "é", "com", "Local"]), "jones", "org")
   var mapping = Mapping.new([7; 16])
