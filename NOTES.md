@@ -62,8 +62,13 @@
   has a dot and an ending that an email keeps (/home/acme.com/alice), or is the single letter that
   the next begins with, capitals aside (/home/a/alice). So /home/bob.li/notes loses `notes`. The
   last two don't apply after ~ or an email address.
-- In those two layouts, and in a path with no first slash, an IP address in a name's place is still
-  an address. The rest of that name is left, as in home/10.0.0.1-alice/.
+- A path is on Windows if it has a backslash before Users or the like, or a drive, as in C:/Users
+  and /c/Users. C:/home, /u/home and a path after a word and a colon, as in mac:/Users, may be on
+  either system. There a name may have several words, and a second name counts too. But it needs a
+  capital to have several if it's the second name, or follows a word and :/home/.
+- In those two layouts, in a path with no first slash, and in the second name of a path that may be
+  on either system, an IP address in a name's place is still an address. The rest of that name is
+  left, as in home/10.0.0.1-alice/.
 - A color code takes no room, as on a terminal, unless an address needs it as a gap. One inside an
   original is printed after its stand-in.
 - A % and two hex digits aren't an escape if they begin an address, or a name at the start of a
@@ -134,7 +139,8 @@ Each of these shows part or all of an original, since hiding it would also repla
 - With no first slash: home/alice, home2/alice/, Users\alice\ and Users/John Smith/. So does
   /home/acme.com\tom with no slash after it, whose \t is taken for a tab.
 - The later words of "C:\Users\john smith", with no capitals and no separator after them, and a
-  profile's fifth word.
+  profile's fifth word. So too the smith of nas:/home/john smith/x, which has the form of
+  nas:/home/alice backup/today.
 - What comes before / ? | ^ or ~ in an email's username, as in <SRS0=a/Bc=TT=acme.com=al@relay.net>,
   which keeps SRS0=a. The 张三 of 张三abc@acme.com stays too, with whatever comes before it.
 - What comes before = in an address that doesn't fill a pair of angle brackets, as in
@@ -147,4 +153,6 @@ Each of these shows part or all of an original, since hiding it would also repla
 
 And each of these gives a name a second stand-in:
 - In C:\Users\Alice Error and C:\Users\alice HTTP/1.1, the next word is taken for part of the name.
+  So it is where a path may be on Windows, as in /u/home/alice backup/x, mac:/Users/alice backup/x
+  and nas:/home/Alice backup/x.
 - In CORP\tom@acme.com, the \t is taken for a tab.

@@ -138,6 +138,14 @@ test "home folders one level down" {
   expect_finds(`/home/«acme.com»\«alice»\x C:\Users\«a»\AppData C:\Users\«bob.li»\Desktop`)
 }
 
+test "home folders whose path may or may not be on Windows" {
+  expect_finds("""
+    mac:/Users/«CORP»/«alice»/x main.c:/home/«a»/«alice» Alice B:/home/«CORP»/«alice»:/bin/sh
+    C:/Users/«ADMIN»/Desktop /c/Users/«bob.li»/Desktop nas:/home/«CORP»/«Bob Jones»/x
+    /u/home/«CORP»/«2001:db8::1» nas:/home/«CORP»/«10.0.0.1»/x
+    """)
+}
+
 test "home folders with no first slash" {
   expect_finds("""
     home/«alice»/ "Users/«Bob»/x" host:home/«alice»/x “home/«josé»/” a.home//«bob»/x home/«a»/«alice»

@@ -18,9 +18,16 @@ const passed_folders: List<Text> = ["./", ".ecryptfs/"]
 const profile_enders = ascii_set("/\\\"<>|:;=,+*?[]@\t\r\n")
 const max_profile_words = 4
 
-// Where a home folder's name begins. Only on Windows may that name have spaces. A listed path has
-// no first slash.
-pub data Home { start: Int, is_windows: Bool, is_listed: Bool = false }
+// What a path may belong to. Only on Windows may a name have spaces, and only elsewhere may a home
+// folder be one level down. Where it could be either, both count.
+pub type System =
+  | unix
+  | windows
+  | either
+  | likely_unix  // As in nas:/home/alice.
+
+// Where a home folder's name begins. A listed path has no first slash.
+pub data Home { start: Int, system: System, is_listed: Bool = false }
 
 // Reads what comes before the username, such as /home/, home/, \Users\ or the ~ of ~alice/.
 pub fn home_at(line: [u8], start: Int) -> Home? {
@@ -32,7 +39,7 @@ pub fn home_at(line: [u8], start: Int) -> Home? {
 
     end = name_text.username_end(line, start + 1, in_email: false)
     is_path = end > start + 1 and line.get(end) == '/'
-    return if is_path { Home { start: start + 1, is_windows: false } } else { none }
+    return if is_path { Home { start: start + 1, system: :unix } } else { none }
   }
 
   if not separators.has(line[start]) { return none }
@@ -50,14 +57,14 @@ fn parent_at(line: [u8], start: Int) -> Home? {
   if not separators.has(line[start]) { return none }
 
   rest = line[start + 1..]
-  is_windows = line[start] == '\\' or follows_drive(line, start)
-  size = if rest.starts_with("home") or is_windows and rest.starts_with_no_case_ascii("home") {
+  system = system_at(line, start)
+  size = if rest.starts_with("home") or system != :unix and rest.starts_with_no_case_ascii("home") {
     rest.skip("home".size, digits)  // Some hosts have a /home2.
   } else if rest.starts_with("Users") {
     "Users".size
   } else if rest.starts_with_no_case_ascii("users") {
     // Elsewhere this is nearly always a route, as in /api/users/17.
-    if not is_windows and not ends_with_word(line[..start], "home") { return none }
+    if system == :unix and not ends_with_word(line[..start], "home") { return none }
     "users".size
   } else if rest.starts_with_no_case_ascii("Documents and Settings") {
     "Documents and Settings".size
@@ -70,7 +77,7 @@ fn parent_at(line: [u8], start: Int) -> Home? {
   end = line.skip(start + 1 + size, separators)
   if end == start + 1 + size { return none }
 
-  Home { start: skip_passed_folder(line, end), is_windows }
+  Home { start: skip_passed_folder(line, end), system }
 }
 
 // tar and rsync print home/alice/ with no first slash. The last one tells it from home/index.html.
@@ -85,7 +92,7 @@ pub fn listed_home_at(line: [u8], slash: Int) -> Home? {
   }
 
   name_start = skip_passed_folder(line, line.skip(slash + 1, separators))
-  home = Home { start: name_start, is_windows: false, is_listed: true }
+  home = Home { start: name_start, system: :unix, is_listed: true }
   var end = name_end(line, home)
   if end == home.start { return none }
 
@@ -115,9 +122,21 @@ fn ends_with_word(text: [u8], word: Str) -> Bool {
   before is not [.., '-' | '_'] and name_text.letter_size(before, before.size - last_size) is none
 }
 
-// As in C:/Users, or /mnt/c/Users.
-fn follows_drive(line: [u8], at: Int) -> Bool {
-  line[..at] is [.., drive, ':'] | [.., '/', drive] and drive.is_letter()
+// The letter in C:/Users or /mnt/c/Users is a drive. But the one in /u/home may be a folder, and
+// one that ends a word, as in nas:/home or /bin:/home, is seldom a drive.
+fn system_at(line: [u8], separator: Int) -> System {
+  if line[separator] == '\\' { return :windows }
+
+  before = line[..separator]
+  ([.., letter, ':'] | [.., '/', letter]) = before else return :unix
+  if not letter.is_letter() { return :unix }
+
+  is_home = line[separator..].starts_with("/home")
+  if before is [.., previous, _, ':'] and folder_characters.has(previous) {
+    return if is_home { :likely_unix } else { :either }
+  }
+
+  if is_home { :either } else { :windows }
 }
 
 // Returns the end of the folder's name, which is `home.start` if there's none.
@@ -125,23 +144,33 @@ pub fn name_end(line: [u8], home: Home) -> Int {
   claim home.start <= result <= max(home.start, line.size)
 
   word_end = name_text.username_end(line, home.start, in_email: false)
-  if not home.is_windows or word_end == home.start { return word_end }
-  profile_end(line, home.start) else capitalized_words_end(line, home.start, word_end)
+  if home.system == :unix or word_end == home.start { return word_end }
+
+  end = profile_end(line, home.start) else capitalized_words_end(line, home.start, word_end)
+
+  // In nas:/home/alice backup/today, the space ends the path.
+  is_one_word = home.system == :likely_unix and not is_capital_at(line, home.start)
+  if is_one_word and line[home.start..end].has(' ') { word_end } else { end }
 }
 
 // Some home folders are one level down, as in /home/CORP/alice or /home/CORP\alice. Given the first
 // name, this returns where the second would be.
 pub fn inner_home(line: [u8], home: Home, end: Int) -> Home? {
   start = line.skip(end, separators)
-  if home.is_windows or start == end or parent_at(line, start - 1) is not none { return none }
+  if home.system == :windows or start == end or parent_at(line, start - 1) is not none {
+    return none
+  }
 
+  // Taking just the Bob of nas:/home/CORP/Bob Jones/x would leave half of a listed name.
+  may_have_spaces = home.system != :unix and is_capital_at(line, start)
+  inner = Home { ..home, start, system: if may_have_spaces { :windows } else { :unix } }
   folder = line[home.start..end]
-  if is_domain(folder) and not home.is_listed { return Home { ..home, start } }
+  if is_domain(folder) and home.system == :unix and not home.is_listed { return inner }
 
   // The other layouts are less certain, so an address there is more likely just that.
   is_users_own = line[home.start - 1] == '~' or folder.has('@')
   is_layout = is_domain(folder) or not is_users_own and holds_home(folder, line[start..])
-  if is_layout and not is_address_at(line, start) { Home { ..home, start } } else { none }
+  if is_layout and not is_address_at(line, start) { inner } else { none }
 }
 
 // As in /home/acme.com/alice or /home/a/alice, where `rest` starts at alice.
