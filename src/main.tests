@@ -865,3 +865,16 @@ test "a home folder after a colon or a one-letter folder doesn't show its user" 
     ("/c/Users/John Smith/x", "/c/Users/Daria.Oliveira/x"),
   ])
 }
+
+test "strace's octal escapes let no original through" with scenarios {
+  expect_staff("user alice\nuser Bob Jones\n", [
+    (`"from\01181.2.69.142\012"`, `"from\01173.48.47.80\012"`),
+    (`"from\081.2.69.142\0"`, `"from\073.48.47.80\0"`),
+    (`"user\0alice\0"`, `"user\0cora.stanton\0"`),
+    (`open "/mnt/Bob\040Jones/x"`, `open "/mnt/Derek.Romano/x"`),
+    (`"open /home/\303\251mile\0"`, `"open /home/vera.yilmaz\0"`),
+    (`"\0alice@acme.com\0pw"`, `"\0cora.stanton@harborbay.com\0pw"`),
+    (`"C:\dump\101.2.3.4"`, `"C:\dump\108.220.109.75"`),
+    (`"\\172.16.0.1\share"`, `"\\172.30.223.135\share"`),
+  ])
+}
