@@ -1,7 +1,11 @@
 // Checks that a line is hidden alike, however the program that logged it has escaped it. The
 // encoders here follow those programs, and share nothing with src/escapes.stet.
+import addr { Addr }
+import ./addresses { SecretKey }
 import ./hiding
+import ./list_format
 import ./mapping { Mapping }
+import ./places
 import ./restoring { Restorer }
 
 fn hidden(text: Str) -> Text {
@@ -34,11 +38,13 @@ table Gap   | text: Str {
   bracket   | "<"
   quote     | "\""
   backspace | "\u{8} "
+  nul       | "\0"
+  control   | "\u{1f}"
   emoji     | "😀"
   color     | " \u{1b}[1m"
 }
 
-type Encoding = json | octal | hex
+type Encoding = json | octal | all_octal | hex
 type Layers = List<Encoding> where 1 <= it.size <= 2
 type Items = List<(Gap, Original)> where it.size <= 5
 
@@ -47,6 +53,7 @@ fn Encoding.encode(self, text: Str) -> Text {
   for char in text.chars {
     out.add(match char {
       '"' | '\\' => `\` + "{char}"
+      '\0'..=' ' if self == :all_octal => @numbered(char)
       '\t' => `\t`
       '\r' => `\r`
       '\n' => `\n`
@@ -68,7 +75,7 @@ fn Encoding.numbered(self, char: Char) -> Text {
       `\u` + (0xd7c0 + (code >> 10)).hex(4) + `\u` + (0xdc00 + (code & 0x3ff)).hex(4)
     }
     :json => `\u` + code.hex(4)
-    :octal => "{char}".bytes.map(byte => `\` + Int(byte).to_radix(8, 3)).join("")
+    :octal | :all_octal => "{char}".bytes.map(byte => `\` + Int(byte).to_radix(8, 3)).join("")
     :hex => "{char}".bytes.map(byte => `\x` + Int(byte).hex(2)).join("")
   }
 }
@@ -90,6 +97,66 @@ test "a line is hidden alike however it's escaped" (items: Items, layers: Layers
   for stand_in in mapping.users.originals.keys() + mapping.labels.originals.keys() {
     expect not restored.bytes.contains(stand_in)
   }
+}
+
+// Each stands for a gap. Both the shorter ones would take along an octal digit after them.
+const octal_gaps: List<Text> = [`\0`, `\01`, `\000`, `\001`, `\011`, `\012`, `\037`]
+
+const tabbed_pieces: List<Text> = [
+  `\t`,
+  `\t`,
+  `\t`,
+  `\\t`,
+  `\n`,
+  `\\`,
+  `\d`,
+  "\"",
+  " ",
+  "/",
+  "x",
+  "alice",
+  "tom@acme.com",
+  "/home/",
+  "/home/CORP",
+  "/home/acme.com",
+  "home/",
+  "C:/Users/",
+  "AzureAD",
+  `\303\251`,
+  " 81.2.69.142 ",
+]
+
+test "an octal escape that begins with 0 counts wherever a tab's does" (picks: List<u8>) {
+  octal = octal_gaps[each(0..octal_gaps.size)]
+  line = picks.map(pick => tabbed_pieces[Int(pick) % tabbed_pieces.size]).join("")
+  expect skeleton(line.replace(`\t`, octal), octal) == skeleton(line, `\t`)
+}
+
+// Returns the line with a mark for each thing that's replaced, and another for each such escape.
+fn skeleton(line: Str, escape: Str) -> Text {
+  var text = "", at = 0
+  for place in places.find_all(list_format.read("user alice"), line) {
+    text.add("{line[at..place.start]}«»")
+    at = place.end
+  }
+
+  (text + line[at..]).replace(escape, "→")
+}
+
+test "any address after an octal escape gets its stand-in, and comes back" (
+  key: SecretKey,
+  bits: u32,
+  low: u64,
+) {
+  address = each(Addr.v4(bits), Addr.v6(u64(bits | 0x2000_0000) << 32, low))
+  octal = each(octal_gaps[each(0..octal_gaps.size)], `\040`)
+  if octal.size < 4 and "{address}"[0] is '0'..='7' { return }
+
+  line = "\"from{octal}{address}{octal}\""
+  var mapping = Mapping.new(key), restorer = Restorer.new()
+  printed = hiding.hide(edit mapping, line).utf8_lossy()
+  expect printed == "\"from{octal}{addresses.stand_in(key, address)}{octal}\""
+  expect restorer.restore(mapping, printed).utf8_lossy() == line
 }
 
 table Color | code: Str {

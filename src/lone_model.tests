@@ -273,7 +273,7 @@ test "keep entries only take places away, and every other stand-in comes back" (
   }
 }
 
-const gaps = words(` |,|=|张|%|%20|\|\\|\t|\\t|\u5f20|\x22|#011| ^[1m| \e[1m`)
+const gaps = words(` |,|=|张|%|%20|\|\\|\t|\\t|\u5f20|\x22|\0|\040|#011| ^[1m| \e[1m`)
 
 test "no neighboring text lets a listed name through" (
   left: List<u8>,
