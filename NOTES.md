@@ -76,6 +76,9 @@
 - From one double quote to the next, backslashes count as escapes only if all of them can be. After
   an escaped quote, as in JSON inside JSON, doubled ones may too. The one in /home/CORP\tom doesn't,
   and nor does the one in /home/acme.com\tom/ or home/CORP\tom/, if a slash follows the name.
+- An octal escape that begins with \0 counts wherever \t does, and has up to three digits. It's only
+  \0 if the others begin an IPv4 address that would be lost, as in \010.0.0.1. The escape stays as
+  written, even if a stand-in's first digit then seems to belong to it. `restore` allows for that.
 - After AzureAD or MicrosoftAccount, in any capitals, an email's username begins right after the
   backslash, or the doubled one in JSON. So AzureAD, an escaped tab and tom@acme.com are read as
   the user ttom. The escape of a backslash or a <, such as \x5C, is still an escape there.
@@ -149,10 +152,13 @@ Each of these shows part or all of an original, since hiding it would also repla
   is taken for a username, as right after /home/ or /home/CORP/.
 - The rest of a listed name that overlaps something that comes first, as the Jones of Bob Jones does
   in /home/Bob Jones/x, and a listed name that's a domain's ending, as li is in acme.li.
+- The start of a name or an IPv6 address that reads as an octal escape: the 012 of
+  CORP\012345@acme.com and C:/Users\012345, and all of the 007 of /home/CORP\007/.
 - A listed name that a byte which isn't UTF-8 touches, or that only a color parts from a word.
 
 And each of these gives a name a second stand-in:
 - In C:\Users\Alice Error and C:\Users\alice HTTP/1.1, the next word is taken for part of the name.
   So it is where a path may be on Windows, as in /u/home/alice backup/x, mac:/Users/alice backup/x
   and nas:/home/Alice backup/x.
-- In CORP\tom@acme.com, the \t is taken for a tab.
+- In CORP\tom@acme.com, the \t is taken for a tab, as it is in C:\01\tom@acme.com. In
+  CORP\012345@acme.com, the \012 is taken for a newline.

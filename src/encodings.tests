@@ -129,6 +129,11 @@ const tabbed_pieces: List<Text> = [
 test "an octal escape that begins with 0 counts wherever a tab's does" (picks: List<u8>) {
   octal = octal_gaps[each(0..octal_gaps.size)]
   line = picks.map(pick => tabbed_pieces[Int(pick) % tabbed_pieces.size]).join("")
+
+  // Where it's read as a letter, the t of home/\t\tom is a folder of initials, which a 0 never is.
+  may_be_plain = [`\d`, `\\`, `\thome/`].any(piece => line.contains(piece))
+  if may_be_plain and line.replace(`\`, "").contains("/t") { return }
+
   expect skeleton(line.replace(`\t`, octal), octal) == skeleton(line, `\t`)
 }
 
@@ -148,7 +153,8 @@ test "any address after an octal escape gets its stand-in, and comes back" (
   bits: u32,
   low: u64,
 ) {
-  address = each(Addr.v4(bits), Addr.v6(u64(bits | 0x2000_0000) << 32, low))
+  // An IPv6 address needs a decimal digit.
+  address = each(Addr.v4(bits), Addr.v6(u64(bits | 0x2000_0000) << 32, (low <<% 4) | 1))
   octal = each(octal_gaps[each(0..octal_gaps.size)], `\040`)
   if octal.size < 4 and "{address}"[0] is '0'..='7' { return }
 

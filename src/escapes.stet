@@ -7,6 +7,7 @@ import ./name_text { Span }
 
 pub const starters = ascii_set("%\\#\u{1b}")
 const backslash = ascii_set("\\")
+const octal_digits = ascii_set("01234567")
 const color_parameters = ascii_set("0123456789;:")
 const other_parameters = ascii_set("0123456789;?")
 const escape_byte: u8 = 0x1b
@@ -31,7 +32,6 @@ const after_backslash: List<(Text, u8)> = [
   ("v", 11),
   ("f", 12),
   ("e", escape_byte),
-  ("033", escape_byte),
 ]
 
 const without_backslash: List<(Text, u8)> = [
@@ -117,6 +117,7 @@ fn simple_escape(text: [u8], width: Width) -> Escape? {
   match try text.get(at) {
     'x' => Escape { meaning: :byte(u8(try hex(text, at + 1, 2))), size: at + 3 }
     'u' => unicode_escape(text, at)
+    '0' => low_octal_escape(text, at)
     '2' | '3' => {
       Escape { meaning: :byte(u8(try (try text.slice(at, at + 3)).parse_digits(8))), size: at + 3 }
     }
@@ -127,6 +128,20 @@ fn simple_escape(text: [u8], width: Width) -> Escape? {
 fn fixed_escape(text: [u8], at: Size, spellings: [(Text, u8)]) -> Escape? {
   (spelling, byte) = try spellings.first_where(((spelling, _)) => text[at..].starts_with(spelling))
   Escape { meaning: :byte(byte), size: at + spelling.size }
+}
+
+// `at` is where the 0 is. \101 isn't read, since it begins an address in C:\dump\101.2.3.4.
+fn low_octal_escape(text: [u8], at: Size) -> Escape? {
+  size = text.first_items(at + 3).skip(at, octal_digits)
+  byte = u8(try text[at..size].parse_digits(8))
+
+  // A control character parts fields as a tab does, so it ends even a name that may have spaces.
+  Escape { meaning: :byte(if byte < ' ' and byte != escape_byte { '\t' } else { byte }), size }
+}
+
+// Whether the text ends with an escape such as \0 or \012, or with some of its digits.
+pub fn ends_in_low_octal(text: [u8]) -> Bool {
+  text is [.., '\\', '0'] | [.., '\\', '0', '0'..='7'] | [.., '\\', '0', '0'..='7', '0'..='7']
 }
 
 // `at` is where the u is. A character past U+FFFF takes two of these escapes.
@@ -160,9 +175,15 @@ fn likely_escape_at(line: [u8], at: Int, width: Width) -> Escape? {
 
   escape = try first_escape(line[at..], width)
   end = at + escape.size
-  if line[at] == '\\'
-      and begins_name(line[..at], line[at..end].trim_start_chars(backslash), line[end..]) {
-    return none
+  if line[at] == '\\' {
+    code = line[at..end].trim_start_chars(backslash)
+    if begins_name(line[..at], code, line[end..]) { return none }
+
+    // Some programs write \0 even before a digit, as in \010.0.0.1.
+    after_zero = end - code.size + 1
+    if code.starts_with("0") and cuts_address(line[after_zero..], line[end..]) {
+      return first_escape(line[at..after_zero], width)
+    }
   }
 
   if line[at] != '%' { return escape }
@@ -188,6 +209,13 @@ fn begins_name(before_backslash: [u8], code: [u8], rest: [u8]) -> Bool {
       not rest.starts_with(`\`) and before_backslash is not [.., '\\', '2' | '3', _, _]
     else => false
   }
+}
+
+// Whether the text starts with an IPv4 address, and `rest`, which is a later part of it, has lost
+// it.
+fn cuts_address(text: [u8], rest: [u8]) -> Bool {
+  address_text.ipv4_at(text, 0) is not none
+    and address_text.ipv4_at(rest.strip_prefix(".") else rest, 0) is none
 }
 
 // Whether the hex digits that start `text` belong to an original, and not to the sign before them.
@@ -381,16 +409,19 @@ fn account_backslash(decoded_before: [u8], text: [u8]) -> Escape? {
 // all of a path, so /home/acme.com\tom/ and home/CORP\tom/ need their last slash.
 fn parts_domain_from_user(decoded_before: [u8], text: [u8]) -> Bool {
   rest = text[text.first_items(4).skip(0, backslash)..]
-  ['n' | 'r' | 't', next, ..] = rest else return false
+  if rest is not ['n' | 'r' | 't' | '0', ..] { return false }
+
+  size = max(rest.first_items(3).skip(0, octal_digits), 1)
+  next = rest.get(size) else return false
   if next is not 'a'..='z' | '0'..='9' | '.' | '_' | '-' | escapes.escape_byte { return false }
 
   (parent, folder) = home_text.cut_last_folder(decoded_before) else return false
-  if begins_listed_home(rest[1..]) { return false }
+  if begins_listed_home(rest[size..]) { return false }
   if parent.ends_with("/home/") and home_text.is_domain(folder) { return true }
 
   (home_text.is_domain(folder) or home_text.holds_home(folder, rest))
     and byte_after_name(rest) == '/'
-    and not home_text.is_address_at(rest, 1)
+    and not home_text.is_address_at(rest[size..], 0)
 }
 
 fn begins_listed_home(text: [u8]) -> Bool {

@@ -116,6 +116,13 @@ test "a percent sign doesn't swallow the start of an original" {
   expect hidden(before + original) == before + hidden(original)
 }
 
+test "an octal escape doesn't swallow the start of an original" {
+  before = each(`\0`, `C:\temp\0`, `\011.`)
+  original = each("10.0.0.1", "10.001.002.003", "7.1.2.3", "81.2.69.142")
+  expect hidden(before + original) == before + hidden(original)
+  expect hidden(`/home/CORP\012345/x`).replace(`\`, "/") == hidden("/home/CORP/012345/x")
+}
+
 test "what only looks like an escape" {
   tom = hidden("/home/tom").trim_prefix("/home/")
   expect hidden(`c:\users\tom\mail\tom@localhost`)

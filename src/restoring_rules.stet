@@ -49,11 +49,17 @@ spec fn are_right(mapping: Mapping, text: [u8], edits: [Edit]) -> Bool {
 // Whether each stand-in that starts a word before `end` is within an edit.
 spec fn miss_nothing(mapping: Mapping, text: [u8], edits: [Edit], end: Int) -> Bool {
   every at in 0..min(end, text.size) {
-    if (at == 0 or not alphanumeric.has(text[at - 1]))
-        and starts_with_stand_in(mapping, text[at..]) {
+    if starts_word(text, at) and starts_with_stand_in(mapping, text[at..]) {
       any change in edits { change.at <= at < change.at + change.replacement.size }
     }
   }
+}
+
+// The 0 of \0 belongs to that escape, so a word starts after it.
+spec fn starts_word(text: [u8], at: Int) -> Bool {
+  before = text.slice(0, at) else return false
+  if text.get(at) == '0' and before is [.., '\\'] | [.., '\\', '0'] { return false }
+  not address_text.is_alphanumeric_at(text, at - 1) or before is [.., '\\', '0']
 }
 
 spec fn is_right(mapping: Mapping, text: [u8], replacement: Replacement) -> Bool {
