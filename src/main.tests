@@ -878,3 +878,23 @@ test "strace's octal escapes let no original through" with scenarios {
     (`"\\172.16.0.1\share"`, `"\\172.30.223.135\share"`),
   ])
 }
+
+test "an address after a host's number or a date isn't shown" with scenarios {
+  templates: List<Text> = [
+    "flows.eth0.IP.bytes", "flows.web01.IP.bytes", "node3.IP.nip.io", "dump.2027-01-06.IP.pcap",
+    "dump.2027-01-16.IP.pcap", "ipIP", "from IP.25", "host-IP.25",
+  ]
+  expect_staff(
+    "",
+    templates.map(line => (line.replace("IP", "81.2.69.142"), line.replace("IP", "73.48.47.80"))),
+  )
+}
+
+test "what only looks like a path, an escape or an address stays as it is" with scenarios {
+  lines: List<Text> = [
+    "PATH=/usr/bin:/bin eth0.100 web01.1.2 dump.2027-01-06.1.pcap",
+    `write(1, "a\0b\011c\040d\012", 8)`,
+    "oid 1.3.6.1.4.1 v1.2.3.4",
+  ]
+  expect_known(lines, lines)
+}
