@@ -60,6 +60,16 @@ fn is_in_front(chars: [Char]) -> Bool {
 
 // The pieces can spell an IP address, such as 7.77.7.7.
 fn address_end(chars: [Char], start: Int) -> Int? {
+  end = try four_numbers_end(chars, start)
+  dot = start + try chars[start..].find('.')
+  if is_letter(chars, start - 1) and four_numbers_end(chars, dot + 1) is not none {
+    none
+  } else {
+    end
+  }
+}
+
+fn four_numbers_end(chars: [Char], start: Int) -> Int? {
   if chars.get(start - 1) == '7' { return none }
 
   for end in start..=chars.size {
