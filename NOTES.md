@@ -43,6 +43,10 @@
   10.77.13.91/24.
 - v1.2.3.4, object identifiers such as 1.3.6.1.4.1, fingerprints, and IPv6 lookalikes with no
   decimal digit, such as Face::add, aren't addresses.
+- Digits that end a word, or a date such as 2027-01-06, don't begin an address if a whole one
+  follows their dot. They end a word if a letter comes right before them, and Chinese and Japanese
+  have none. A date's month is from 01 to 12, and its day from 01 to 31. `restore` reads five numbers
+  that way too, but takes the first four if only those are a stand-in.
 - Names that differ only in their capitals get stand-ins that differ only in theirs, or by a number
   once those run out.
 - Each part of alice+news, and each part of a domain, is replaced by itself. So mail.acme.com stays
@@ -148,6 +152,10 @@ Each of these shows part or all of an original, since hiding it would also repla
   which keeps SRS0=a. The 张三 of 张三abc@acme.com stays too, with whatever comes before it.
 - What comes before = in an address that doesn't fill a pair of angle brackets, as in
   from=return-alice=acme.com@lists.org or <mailto:return-alice=acme.com@lists.org>.
+- The first number of ip81.2.69.142.25, where a port follows an address that ends a word, and most
+  of the second address of ip10.0.0.1.10.0.0.2.
+- An address after any other number and a dot: the 142 of web-01.81.2.69.142, and all of
+  eth-0.81.2.69.142. That includes a number that only a color parts from its word.
 - An address at the end of an SNMP identifier, and an IPv6 one that's run together with a word or
   is taken for a username, as right after /home/ or /home/CORP/.
 - The rest of a listed name that overlaps something that comes first, as the Jones of Bob Jones does
@@ -156,7 +164,8 @@ Each of these shows part or all of an original, since hiding it would also repla
   CORP\012345@acme.com and C:/Users\012345, and all of the 007 of /home/CORP\007/.
 - A listed name that a byte which isn't UTF-8 touches, or that only a color parts from a word.
 
-And each of these gives a name a second stand-in:
+And each of these gives an original a second stand-in:
+- In ip81.2.69.142.25 and web-01.81.2.69.142, the wrong four numbers are taken for the address.
 - In C:\Users\Alice Error and C:\Users\alice HTTP/1.1, the next word is taken for part of the name.
   So it is where a path may be on Windows, as in /u/home/alice backup/x, mac:/Users/alice backup/x
   and nas:/home/Alice backup/x.

@@ -1,5 +1,6 @@
 // Reads and writes IP addresses in the middle of a line.
 import addr { Addr }
+import ./tokens
 
 const digits = ascii_set("0123456789")
 const hex_digits = ascii_set("0123456789abcdefABCDEF")
@@ -59,11 +60,28 @@ pub fn ipv6_at(line: [u8], start: Int) -> Found? {
   none
 }
 
-// Like `ipv4_at`, but passes over a version such as v1.2.3.4.
+// Like `ipv4_at`, but passes over a version such as v1.2.3.4, and the 0 of eth0.81.2.69.142.
 pub fn likely_ipv4_at(line: [u8], start: Int) -> Found? {
   found = try ipv4_at(line, start)
   is_version = line.get(start - 1) is some('v' | 'V') and not is_alphanumeric_at(line, start - 2)
-  if is_version { none } else { found }
+  if is_version or ipv4_after_word_or_date(line, start) is not none { none } else { found }
+}
+
+// Of five numbers in a row, this reads the last four if the first ends a word or a date.
+pub fn ipv4_after_word_or_date(line: [u8], start: Int) -> Found? {
+  _ = try ipv4_at(line, start)
+  dot = line.skip(start, digits)
+  found = try ipv4_at(line, dot + 1)
+  if tokens.ends_in_word(line[..start]) or ends_with_date(line[..dot]) { found } else { none }
+}
+
+// As in dump.2027-01-06.
+fn ends_with_date(text: [u8]) -> Bool {
+  [year, month, day] = text.last_items("2027-01-06".size).split('-').list() else return false
+  (year.size, month.size, day.size) == (4, 2, 2)
+    and year.parse_digits(10) is not none
+    and month.parse_digits(10) is some(1..=12)
+    and day.parse_digits(10) is some(1..=31)
 }
 
 // Like `ipv6_at`, but passes over what only happens to have the form of an address.

@@ -25,6 +25,14 @@ test "IPv4 addresses" {
     """)
 }
 
+test "five numbers in a row" {
+  expect_finds("""
+    eth0.«81.2.69.142» é1.«81.2.69.142» e\u{301}1.«81.2.69.142» 2027-12-31.«81.2.69.142»
+    ip81.«2.69.142.25» ip«81.2.69.142».443 web-«01.81.2.69».142 服务器«1.81.2.69».142
+    2027-01-«81.2.69.142».25 2027-1-«10.0.0.1».25 27-01-«10.0.0.1».25 2027-01-«010.0.0.1».25
+    """)
+}
+
 test "IPv6 addresses" {
   expect_finds("""
     «2001:db8::1» [«2001:DB8::2»]:443 «fe80::1»%eth0 «2001:db8::»/32

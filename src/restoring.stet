@@ -91,6 +91,8 @@ fn Restorer.restore_piece(self, mapping: Mapping, text: [u8]) -> List<u8> {
       or escapes.ends_in_low_octal(text[..at])
     found = if text[at] == '0' and escapes.ends_in_low_octal(text[..at + 1]) {
       none  // The 0 of \073.48.47.80 has to stay.
+    } else if not follows_escape and @yields_to_address(text, at) {
+      none
     } else if at == copied or follows_escape or not alphanumeric.has(text[at - 1]) {
       @stand_in_first_in(mapping, rest)
     } else if not text[at - 1].is_digit() {
@@ -124,6 +126,17 @@ fn Restorer.restore_piece(self, mapping: Mapping, text: [u8]) -> List<u8> {
   out.extend(text[copied..])
   prove edited(text, edits) == out
   out
+}
+
+// In web10.10.1.2.3, both 10.10.1.2 and 10.1.2.3 may be stand-ins, and `hide` writes the second. An
+// earlier release wrote the first, so that still counts if the second wasn't given out.
+fn Restorer.yields_to_address(self, text: [u8], at: Int) -> Bool {
+  claim every mapping: Mapping {
+    if @covers(mapping) and result { leads_to_stand_in(mapping, text, at) }
+  }
+
+  address_text.ipv4_after_word_or_date(text, at) is some(next)
+    and @original_of(next.address) is not none
 }
 
 fn Restorer.stand_in_first_in(self, mapping: Mapping, text: [u8]) -> Replacement? {

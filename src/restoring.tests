@@ -41,6 +41,10 @@ test "a subnet is translated if it holds a stand-in" {
   expect restored(sample_log, others) == others
 }
 
+test "a stand-in that an earlier release began in a host's number is still translated" {
+  expect restored("1.81.2.69", "web1.211.207.185.142") == "web1.81.2.69.142"
+}
+
 test "a log comes back as it was" {
   expect_round_trip(
     each(

@@ -46,13 +46,20 @@ spec fn are_right(mapping: Mapping, text: [u8], edits: [Edit]) -> Bool {
   }
 }
 
-// Whether each stand-in that starts a word before `end` is within an edit.
+// Whether each stand-in that starts a word before `end` is within an edit, or gives way to another.
 spec fn miss_nothing(mapping: Mapping, text: [u8], edits: [Edit], end: Int) -> Bool {
   every at in 0..min(end, text.size) {
     if starts_word(text, at) and starts_with_stand_in(mapping, text[at..]) {
-      any change in edits { change.at <= at < change.at + change.replacement.size }
+      leads_to_stand_in(mapping, text, at)
+        or any change in edits { change.at <= at < change.at + change.replacement.size }
     }
   }
+}
+
+// Whether it's the 16 of 2027-01-16.73.48.47.80, and the address after that was given out.
+spec fn leads_to_stand_in(mapping: Mapping, text: [u8], at: Int) -> Bool {
+  next = address_text.ipv4_after_word_or_date(text, at) else return false
+  any _, to in mapping.addresses { wide(to) == wide(next.address) }
 }
 
 // The 0 of \0 belongs to that escape, so a word starts after it.

@@ -31,6 +31,9 @@ pub fn split(text: [u8]) -> List<Token> {
 
 pub fn is_word(all: [Token], at: Int) -> Bool { all.get(at)?.sort == :word }
 
+// Two characters are enough to tell, even if the last is an accent.
+pub fn ends_in_word(text: [u8]) -> Bool { split(text.last_items(8)).last()?.sort == :word }
+
 // A byte that isn't UTF-8 counts as a letter, as it does in an email address.
 fn character_at(text: [u8], at: Int) -> (Sort, Int) {
   if text[at] < 128 {
