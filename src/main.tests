@@ -898,3 +898,15 @@ test "what only looks like a path, an escape or an address stays as it is" with 
   ]
   expect_known(lines, lines)
 }
+
+fn clash_warning(line_number: Int) -> Text {
+  "standin: line {line_number} of the list keeps text that restore would take for a stand-in.\n"
+}
+
+test "hide warns of kept text that restore would give to a customer" with scenarios {
+  with_staff("keep support@vendor.com\nkeep cora.stanton@vendor.com\nkeep home/feed\n", () => {
+    kept = "wrote to cora.stanton@vendor.com and support@vendor.com\n"
+    expect run_command("hide -m map --names list", input: "alice@acme.com {kept}")
+      == CommandResult { stdout: "cora.stanton@harborbay.com {kept}", stderr: clash_warning(2) }
+  })
+}
