@@ -1,4 +1,5 @@
 // These tests run the real main on a simulated machine.
+import arrays
 import file_details
 import tasks
 import server/scenarios {
@@ -908,5 +909,70 @@ test "hide warns of kept text that restore would give to a customer" with scenar
     kept = "wrote to cora.stanton@vendor.com and support@vendor.com\n"
     expect run_command("hide -m map --names list", input: "alice@acme.com {kept}")
       == CommandResult { stdout: "cora.stanton@harborbay.com {kept}", stderr: clash_warning(2) }
+  })
+}
+
+// Some of these hold a stand-in of the logs below, and the others come close.
+const clashing_texts: List<Text> = [
+  "cora.stanton@vendor.com",
+  "CORA.Stanton",
+  "x cora.stanton cora.stanton",
+  "decora.stanton",
+  "status.harborbay.com",
+  "harborbays.com",
+  "73.48.47.80",
+  "::ffff:73.48.47.80",
+  "73.48.47.81",
+  "73.48.0.0/16",
+  "73.49.0.0/16",
+  "0.0.0.0/0",
+  "127.0.0.1",
+  "3f13:5709::/32",
+  "alice@acme.com",
+  "home/feed",
+]
+
+const clashing_logs: List<Text> = [
+  "/home/alice", "alice@acme.com", "81.2.69.142", "2001:db8::1", "127.0.0.1", "cora.stanton",
+]
+
+type Picks = List<u8> where it.size <= 6
+
+fn picked(picks: Picks, choices: [Text]) -> List<Text> {
+  picks.map(pick => choices[Int(pick) % choices.size])
+}
+
+test "hide warns once of each keep entry that restore would change, and of no other" (
+  kept_picks: Picks,
+  earlier_picks: Picks,
+  own_picks: Picks,
+  meanwhile_picks: Picks,
+) with scenarios {
+  texts = picked(kept_picks, clashing_texts)
+  [earlier, own, meanwhile] = arrays.map(
+    [earlier_picks, own_picks, meanwhile_picks],
+    picks => picked(picks, clashing_logs).map(line => "{line}\n").join(""),
+  )
+  with_tool(() => {
+    // The entries are on lines 3, 5, 7 and so on.
+    write_file("list", "user bob\n" + texts.map(text => "# A comment\nkeep {text}\n").join(""))
+    _ = run_command("hide -m map", input: earlier)
+    process = start_command("hide -m map --names list")
+    process.type_text("{own}end\n")
+    expect becomes_true(1s, () => process.stdout().ends_with("end\n"))
+
+    // Another run gives out stand-ins after this one's last line.
+    _ = run_command("hide -m map", input: meanwhile)
+    process.close_input()
+    expect process.wait_for_exit(1s) == 0
+
+    var warnings = ""
+    for at, text in texts {
+      if run_command("restore -m map", input: text).stdout != text {
+        warnings.add(clash_warning(3 + 2 * at))
+      }
+    }
+
+    expect process.stderr() == warnings
   })
 }
