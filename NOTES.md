@@ -1,12 +1,7 @@
 # Notes
 
 ## Open questions about the spec
-- **Should `keep 10.0.0.1` keep the host of alice@10.0.0.1?** It covers all of an IP address, but
-  only part of an email address. Today the email is replaced in full, as bob@acme.com is under
-  `keep acme.com`.
-- **What if kept text is also somebody's stand-in?** It's left as written, and `restore`, which has
-  no list, translates it as it would any such text. That's likeliest for a kept private address or
-  subnet. `hide` can't rule it out, since the original of that stand-in may come later.
+None.
 
 ## Rules that must always hold
 1. Every email address, IP address and home folder's username is replaced by its stand-in, and the
@@ -29,6 +24,8 @@
     exactly as written, and gets no stand-in there.
 13. A `keep` entry doesn't change what's found, and a list with none keeps nothing.
 14. `suggest` learns no name from what's kept, doesn't count it, and never prints a `keep` line.
+15. If `restore` would change a `keep` entry's text when `hide` reaches the end of its log, `hide`
+    has warned of that entry, without showing an original.
 
 ## Other rules
 - A network address is an IPv4 or IPv6 one, and not a MAC address.
@@ -132,12 +129,16 @@
 - Every match of a `keep` entry counts, even if it overlaps another. Two never add up to cover one
   thing.
 - All of an email address includes its tags, any quotes around its username, and its ending or the
-  IP address after its @. A domain with no username, as in ***@acme.com, includes its @.
+  IP address after its @. A domain with no username, as in ***@acme.com, includes its @. So
+  `keep 10.0.0.1` doesn't keep the host of alice@10.0.0.1.
 - A home folder's username includes its tags, but not the /home/ before it, or a dot after it. So
   `keep feed` keeps /home/feed. Each name of /home/CORP/alice is kept or replaced by itself.
 - An IPv4 address in its ::ffff: form is only covered along with the ::ffff:.
 - What's kept isn't added to the mapping file. A name that's already there stays, so `suggest` still
   knows it, and counts it where it isn't kept.
+- Each `keep` line gets its own warning, even if it repeats another. Stand-ins from other runs count,
+  up to the moment that the log ends. If the mapping file can't be read again then, `hide` says so,
+  checks against the stand-ins that it knows, and keeps its exit code.
 
 ### Limits where text reads two ways
 Each of these shows part or all of an original, since hiding it would also replace harmless text:

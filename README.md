@@ -87,6 +87,13 @@ a customer whose username is feed. Make each entry as long as you can.
   longer shares a subnet with its neighbors' stand-ins.
 - `restore` can't tell kept text from a stand-in that's spelled the same, so it translates both. It
   may also translate a kept subnet. That's likeliest with private addresses, such as `10.1.0.0/16`.
+  When `hide` reaches the end of its log, it warns of each entry that `restore` would now change,
+  whether or not it matched, and its exit code stays 0:
+
+      standin: line 2 of the list keeps text that restore would take for a stand-in.
+
+  Check that text by hand in the reply. A later log can add a clash, and a run that's stopped early,
+  as one after `tail -f` is, gives no warning. To check again, hide an empty log with the list.
 
 ## Read the result before you send it
 - **A name that stands alone stays unless it's listed,** and can give away the stand-in beside it.

@@ -54,10 +54,10 @@ pub fn Kept.covers(self, span: Span) -> Bool {
 
 // Returns everywhere that a `keep` entry stands alone, in any reading, even if those overlap.
 pub fn matches(list: NameList, line: [u8]) -> List<Span> {
-  claim if not list.has_keep_entries { result.is_empty() }
+  claim if list.keep_entries.is_empty() { result.is_empty() }
 
   var spans = List<Span>()
-  if not list.has_keep_entries { return spans }
+  if list.keep_entries.is_empty() { return spans }
 
   for decoded in escapes.readings(line, escapes.decode(line)) {
     all = tokens.split(decoded.text)

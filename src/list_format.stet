@@ -7,7 +7,7 @@
 import unicode
 import ./address_text { alphanumeric }
 import ./inventions { Kind }
-import ./name_list { NameList }
+import ./name_list { KeepEntry, NameList }
 import ./name_text
 
 pub data BadLine { line_number: Int }
@@ -25,7 +25,7 @@ pub fn read(file: [u8]) -> NameList {
     if text.is_empty() { continue }
     match read_entry(text) else fail BadLine { line_number } {
       :hide(kind, name) => list.add(kind, name)
-      :keep(kept) => list.keep(kept)
+      :keep(kept) => list.keep(KeepEntry { text: kept, line_number })
     }
   }
 

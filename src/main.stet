@@ -71,6 +71,32 @@ fn hide(map: Path, list: NameList, edit input: Batches) {
     line_count += batch.count(byte => byte == '\n')
     print(writer.hide(batch, list))
   }
+
+  warn_of_kept_stand_ins(edit writer, list)
+}
+
+// `restore` has no list, so it can't tell kept text from a stand-in that's spelled the same.
+fn warn_of_kept_stand_ins(edit writer: map_file.Writer, list: NameList) {
+  if list.keep_entries.is_empty() { return }
+
+  // All of the log has been saved and printed, so this is no reason for the run to fail.
+  writer.catch_up() catch _ {
+    io.print_error(
+      "standin: the mapping file can't be read again, so restore may change any kept text."
+    )
+  }
+
+  var restorer = Restorer.new()
+  for entry in list.keep_entries {
+    invariant restorer.is_for(writer.contents.mapping)
+
+    if restorer.restore(writer.contents.mapping, entry.text) != entry.text {
+      io.print_error(
+        "standin: line {entry.line_number} of the list keeps text that restore would take for a "
+          + "stand-in."
+      )
+    }
+  }
 }
 
 fn refused(refusal: Refusal, earlier_lines: Int) -> Failure {

@@ -976,3 +976,31 @@ test "hide warns once of each keep entry that restore would change, and of no ot
     expect process.stderr() == warnings
   })
 }
+
+test "an empty log gets the warning too, but suggest gives none" with scenarios {
+  with_staff("keep harborbay%2Ecom\n\nkeep harborbay.com", () => {
+    expect run_command("hide -m map --names list")
+      == CommandResult { stderr: clash_warning(1) + clash_warning(3) }
+    expect run_command("suggest -m map --names list") == CommandResult {}
+    expect read_file("map") == "{known_staff}\n"
+  })
+}
+
+test "hide still ends well if its mapping file goes after the last line, and warns" with scenarios {
+  with_staff("keep harborbay.com", () => {
+    process = start_command("hide -m map --names list")
+    process.type_text(log)
+    expect becomes_true(1s, () => process.stdout() == hidden_log)
+    if each(true, false) {
+      main_host().run_function(() => io.rename("map", "moved"))
+    } else {
+      write_file("map", map_format.new_file([8; 16]))
+    }
+
+    process.close_input()
+    expect process.wait_for_exit(1s) == 0 and process.stdout() == hidden_log
+    expect process.stderr()
+      == "standin: the mapping file can't be read again, so restore may change any kept text.\n"
+        + clash_warning(1)
+  })
+}

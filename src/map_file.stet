@@ -33,7 +33,7 @@ pub fn create_if_missing(path: Path) -> Bool {
   true
 }
 
-pub type Writer { path: Path, contents: Contents, bookmark: io.Bookmark? }
+pub type Writer { path: Path, pub readonly contents: Contents, bookmark: io.Bookmark? }
 
 pub fn Writer.open(take path: Path) -> Writer {
   turn = take_turn(path, none)
@@ -66,13 +66,7 @@ pub fn Writer.hide(edit self, text: [u8], list: NameList) -> List<u8> {
     after io.Appender.add returned _ { io.Appender.sync returned _ }
   }
 
-  var turn = take_turn(@path, @bookmark.take())
-  if turn.change is :other {
-    known = turn.file.read_exact(0, @contents.size) else fail Replaced {}
-    if crc.crc32(0, known) != @contents.checksum { fail Replaced {} }
-  }
-
-  read_on(edit @contents, turn.file)
+  var turn = @next_turn()
   if not is_private(turn.file) { fail NotPrivate {} }  // The mode may have changed since `open`.
   turn.cut_to(@contents.size)
 
@@ -89,6 +83,22 @@ pub fn Writer.hide(edit self, text: [u8], list: NameList) -> List<u8> {
 
   @bookmark = turn.into_bookmark()
   hidden
+}
+
+// Reads what other runs have added since this one's last turn.
+pub fn Writer.catch_up(edit self) { @bookmark = @next_turn().into_bookmark() }
+
+fn Writer.next_turn(edit self) -> io.Appender {
+  claim @contents.mapping.keeps(old @contents.mapping)
+
+  turn = take_turn(@path, @bookmark.take())
+  if turn.change is :other {
+    known = turn.file.read_exact(0, @contents.size) else fail Replaced {}
+    if crc.crc32(0, known) != @contents.checksum { fail Replaced {} }
+  }
+
+  read_on(edit @contents, turn.file)
+  turn
 }
 
 fn take_turn(path: Path, take bookmark: io.Bookmark?) -> io.Appender {

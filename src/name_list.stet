@@ -14,6 +14,8 @@ pub fn Entry.kind(self) -> Kind {
   if @class == :user { :user } else { :label }
 }
 
+pub data KeepEntry { text: List<u8>, line_number: Int }
+
 // An entry that's spelled by the first `size` tokens.
 pub data Match { entry: Entry, size: Int }
 
@@ -33,7 +35,7 @@ const root = 0
 
 pub type NameList {
   pub readonly names: List<List<u8>> = [],
-  pub readonly has_keep_entries: Bool = false,
+  pub readonly keep_entries: List<KeepEntry> = [],
   nodes: Map<Step, Node> = Map(),
 }
 
@@ -53,9 +55,9 @@ pub fn NameList.add(edit self, kind: Kind, name: [u8], with_any_ending: Bool = f
   @names.push(name)
 }
 
-pub fn NameList.keep(edit self, text: [u8]) {
-  @edit_node(text, (edit node) => { node.is_kept = true })
-  @has_keep_entries = true
+pub fn NameList.keep(edit self, take entry: KeepEntry) {
+  @edit_node(entry.text, (edit node) => { node.is_kept = true })
+  @keep_entries.push(entry)
 }
 
 // Adds the text's tokens to the tree, and changes the node at which they end.

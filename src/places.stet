@@ -28,7 +28,7 @@ pub fn find_all(list: NameList, line: [u8]) -> List<Place> {
       or is_covered(Span { start: place.start, end: place.end }, matches(list, line))
   }
 
-  claim if not list.has_keep_entries { result == found_in(list, line) }
+  claim if list.keep_entries.is_empty() { result == found_in(list, line) }
 
   var places = found_in(list, line)
   if places.is_empty() { return places }

@@ -27,6 +27,12 @@ if grep -q 'user[0-9]' hidden; then fail "a name was printed"; fi
 if grep -q getty map; then fail "a kept name was saved"; fi
 "$PROGRAM" restore --map map hidden | cmp - log
 
+# Each stand-in that's kept gets one warning, among all the entries that get none.
+{ cat long; awk '$1 == "user" { print "keep " $3 "@vendor.com" }' map; } > clashing
+"$PROGRAM" hide --map map --names clashing log 2> warnings | cmp - hidden
+[ "$(grep -c ' line 1000[01][0-9] of the list ' warnings)" -eq 9 ] || fail "a warning is missing"
+[ "$(wc -l < warnings)" -eq 9 ] || fail "a harmless entry got a warning"
+
 # Trying each match on each thing that's found would never finish these.
 printf 'user a\nuser 张\nkeep a a\nkeep 张张\nkeep a@a.com\nkeep 1.2.3.4\nkeep home/a\n' > list
 for unit in 'a ' '张' 'a@a.com ' '1.2.3.4,' '/home/a/ ' 'a%40a.com\t'; do
