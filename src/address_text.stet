@@ -67,10 +67,11 @@ pub fn likely_ipv4_at(line: [u8], start: Int) -> Found? {
   if is_version or ipv4_after_word_or_date(line, start) is not none { none } else { found }
 }
 
-// Of five numbers in a row, this reads the last four if the first ends a word or a date.
+// If the digits at `start` end a word or a date, this reads the address that follows their dot.
 pub fn ipv4_after_word_or_date(line: [u8], start: Int) -> Found? {
-  _ = try ipv4_at(line, start)
   dot = line.skip(start, digits)
+  if dot == start or line.get(dot) != '.' { return none }
+
   found = try ipv4_at(line, dot + 1)
   if tokens.ends_in_word(line[..start]) or ends_with_date(line[..dot]) { found } else { none }
 }

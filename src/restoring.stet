@@ -84,18 +84,20 @@ fn Restorer.restore_piece(self, mapping: Mapping, text: [u8]) -> List<u8> {
     invariant miss_nothing(mapping, text, edits, at)
 
     rest = text[at..]
+    follows_digit = at > 0 and text[at - 1].is_digit()
 
     // In %2510.0.0.1 and \010.0.0.1, the escape's last digits may be a stand-in's first.
     follows_escape = at == escape_end
       or escape_end - 4 <= at < escape_end and text[..at].ends_with("25")
-      or escapes.ends_in_low_octal(text[..at])
-    found = if text[at] == '0' and escapes.ends_in_low_octal(text[..at + 1]) {
+      or follows_digit and escapes.ends_in_low_octal(text[..at])
+    starts_number = text[at].is_digit() and not follows_digit
+    found = if at < escape_end and text[at] == '0' and escapes.ends_in_low_octal(text[..at + 1]) {
       none  // The 0 of \073.48.47.80 has to stay.
-    } else if not follows_escape and @yields_to_address(text, at) {
+    } else if starts_number and not follows_escape and @yields_to_address(text, at) {
       none
     } else if at == copied or follows_escape or not alphanumeric.has(text[at - 1]) {
       @stand_in_first_in(mapping, rest)
-    } else if not text[at - 1].is_digit() {
+    } else if not follows_digit {
       @ipv4_first_in(mapping, rest)
     } else {
       none
