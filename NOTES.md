@@ -1,7 +1,9 @@
 # Notes
 
 ## Open questions about the spec
-None.
+- **Should nas:/home/john smith/x lose both words?** It has the form of nas:/home/alice backup/today,
+  where only alice may change, so it shows smith. Earlier releases hid that, and nothing that they
+  hid was to be shown. With a capital first, as in John Smith, both words are still hidden.
 
 ## Rules that must always hold
 1. Every email address, IP address and home folder's username is replaced by its stand-in, and the
@@ -140,15 +142,26 @@ None.
   up to the moment that the log ends. If the mapping file can't be read again then, `hide` says so,
   checks against the stand-ins that it knows, and keeps its exit code.
 
-### Limits where text reads two ways
-Each of these shows part or all of an original, since hiding it would also replace harmless text:
+### Limits
+Each of these shows part or all of an original. Most read two ways, so that hiding them would also
+replace harmless text.
 - Other layouts of home folders: /users/alice, /home/staff/alice, /home/acme.shop/alice,
-  /home/b/alice, and a third name, as in /home/a/al/alice.
+  /home/b/alice, and a third name, as in /home/a/al/alice. So do the alice of /home/CORP^alice/x
+  and of GET /~alice, the tom of C:/Users\tom\notes.txt, and the Smith of /Users/John Smith/x.
+- A user who's called home or Users: C:\Users\home\AppData loses AppData instead.
+- Some names with punctuation: all of C:\Users\!jsmith\ and C:\Users\$jsmith\, the sean.o of
+  sean.o’brien@acme.com and of SQL's sean.o''brien@acme.com, and the Brien of C:\Users\O’Brien with
+  no separator after it.
 - With no first slash: home/alice, home2/alice/, Users\alice\ and Users/John Smith/. So does
   /home/acme.com\tom with no slash after it, whose \t is taken for a tab.
 - The later words of "C:\Users\john smith", with no capitals and no separator after them, and a
   profile's fifth word. So too the smith of nas:/home/john smith/x, which has the form of
   nas:/home/alice backup/today.
+- What's not quite an email address: the prompt alice@web01:~$, the alice of
+  https://alice:secret@db.acme.com/x, and alice.smith@ac at the end of a log that's still being
+  written.
+- Other spellings of an address: a regular expression's alice\.smith@acme\.com and 81\.2\.69\.142,
+  ec2-81-2-69-142, 81.2.69.x, and much of a name in ip6.arpa.
 - What comes before / ? | ^ or ~ in an email's username, as in <SRS0=a/Bc=TT=acme.com=al@relay.net>,
   which keeps SRS0=a. The 张三 of 张三abc@acme.com stays too, with whatever comes before it.
 - What comes before = in an address that doesn't fill a pair of angle brackets, as in
@@ -159,16 +172,54 @@ Each of these shows part or all of an original, since hiding it would also repla
   eth-0.81.2.69.142. That includes a number that only a color parts from its word.
 - An address at the end of an SNMP identifier, and an IPv6 one that's run together with a word or
   is taken for a username, as right after /home/ or /home/CORP/.
+- The last group of an IPv6 address of eight after a line number of four digits, as in
+  1000:2a00:1450:4009:81f:1:2:3:200e, and all but the first group of one that's joined to an email
+  address, as in alice@acme.com_2001:db8:1:2:3:4:5:6.
 - The rest of a listed name that overlaps something that comes first, as the Jones of Bob Jones does
   in /home/Bob Jones/x, and a listed name that's a domain's ending, as li is in acme.li.
 - The start of a name or an IPv6 address that reads as an octal escape: the 012 of
-  CORP\012345@acme.com and C:/Users\012345, and all of the 007 of /home/CORP\007/.
+  CORP\012345@acme.com, all of the names in C:/Users\012345 and /home/CORP\007/, and the 2 of
+  \02a00:1450::200e.
+- What touches an octal escape from \1 to \177 that has no 0 first: "\1alice", "\1181.2.69.142" and
+  "bob\100acme.com". From there to the next quote, and back to the last, no other escape counts
+  either, except for a listed name.
+- What touches an escape whose backslash is itself escaped: a listed name in hi\x5Cnalice,
+  hi%5Cnalice or \x5Cu5f20, and most of émile in {"m": "b'/home/\\xc3\\xa9mile/x'"}.
+- The 12 of LIKE '%12345678@qq.com%'.
+- What a `keep` entry keeps by mistake. A # begins a comment, so `keep bob#1@vendor.com` keeps
+  /home/bob. And `keep 10.0.0.1` keeps most of ::ffff:210.0.0.1, if a color comes after its 2.
+- All of a compressed file that doesn't start a line, as in a tar file, or after a log with no last
+  newline. So too a mapping file that lacks its first line, or has something in front of it, as
+  `grep -H` puts there.
 - A listed name that a byte which isn't UTF-8 touches, or that only a color parts from a word.
 
 And each of these gives an original a second stand-in:
-- In ip81.2.69.142.25 and web-01.81.2.69.142, the wrong four numbers are taken for the address.
+- In ip81.2.69.142.25 and web-01.81.2.69.142, the wrong four numbers are taken for the address. So
+  are the wrong groups after 1000:, and where a port follows a short IPv6 address, as in
+  2a00:1450::200e:443. A color in the first number of ::ffff:210.0.0.1 makes it two addresses, and
+  142.69.2.81.in-addr.arpa looks like another machine than 81.2.69.142.
 - In C:\Users\Alice Error and C:\Users\alice HTTP/1.1, the next word is taken for part of the name.
   So it is where a path may be on Windows, as in /u/home/alice backup/x, mac:/Users/alice backup/x
   and nas:/home/Alice backup/x.
 - In CORP\tom@acme.com, the \t is taken for a tab, as it is in C:\01\tom@acme.com. In
   CORP\012345@acme.com, the \012 is taken for a newline.
+- The letter of \b or \f before an email address is taken into its username. So is the n of
+  {"m": "'hi\\nalice@acme.com'"}, the 1 of "\1alice@acme.com", and Chinese or Japanese prose in
+  用户12345678@qq.com and /home/alice不存在.
+- What's joined to an email address is taken into its domain: the bob of
+  alice@acme.com-bob@acme.com, and the address in alice@acme.com.81.2.69.142.log.
+- In LIKE '%DAVID@ACME.COM%' and LIKE '%b2b@acme.com%', the % and two characters are taken for an
+  escape.
+- ışık and Işık, or weiß and WEISS, get stand-ins that differ in more than their capitals.
+
+And each of these can mistranslate a reply:
+- Kept text that's spelled as a stand-in is, or that's a subnet with a stand-in in it. `hide` warns
+  of an entry's own text only. So `keep 10.1.0.0` gets no warning, though 10.1.0.0/16 may change.
+- Any other subnet that has a stand-in in it, such as the vendor's own, is translated too.
+- A subnet that's written as 73.48.47.0/255.255.255.0, 73.48.47.0 255.255.255.0 or 73.48.47.* isn't
+  translated, and nor is the name of a stand-in's reverse lookup.
+- The names in those two LIKE patterns come back with a byte that isn't UTF-8.
+- The line number of 12:::ffff:81.2.69.142 is taken for an address, and comes back as
+  12:0:0:0:0:0:0:0.
+- Where five numbers in a row hold two stand-ins, or digits after \0 do, `restore` may take the
+  wrong one.

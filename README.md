@@ -96,6 +96,8 @@ a customer whose username is feed. Make each entry as long as you can.
   as one after `tail -f` is, gives no warning. To check again, hide an empty log with the list.
 
 ## Read the result before you send it
+- **Unpack an archive first.** `hide` stops at a line that it sees is compressed or UTF-16, but a
+  `.gz` inside a tar file goes through with every original in it.
 - **A name that stands alone stays unless it's listed,** and can give away the stand-in beside it.
   `suggest` can't know one that's never in an email address or a home folder, such as `Bob Jones`.
 - A listed name stays in another spelling, such as `alice2`, `Jones, Bob`, `Bob+Jones`, one that's
@@ -108,15 +110,24 @@ a customer whose username is feed. Make each entry as long as you can.
 - Bounce addresses such as `<list-alice=acme.com@lists.org>` are hidden, and so are
   `/home/acme.com/alice`, `/home/a/alice`, a backup's `home/alice/` and `AzureAD\tom@acme.com`. But a
   bounce address needs its angle brackets, and `home/alice/` its last slash.
-- Some unusual paths and addresses are missed, such as `/home/staff/alice`. NOTES.md lists them.
-- Colors and the escapes of URLs, JSON and C are seen through, as in `alice%40acme.com` or
-  `\u003calice@acme.com\u003e`. `hide` stops at a line that it sees is compressed or UTF-16.
+- Some unusual paths and addresses are missed or misread, such as `/home/staff/alice`,
+  `nas:/home/john smith/x` and `ip81.2.69.142.25`. NOTES.md lists them under "Limits".
+- Colors and the escapes of URLs, JSON and C are seen through, as in `alice%40acme.com`,
+  `\u003calice@acme.com\u003e` or strace's `\0alice@acme.com\012`. Octal escapes from `\1` to `\177`
+  aren't, unless they begin with `\0`.
 - When in doubt it replaces, so a version such as `120.0.0.0` or a route such as `/home/feed`
   changes too, unless you keep it. A listed `nancy` takes the `n` of a `\n` that `ancy` follows.
 - Some things show on purpose: a domain's ending, such as `.com` or `.co.uk`, whether an address is
   private, and addresses such as `127.0.0.1`. Anyone who learns one real address also learns the
   leading bits that others share with it.
 - An invention may happen to be someone's real address, so the vendor shouldn't contact one.
+
+## Check a reply before you act on it
+- **`restore` can rewrite the vendor's own subnet.** It translates any subnet that holds a stand-in,
+  and says nothing. With many addresses in the log, that's likely for a wide one, such as the
+  `52.84.0.0/15` of "allow our range". Take such a range from the reply as the vendor wrote it.
+- A subnet is translated only if it's written as `73.48.47.0/24` is, and not with a netmask or a `*`.
+- NOTES.md's "Limits" has the rarer ways that a reply can come back wrong.
 
 ## What's proved, and what's tested
 These are proved for every key and every input:
@@ -136,7 +147,7 @@ These are proved for every key and every input:
   a chosen name is then replaced, and NOTES.md has one rare exception to that.
 - `restore` replaces a stand-in by the original that the mapping holds for it, and copies every
   other byte, apart from subnets. It misses no stand-in that's a word of its own, unless that
-  overlaps another stand-in or a subnet.
+  overlaps another stand-in or a subnet, or begins with the 0 of a `\0`.
 - `hide` adds lines to a mapping file only after seeing a mode that lets neither its group nor
   others read it, and syncs them before it prints. `restore` and `suggest` write to no file.
 
@@ -144,8 +155,8 @@ The proofs don't rule out a panic, and they stop short of these, which are only 
 - **Finding things.** That's what counts as an email address, an IP address or a home folder, which
   part of it is the username, what an escape means and where it ends, which colors are kept from
   inside an original, what can't be searched, and how an address is read and spelled. For a reply,
-  it's also that every invention has the form of a word, and finding one right after an escape or
-  run together with something else. These are tested on examples, and on generated logs that go
+  it's also that every invention has the form of a word, finding one right after an escape or
+  run together with something else, and choosing between two that overlap. These are tested on examples, and on generated logs that go
   through several runs with one mapping file. **An original that's misread can reach the vendor, or
   get a second stand-in, despite the proofs.**
 - **Listed names.** That's reading a list, finding every name that stands alone, which of its parts
@@ -154,7 +165,8 @@ The proofs don't rule out a panic, and they stop short of these, which are only 
 - **Kept text.** That's reading a `keep` line, where it matches, how much it has to cover, that it
   doesn't change what's found, and that a list with no `keep` line keeps nothing. These are tested
   on examples, against a slow model, and on generated logs and lists. That `suggest` passes over
-  kept text is tested on examples.
+  kept text is tested on examples. `hide`'s warnings are tested against what `restore` does, on
+  generated lists and runs that overlap.
 - **That a stand-in hides anything.** The proofs would allow an address to stay as it is, or a
   name's stand-in to contain it.
 - **Translating a subnet,** which is an address that wasn't given out and has a slash after it.

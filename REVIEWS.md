@@ -1,4 +1,7 @@
 # Reviews
+Bugs 1 and 2 of each review have since been fixed, and `hide` warns of kept text that `restore`
+would change. The owner chose to leave the rest. NOTES.md's limits have those that can show an
+original or mistranslate a reply.
 
 ## 2027-01-06, at 863b292
 I tried the built program on:
