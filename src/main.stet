@@ -88,8 +88,6 @@ fn warn_of_kept_stand_ins(edit writer: map_file.Writer, list: NameList) {
 
   var restorer = Restorer.new()
   for entry in list.keep_entries {
-    invariant restorer.is_for(writer.contents.mapping)
-
     if restorer.restore(writer.contents.mapping, entry.text) != entry.text {
       io.print_error(
         "standin: line {entry.line_number} of the list keeps text that restore would take for a "
