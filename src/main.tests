@@ -1,5 +1,4 @@
 // These tests run the real main on a simulated machine.
-import arrays
 import file_details
 import tasks
 import server/scenarios {
@@ -942,6 +941,10 @@ fn picked(picks: Picks, choices: [Text]) -> List<Text> {
   picks.map(pick => choices[Int(pick) % choices.size])
 }
 
+fn log_of(picks: Picks) -> Text {
+  picked(picks, clashing_logs).map(line => "{line}\n").join("")
+}
+
 test "hide warns once of each keep entry that restore would change, and of no other" (
   kept_picks: Picks,
   earlier_picks: Picks,
@@ -949,10 +952,7 @@ test "hide warns once of each keep entry that restore would change, and of no ot
   meanwhile_picks: Picks,
 ) with scenarios {
   texts = picked(kept_picks, clashing_texts)
-  [earlier, own, meanwhile] = arrays.map(
-    [earlier_picks, own_picks, meanwhile_picks],
-    picks => picked(picks, clashing_logs).map(line => "{line}\n").join(""),
-  )
+  (earlier, own, meanwhile) = (log_of(earlier_picks), log_of(own_picks), log_of(meanwhile_picks))
   with_tool(() => {
     // The entries are on lines 3, 5, 7 and so on.
     write_file("list", "user bob\n" + texts.map(text => "# A comment\nkeep {text}\n").join(""))

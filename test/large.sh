@@ -33,7 +33,8 @@ for field in 1 4 5 6; do
 done
 
 # A search that went back over the line from each byte would never finish these.
-for unit in 'a.' '1.' '1:' 'a@' '@a.' '"a ' 'a+=' '/home/' '%25' '~a' '~1' '.a.a@' 'a' '<a=' '<a/' '.home/a'; do
+for unit in 'a.' '1.' '1:' 'a@' '@a.' '"a ' 'a+=' '/home/' '%25' '~a' '~1' '.a.a@' 'a' '<a=' '<a/' '.home/a' \
+  '\0' '\01' 'a1.' '2027-01-06.' 'nas:/home/a ' '/u/home/A'; do
   yes "$unit" | head -n 500000 | tr -d '\n' > line
   timeout 60 "$PROGRAM" hide --map map line | "$PROGRAM" restore --map map | cmp - line
 done
