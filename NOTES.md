@@ -1,9 +1,10 @@
 # Notes
 
 ## Open questions about the spec
-- **Should nas:/home/john smith/x lose both words?** It has the form of nas:/home/alice backup/today,
-  where only alice may change, so it shows smith. Earlier releases hid that, and nothing that they
-  hid was to be shown. With a capital first, as in John Smith, both words are still hidden.
+- **Should nas:/home/john smith/x lose both words?** It has the form of nas:/home/alice
+  backup/today, where only alice may change, so it shows smith. Earlier releases hid that, and
+  nothing that they hid was to be shown. With a capital first, as in John Smith, both words are
+  still hidden.
 
 ## Rules that must always hold
 1. Every email address, IP address and home folder's username is replaced by its stand-in, and the
@@ -44,8 +45,8 @@
   decimal digit, such as Face::add, aren't addresses.
 - Digits that end a word, or a date such as 2027-01-06, don't begin an address if a whole one
   follows their dot. They end a word if a letter comes right before them, and Chinese and Japanese
-  have none. A date's month is from 01 to 12, and its day from 01 to 31. `restore` reads five numbers
-  that way too, but takes the first four if only those are a stand-in.
+  have none. A date's month is from 01 to 12, and its day from 01 to 31. `restore` reads five
+  numbers that way too, but takes the first four if only those are a stand-in.
 - Names that differ only in their capitals get stand-ins that differ only in theirs, or by a number
   once those run out.
 - Each part of alice+news, and each part of a domain, is replaced by itself. So mail.acme.com stays
@@ -138,15 +139,15 @@
 - An IPv4 address in its ::ffff: form is only covered along with the ::ffff:.
 - What's kept isn't added to the mapping file. A name that's already there stays, so `suggest` still
   knows it, and counts it where it isn't kept.
-- Each `keep` line gets its own warning, even if it repeats another. Stand-ins from other runs count,
-  up to the moment that the log ends. If the mapping file can't be read again then, `hide` says so,
-  checks against the stand-ins that it knows, and keeps its exit code.
+- Each `keep` line gets its own warning, even if it repeats another. Stand-ins from other runs
+  count, up to the moment that the log ends. If the mapping file can't be read again then, `hide`
+  says so, checks against the stand-ins that it knows, and keeps its exit code.
 
 ### Limits
 Each of these shows part or all of an original. Most read two ways, so that hiding them would also
 replace harmless text.
 - Other layouts of home folders: /users/alice, /home/staff/alice, /home/acme.shop/alice,
-  /home/b/alice, and a third name, as in /home/a/al/alice. So do the alice of /home/CORP^alice/x
+  /home/b/alice, and a third name, as in /home/a/al/alice. So too the alice of /home/CORP^alice/x
   and of GET /~alice, the tom of C:/Users\tom\notes.txt, and the Smith of /Users/John Smith/x.
 - A user who's called home or Users: C:\Users\home\AppData loses AppData instead.
 - Some names with punctuation: all of C:\Users\!jsmith\ and C:\Users\$jsmith\, the sean.o of

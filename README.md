@@ -126,7 +126,8 @@ a customer whose username is feed. Make each entry as long as you can.
 - **`restore` can rewrite the vendor's own subnet.** It translates any subnet that holds a stand-in,
   and says nothing. With many addresses in the log, that's likely for a wide one, such as the
   `52.84.0.0/15` of "allow our range". Take such a range from the reply as the vendor wrote it.
-- A subnet is translated only if it's written as `73.48.47.0/24` is, and not with a netmask or a `*`.
+- A subnet is translated only if it's written as `73.48.47.0/24` is, and not with a netmask or a
+  `*`.
 - NOTES.md's "Limits" has the rarer ways that a reply can come back wrong.
 
 ## What's proved, and what's tested
@@ -155,10 +156,10 @@ The proofs don't rule out a panic, and they stop short of these, which are only 
 - **Finding things.** That's what counts as an email address, an IP address or a home folder, which
   part of it is the username, what an escape means and where it ends, which colors are kept from
   inside an original, what can't be searched, and how an address is read and spelled. For a reply,
-  it's also that every invention has the form of a word, finding one right after an escape or
-  run together with something else, and choosing between two that overlap. These are tested on examples, and on generated logs that go
-  through several runs with one mapping file. **An original that's misread can reach the vendor, or
-  get a second stand-in, despite the proofs.**
+  it's also that every invention has the form of a word, finding one right after an escape or run
+  together with something else, and choosing between two that overlap. These are tested on examples,
+  and on generated logs that go through several runs with one mapping file. **An original that's
+  misread can reach the vendor, or get a second stand-in, despite the proofs.**
 - **Listed names.** That's reading a list, finding every name that stands alone, which of its parts
   get a stand-in, that the rest comes out as it does with no list, and all that `suggest` prints.
   These are tested on examples, against a slow model, and on generated logs and lists.
