@@ -4,7 +4,8 @@
 - **Should nas:/home/john smith/x lose both words?** It has the form of nas:/home/alice
   backup/today, where only alice may change, so it shows smith. Earlier releases hid that, and
   nothing that they hid was to be shown. With a capital first, as in John Smith, both words are
-  still hidden.
+  still hidden. In the same way, nas:/home/CORP/bob jones/x now shows the jones of a listed Bob
+  Jones, as that path does by itself.
 
 ## Rules that must always hold
 1. Every email address, IP address and home folder's username is replaced by its stand-in, and the
