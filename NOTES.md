@@ -1,12 +1,5 @@
 # Notes
 
-## Open questions about the spec
-- **Should nas:/home/john smith/x lose both words?** It has the form of nas:/home/alice
-  backup/today, where only alice may change, so it shows smith. Earlier releases hid that, and
-  nothing that they hid was to be shown. With a capital first, as in John Smith, both words are
-  still hidden. In the same way, nas:/home/CORP/bob jones/x now shows the jones of a listed Bob
-  Jones, as that path does by itself.
-
 ## Rules that must always hold
 1. Every email address, IP address and home folder's username is replaced by its stand-in, and the
    rest of the log is untouched, but for listed names. No part of such a username is left, apart
@@ -178,7 +171,8 @@ replace harmless text.
   1000:2a00:1450:4009:81f:1:2:3:200e, and all but the first group of one that's joined to an email
   address, as in alice@acme.com_2001:db8:1:2:3:4:5:6.
 - The rest of a listed name that overlaps something that comes first, as the Jones of Bob Jones does
-  in /home/Bob Jones/x, and a listed name that's a domain's ending, as li is in acme.li.
+  in /home/Bob Jones/x and nas:/home/CORP/bob jones/x, and a listed name that's a domain's ending,
+  as li is in acme.li.
 - The start of a name or an IPv6 address that reads as an octal escape: the 012 of
   CORP\012345@acme.com, all of the names in C:/Users\012345 and /home/CORP\007/, and the 2 of
   \02a00:1450::200e.
@@ -187,6 +181,10 @@ replace harmless text.
   either, except for a listed name.
 - What touches an escape whose backslash is itself escaped: a listed name in hi\x5Cnalice,
   hi%5Cnalice or \x5Cu5f20, and most of émile in {"m": "b'/home/\\xc3\\xa9mile/x'"}.
+- The addresses in "\v81.2.69.142" and "\x81.2.69.142".
+- An entry whose text has a backslash can fail to match in quotes inside JSON. So `user NET\nancy`
+  leaves {"log":"u=\"NET\\nancy\""} as it is. A `keep` entry such as
+  `keep systemd-fsck@dev-disk-by\x2duuid-12.service` fails there too, so its text is replaced.
 - The 12 of LIKE '%12345678@qq.com%'.
 - What a `keep` entry keeps by mistake. A # begins a comment, so `keep bob#1@vendor.com` keeps
   /home/bob. And `keep 10.0.0.1` keeps most of ::ffff:210.0.0.1, if a color comes after its 2.
@@ -225,3 +223,5 @@ And each of these can mistranslate a reply:
   12:0:0:0:0:0:0:0.
 - Where five numbers in a row hold two stand-ins, or digits after \0 do, `restore` may take the
   wrong one.
+- `restore` can find a stand-in inside an address that stands for itself and has a port after a dot,
+  as in 127.73.48.47.80.
