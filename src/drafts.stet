@@ -1,5 +1,5 @@
 // Drafts a list from the names that are known from elsewhere, and that stand alone in a log.
-import ./escapes
+import ./decoding
 import ./finder
 import ./inventions { Kind }
 import ./kept { Kept }
@@ -28,7 +28,7 @@ pub fn Draft.learn_mapping(edit self, mapping: Mapping) {
 // `text` has to end where a line does.
 pub fn Draft.learn_log(edit self, text: [u8]) {
   for line in text.split_inclusive('\n') {
-    decoded = escapes.decode(line)
+    decoded = decoding.decode(line)
     finds = finder.find_all(decoded.text)
     if finds.is_empty() { continue }
 
@@ -50,7 +50,7 @@ fn Draft.learn(edit self, kind: Kind, name: [u8]) {
 // `text` has to end where a line does.
 pub fn Draft.count(edit self, text: [u8]) {
   for line in text.split_inclusive('\n') {
-    decoded = escapes.decode(line)
+    decoded = decoding.decode(line)
     wholes = finder.survey(decoded.text).wholes
     found = lone_names.find_all(@list, line, decoded, wholes).names
     if found.is_empty() { continue }

@@ -1,5 +1,5 @@
 // Finds the text in a line that the list says to keep.
-import ./escapes
+import ./decoding
 import ./name_list { NameList }
 import ./name_text { Span }
 import ./tokens { is_word }
@@ -59,7 +59,7 @@ pub fn matches(list: NameList, line: [u8]) -> List<Span> {
   var spans = List<Span>()
   if list.keep_entries.is_empty() { return spans }
 
-  for decoded in escapes.readings(line, escapes.decode(line)) {
+  for decoded in decoding.for_list(line, decoding.decode(line)) {
     all = tokens.split(decoded.text)
     for at, first in all {
       if is_word(all, at - 1) { continue }

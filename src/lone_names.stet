@@ -1,5 +1,6 @@
 // Finds the listed names that stand alone in a line.
-import ./escapes { Decoded }
+import ./decoding { Decoded }
+import ./escapes
 import ./finder { Find }
 import ./name_list { Entry, NameList }
 import ./name_text { Span }
@@ -26,7 +27,7 @@ pub data LoneNames { readings: List<Decoded>, names: List<LoneName> }
 // `wholes` are what's found without a list, in the usual reading.
 pub fn find_all(list: NameList, line: [u8], take usual: Decoded, wholes: [Span]) -> LoneNames {
   taken = wholes.map(whole => usual.line_span(whole))
-  readings = escapes.readings(line, usual)
+  readings = decoding.for_list(line, usual)
   var names = List<LoneName>()
   for reading, decoded in readings {
     // Read literally, \nmx.acme.com would take along nmx, which starts first.

@@ -1,6 +1,6 @@
 // Says what has to be replaced in a line, and where the line spells it.
 import addr { Addr }
-import ./escapes { Decoded }
+import ./decoding { Decoded }
 import ./finder { Find }
 import ./inventions { Kind }
 import ./kept { Kept, is_covered, matches }
@@ -40,7 +40,7 @@ pub fn find_all(list: NameList, line: [u8]) -> List<Place> {
 
 // Returns all that would be replaced if nothing were kept.
 fn found_in(list: NameList, line: [u8]) -> List<Place> {
-  decoded = escapes.decode(line)
+  decoded = decoding.decode(line)
   survey = finder.survey(decoded.text)
   var places = survey.finds.map(find => place_of(decoded, find))
   if list.names.is_empty() { return places }
