@@ -1,6 +1,6 @@
 // Translates a vendor's reply back. People write "Cora.Stanton's login" where the log had an email
 // address, so this looks for every stand-in that was given out, wherever it stands.
-part restoring_rules
+part restoring_rules, restoring_starts
 
 import addr { Addr }
 import sorted { SortedMap }
@@ -75,7 +75,7 @@ fn Restorer.restore_piece(self, mapping: Mapping, text: [u8]) -> List<u8> {
   proved require @covers(mapping)
   claim is_restored(mapping, text, result)
 
-  var out = List<u8>(), at = 0, copied = 0, escape_end = 0
+  var out = List<u8>(), at = 0, copied = 0, landmarks = Landmarks {}
   spec var edits = List<Edit>()
   while at < text.size {
     invariant 0 <= copied <= at and copied == end_of(edits) and edited_through(text, edits) == out
@@ -83,44 +83,21 @@ fn Restorer.restore_piece(self, mapping: Mapping, text: [u8]) -> List<u8> {
     invariant are_right(mapping, text, edits)
     invariant miss_nothing(mapping, text, edits, at)
 
-    rest = text[at..]
-    follows_digit = at > 0 and text[at - 1].is_digit()
-
-    // In %2510.0.0.1 and \010.0.0.1, the escape's last digits may be a stand-in's first.
-    follows_escape = at == escape_end
-      or escape_end - 4 <= at < escape_end and text[..at].ends_with("25")
-      or follows_digit and escapes.ends_in_low_octal(text[..at])
-    starts_number = text[at].is_digit() and not follows_digit
-    found = if at < escape_end and text[at] == '0' and escapes.ends_in_low_octal(text[..at + 1]) {
-      none  // The 0 of \073.48.47.80 has to stay.
-    } else if starts_number and not follows_escape and @yields_to_address(text, at) {
-      none
-    } else if at == copied or follows_escape or not alphanumeric.has(text[at - 1]) {
-      @stand_in_first_in(mapping, rest)
-    } else if not follows_digit {
-      @ipv4_first_in(mapping, rest)
-    } else {
-      none
+    found = match @start_at(text, at, landmarks) {
+      :any_stand_in => @stand_in_first_in(mapping, text[at..])
+      :only_ipv4 => @ipv4_first_in(mapping, text[at..])
+      :nothing => none
     }
 
     if found is some(replacement) {
       spec edits = edits + [Edit { at, replacement }]
       out.extend(text[copied..at])
       out.extend(replacement.original)
-      follows_backslash = text[..at].ends_with(`\`)
+      landmarks.pass_stand_in(text, at, at + replacement.size)
       at += replacement.size
       copied = at
-
-      // The e of C:\Users\\e[1m is taken for a username, but a listed name may follow the color.
-      if follows_backslash and escapes.terminal_code(text[at..]) is some(code) {
-        escape_end = at + code.size
-      }
     } else {
-      // An escape isn't skipped, since the \n of C:\Users\nora.holt only looks like one.
-      if escapes.starters.has(text[at]) and escapes.first_escape(rest) is some(escape) {
-        escape_end = at + escape.size
-      }
-
+      landmarks.pass_byte(text, at)
       at += 1
     }
   }
@@ -128,17 +105,6 @@ fn Restorer.restore_piece(self, mapping: Mapping, text: [u8]) -> List<u8> {
   out.extend(text[copied..])
   prove edited(text, edits) == out
   out
-}
-
-// In web10.10.1.2.3, both 10.10.1.2 and 10.1.2.3 may be stand-ins, and `hide` writes the second. An
-// earlier release wrote the first, so that still counts if the second wasn't given out.
-fn Restorer.yields_to_address(self, text: [u8], at: Int) -> Bool {
-  claim every mapping: Mapping {
-    if @covers(mapping) and result { leads_to_stand_in(mapping, text, at) }
-  }
-
-  address_text.ipv4_after_word_or_date(text, at) is some(next)
-    and @original_of(next.address) is not none
 }
 
 fn Restorer.stand_in_first_in(self, mapping: Mapping, text: [u8]) -> Replacement? {
