@@ -13,22 +13,22 @@ fn hidden(text: Str) -> Text {
   hiding.hide(edit mapping, text).utf8_lossy()
 }
 
-table Original | text: Str {
-  email        | "tom@acme.com"
-  accented     | "josé@bücher.de"
-  rare_script  | "𠮷田@acme.com"
-  bounce       | "<dev-tom=acme.com@lists.org>"
-  azure        | `AzureAD\tom@acme.com`
-  wide_azure   | `AzureAD\émile@acme.com`
-  home         | "/home/nancy/x"
-  listed_home  | "home/nancy/x"
-  wide_home    | "/home/张三/x"
-  domain_home  | `/home/CORP\rob/x`
-  company_home | `/home/acme.com\tom/x`
-  initial_home | "/home/É/élise/x"
-  windows_home | `C:\Users\tom\temp`
-  ipv4         | "81.2.69.142"
-  ipv6         | "2001:db8::1"
+table Original  | text: Str {
+  email         | "tom@acme.com"
+  accented      | "josé@bücher.de"
+  rare_script   | "𠮷田@acme.com"
+  bounce        | "<dev-tom=acme.com@lists.org>"
+  azure         | `AzureAD\tom@acme.com`
+  wide_azure    | `AzureAD\émile@acme.com`
+  home          | "/home/nancy/x"
+  relative_home | "home/nancy/x"
+  wide_home     | "/home/张三/x"
+  domain_home   | `/home/CORP\rob/x`
+  company_home  | `/home/acme.com\tom/x`
+  initial_home  | "/home/É/élise/x"
+  windows_home  | `C:\Users\tom\temp`
+  ipv4          | "81.2.69.142"
+  ipv6          | "2001:db8::1"
 }
 
 table Gap   | text: Str {

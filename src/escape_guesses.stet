@@ -136,16 +136,16 @@ fn parts_domain_from_user(decoded_before: [u8], text: [u8]) -> Bool {
   if next is not 'a'..='z' | '0'..='9' | '.' | '_' | '-' | escapes.escape_byte { return false }
 
   (parent, folder) = home_text.cut_last_folder(decoded_before) else return false
-  if begins_listed_home(rest[size..]) { return false }
-  if parent.ends_with("/home/") and home_text.is_domain(folder) { return true }
+  if begins_relative_home(rest[size..]) { return false }
+  if parent.ends_with("/home/") and home_text.is_in_capitals(folder) { return true }
 
-  (home_text.is_domain(folder) or home_text.holds_home(folder, rest))
+  (home_text.is_in_capitals(folder) or home_text.holds_home(folder, rest))
     and byte_after_name(rest) == '/'
     and not home_text.is_address_at(rest[size..], 0)
 }
 
-fn begins_listed_home(text: [u8]) -> Bool {
-  home_text.listed_home_at(text, text.skip(0, address_text.letters)) is not none
+fn begins_relative_home(text: [u8]) -> Bool {
+  home_text.relative_home_at(text, text.skip(0, address_text.letters)) is not none
 }
 
 // Returns what follows the username that `text` starts with. Either may be written with escapes.

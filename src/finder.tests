@@ -154,6 +154,13 @@ test "home folders whose path may or may not be on Windows" {
     """)
 }
 
+test "the capitals of a name decide its form only where the path leaves that in doubt" {
+  expect_finds("""
+    nas:/home/«john» smith/x nas:/home/«John Smith»/x nas:/home/«john(work)»/x /home/«John» Smith/x
+    mac:/Users/«john smith»/x mac:/Users/«CORP»/«john» smith/x mac:/Users/«CORP»/«john»(work)/x
+    """)
+}
+
 test "home folders with no first slash" {
   expect_finds("""
     home/«alice»/ "Users/«Bob»/x" host:home/«alice»/x “home/«josé»/” a.home//«bob»/x home/«a»/«alice»

@@ -18,16 +18,45 @@ const passed_folders: List<Text> = ["./", ".ecryptfs/"]
 const profile_enders = ascii_set("/\\\"<>|:;=,+*?[]@\t\r\n")
 const max_profile_words = 4
 
-// What a path may belong to. Only on Windows may a name have spaces, and only elsewhere may a home
-// folder be one level down. Where it could be either, both count.
-pub type System =
-  | unix
-  | windows
-  | either
-  | likely_unix  // As in nas:/home/alice.
+// Whether a second name may follow the first, as in /home/CORP/alice. Where the layout is less than
+// certain, an IP address in that name's place is more likely just that.
+pub type SecondName = no | unless_address | even_address
 
-// Where a home folder's name begins. A listed path has no first slash.
-pub data Home { start: Int, system: System, is_listed: Bool = false }
+// How a path begins. One that may be on Windows may spell Users and home in any capitals.
+pub table PathStyle | may_be_windows: Bool | second_name: SecondName {
+  // /home/alice and ~alice/
+  unix              | false                | :even_address
+  // home/alice/, with no first slash
+  relative          | false                | :unless_address
+  // \Users\alice, C:/Users/alice and /c/Users/alice
+  windows           | true                 | :no
+  // C:/home/alice, /u/home/alice and mac:/Users/alice, which may be on either system
+  either            | true                 | :unless_address
+  // nas:/home/alice and /bin:/home/alice, which are seldom on Windows
+  colon_home        | true                 | :unless_address
+}
+
+// What a folder's name may be made of. A Windows profile's may have spaces, and more punctuation
+// than a username, as in John Smith (Work).
+pub type NameForm = username | one_word_profile | profile
+
+// Whether a name may have spaces. Where the style leaves that in doubt, its first letter decides.
+table name_form(style: PathStyle, is_second: Bool, has_capital: Bool) -> NameForm {
+  :unix or :relative | _     | _     => :username
+  // Taking just the Bob of nas:/home/CORP/Bob Jones/x would leave half of a listed name.
+  _                  | true  | true  => :profile
+  _                  | true  | false => :username
+  // In nas:/home/alice backup/today, the space ends the path.
+  :colon_home        | false | false => :one_word_profile
+  _                  | false | _     => :profile
+}
+
+// Where a home folder's name begins.
+pub data Home { start: Int, style: PathStyle, form: NameForm }
+
+fn Home.new(line: [u8], start: Int, style: PathStyle, is_second: Bool = false) -> Home {
+  Home { start, style, form: name_form(style, is_second, is_capital_at(line, start)) }
+}
 
 // Reads what comes before the username, such as /home/, home/, \Users\ or the ~ of ~alice/.
 pub fn home_at(line: [u8], start: Int) -> Home? {
@@ -39,11 +68,11 @@ pub fn home_at(line: [u8], start: Int) -> Home? {
 
     end = name_text.username_end(line, start + 1, in_email: false)
     is_path = end > start + 1 and line.get(end) == '/'
-    return if is_path { Home { start: start + 1, system: :unix } } else { none }
+    return if is_path { Home.new(line, start + 1, :unix) } else { none }
   }
 
   if not separators.has(line[start]) { return none }
-  var home = parent_at(line, start) else try listed_home_at(line, start)
+  var home = parent_at(line, start) else try relative_home_at(line, start)
 
   // As in /home/users/alice.
   while parent_at(line, home.start - 1) is some(inner) { home = inner }
@@ -57,14 +86,15 @@ fn parent_at(line: [u8], start: Int) -> Home? {
   if not separators.has(line[start]) { return none }
 
   rest = line[start + 1..]
-  system = system_at(line, start)
-  size = if rest.starts_with("home") or system != :unix and rest.starts_with_no_case_ascii("home") {
+  style = style_at(line, start)
+  size = if rest.starts_with("home")
+      or style.may_be_windows and rest.starts_with_no_case_ascii("home") {
     rest.skip("home".size, digits)  // Some hosts have a /home2.
   } else if rest.starts_with("Users") {
     "Users".size
   } else if rest.starts_with_no_case_ascii("users") {
     // Elsewhere this is nearly always a route, as in /api/users/17.
-    if system == :unix and not ends_with_word(line[..start], "home") { return none }
+    if not style.may_be_windows and not ends_with_word(line[..start], "home") { return none }
     "users".size
   } else if rest.starts_with_no_case_ascii("Documents and Settings") {
     "Documents and Settings".size
@@ -77,13 +107,13 @@ fn parent_at(line: [u8], start: Int) -> Home? {
   end = line.skip(start + 1 + size, separators)
   if end == start + 1 + size { return none }
 
-  Home { start: skip_passed_folder(line, end), system }
+  Home.new(line, skip_passed_folder(line, end), style)
 }
 
 // tar and rsync print home/alice/ with no first slash. The last one tells it from home/index.html.
 // This starts at the slash after `home`, since that word may have been taken into the name before
 // it.
-pub fn listed_home_at(line: [u8], slash: Int) -> Home? {
+pub fn relative_home_at(line: [u8], slash: Int) -> Home? {
   claim if result is some(home) { slash < home.start <= line.size }
 
   if line.get(slash) != '/' { return none }
@@ -92,7 +122,7 @@ pub fn listed_home_at(line: [u8], slash: Int) -> Home? {
   }
 
   name_start = skip_passed_folder(line, line.skip(slash + 1, separators))
-  home = Home { start: name_start, system: :unix, is_listed: true }
+  home = Home.new(line, name_start, :relative)
   var end = name_end(line, home)
   if end == home.start { return none }
 
@@ -124,7 +154,7 @@ fn ends_with_word(text: [u8], word: Str) -> Bool {
 
 // The letter in C:/Users or /mnt/c/Users is a drive. But the one in /u/home may be a folder, and
 // one that ends a word, as in nas:/home or /bin:/home, is seldom a drive.
-fn system_at(line: [u8], separator: Int) -> System {
+fn style_at(line: [u8], separator: Int) -> PathStyle {
   if line[separator] == '\\' { return :windows }
 
   before = line[..separator]
@@ -133,7 +163,7 @@ fn system_at(line: [u8], separator: Int) -> System {
 
   is_home = line[separator..].starts_with("/home")
   if before is [.., previous, _, ':'] and folder_characters.has(previous) {
-    return if is_home { :likely_unix } else { :either }
+    return if is_home { :colon_home } else { :either }
   }
 
   if is_home { :either } else { :windows }
@@ -144,32 +174,32 @@ pub fn name_end(line: [u8], home: Home) -> Int {
   claim home.start <= result <= max(home.start, line.size)
 
   word_end = name_text.username_end(line, home.start, in_email: false)
-  if home.system == :unix or word_end == home.start { return word_end }
+  if word_end == home.start { return word_end }
 
-  end = profile_end(line, home.start) else capitalized_words_end(line, home.start, word_end)
-
-  // In nas:/home/alice backup/today, the space ends the path.
-  is_one_word = home.system == :likely_unix and not is_capital_at(line, home.start)
-  if is_one_word and line[home.start..end].has(' ') { word_end } else { end }
+  match home.form {
+    :username => word_end
+    :one_word_profile => {
+      end = profile_end(line, home.start) else word_end
+      if line[home.start..end].has(' ') { word_end } else { end }
+    }
+    :profile => profile_end(line, home.start) else capitalized_words_end(line, home.start, word_end)
+  }
 }
 
 // Some home folders are one level down, as in /home/CORP/alice or /home/CORP\alice. Given the first
 // name, this returns where the second would be.
 pub fn inner_home(line: [u8], home: Home, end: Int) -> Home? {
+  second_name = home.style.second_name
   start = line.skip(end, separators)
-  if home.system == :windows or start == end or parent_at(line, start - 1) is not none {
-    return none
-  }
+  if second_name == :no or start == end or parent_at(line, start - 1) is not none { return none }
 
-  // Taking just the Bob of nas:/home/CORP/Bob Jones/x would leave half of a listed name.
-  may_have_spaces = home.system != :unix and is_capital_at(line, start)
-  inner = Home { ..home, start, system: if may_have_spaces { :windows } else { :unix } }
+  inner = Home.new(line, start, home.style, is_second: true)
   folder = line[home.start..end]
-  if is_domain(folder) and home.system == :unix and not home.is_listed { return inner }
+  if is_in_capitals(folder) and second_name == :even_address { return inner }
 
-  // The other layouts are less certain, so an address there is more likely just that.
+  // The layouts of `holds_home` are never certain.
   is_users_own = line[home.start - 1] == '~' or folder.has('@')
-  is_layout = is_domain(folder) or not is_users_own and holds_home(folder, line[start..])
+  is_layout = is_in_capitals(folder) or not is_users_own and holds_home(folder, line[start..])
   if is_layout and not is_address_at(line, start) { inner } else { none }
 }
 
@@ -202,7 +232,8 @@ pub fn cut_last_folder(text: [u8]) -> ([u8], [u8])? {
   }
 }
 
-pub fn is_domain(name: [u8]) -> Bool {
+// A Windows domain, such as CORP, is written this way.
+pub fn is_in_capitals(name: [u8]) -> Bool {
   name.size > 1 and name[0].is_letter() and name.upper_ascii() == name
 }
 

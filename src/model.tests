@@ -62,7 +62,7 @@ type Item =
   | home(User)
   | company_home(Company, Ending, User)
   | initial_home(User, is_capital: Bool)
-  | listed_home(User, is_mac: Bool)
+  | relative_home(User, is_mac: Bool)
   | mac_home(User)
   | tilde_home(User)
   | windows_home(User)
@@ -126,7 +126,7 @@ fn Item.parts(self, backslash: Str) -> List<Part> {
       initial = "{user.text.char_list()[0]}"
       home_in(if is_capital { unicode.upper(initial) } else { unicode.lower(initial) }, user)
     }
-    :listed_home(user, is_mac) => [
+    :relative_home(user, is_mac) => [
       plain(if is_mac { "Users/" } else { "home/" }),
       username(user),
       plain("/x"),
@@ -520,8 +520,8 @@ test "a path is hidden alike without its first slash, unless it goes on from a w
   // An escape or a ~ would make something else of what follows it.
   if before is '\\' | '~' { return }
   is_in_word = before is '-' | '_' or unicode.category(before).label[0] is 'L' | 'M' | 'N'
-  listed = "{before}home/{user.text}/x"
-  expect (hiding.hide(edit mapping, listed) == listed.bytes) == is_in_word
+  relative = "{before}home/{user.text}/x"
+  expect (hiding.hide(edit mapping, relative) == relative.bytes) == is_in_word
 }
 
 test "an address in a listing or a company's folder keeps its stand-in" (bits: u32, low: u64) {
