@@ -1,13 +1,10 @@
 // Drafts a list from the names that are known from elsewhere, and that stand alone in a log.
-import ./decoding
-import ./finder
 import ./inventions { Kind }
-import ./kept { Kept }
 import ./list_format
-import ./lone_names
 import ./mapping { Mapping }
 import ./name_list { Entry, NameList }
 import ./names
+import ./places
 
 // All that it's to know has to be learned before anything is counted.
 pub type Draft {
@@ -28,15 +25,8 @@ pub fn Draft.learn_mapping(edit self, mapping: Mapping) {
 // `text` has to end where a line does.
 pub fn Draft.learn_log(edit self, text: [u8]) {
   for line in text.split_inclusive('\n') {
-    decoded = decoding.decode(line)
-    finds = finder.find_all(decoded.text)
-    if finds.is_empty() { continue }
-
-    kept = Kept.new(@list, line)
-    for find in finds {
-      if find.what is :name(kind) and not kept.covers(decoded.line_span(find.part_of)) {
-        @learn(kind, decoded.text[find.start..find.end])
-      }
+    for place in places.find_unlisted(@list, line) {
+      if place.original is :name(kind, name) { @learn(kind, name) }
     }
   }
 }
@@ -50,16 +40,8 @@ fn Draft.learn(edit self, kind: Kind, name: [u8]) {
 // `text` has to end where a line does.
 pub fn Draft.count(edit self, text: [u8]) {
   for line in text.split_inclusive('\n') {
-    decoded = decoding.decode(line)
-    wholes = finder.survey(decoded.text).wholes
-    found = lone_names.find_all(@list, line, decoded, wholes).names
-    if found.is_empty() { continue }
-
-    kept = Kept.new(@list, line)
-    for name in found {
-      if name.entry.index >= @listed_count and not kept.covers(name.in_line) {
-        @counts.increment(name.entry)
-      }
+    for name in places.find_listed(@list, line) {
+      if name.entry.index >= @listed_count { @counts.increment(name.entry) }
     }
   }
 }

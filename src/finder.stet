@@ -7,12 +7,13 @@ import ./name_text { Domain, Span }
 
 pub type Private = address(Addr) | name(Kind)
 
-// `part_of` is all of the email address, the IP address or the home folder's username.
+// `part_of` is what a `keep` entry has to cover: the email address, the IP address or the username
+// that this is a part of. In /home/al+news/x, it's al+news.
 pub data Find { start: Int, end: Int, what: Private, part_of: Span }
 
-// Each of `wholes` is all of an email address, an IP address or a home folder, with what's kept of
-// it, such as .com or /home/.
-pub data Survey { finds: List<Find>, wholes: List<Span> }
+// `taken` is where no listed name is looked for. It's the text that was read to make the finds, so
+// in /home/al+news/x, it's /home/al+news.
+pub data Survey { finds: List<Find>, taken: List<Span> }
 
 const dotted_digits = ascii_set("0123456789.")
 
@@ -49,7 +50,7 @@ pub fn find_all(line: [u8]) -> List<Find> {
 pub fn survey(line: [u8]) -> Survey {
   claim are_in_order(result.finds, line.size)
 
-  var finder = Finder { line }, wholes = List<Span>()
+  var finder = Finder { line }, taken = List<Span>()
   while finder.at < line.size {
     invariant finder.is_sound() and finder.line == line
 
@@ -61,11 +62,11 @@ pub fn survey(line: [u8]) -> Survey {
     if not is_taken {
       finder.pass_over()
     } else if finder.finds.size > find_count {
-      wholes.push(Span { start: home_text.path_start(line, start), end: finder.at })
+      taken.push(Span { start: home_text.path_start(line, start), end: finder.at })
     }
   }
 
-  Survey { finds: finder.finds, wholes }
+  Survey { finds: finder.finds, taken }
 }
 
 // Nothing starts in the middle of a character, or of a run of letters.

@@ -206,9 +206,9 @@ test "each find knows all of what it's part of" {
     ("/home/al+news/x ~bob/ /home/eve.+", "al+news, bob, eve"),
     (`/home/CORP/al /home/al@acme.com/x C:\Users\Al B\x`, "CORP, al, al@acme.com, Al B"),
   )
-  var wholes = find_all(line).map(find => "{line[find.part_of.start..find.part_of.end]}")
-  wholes.dedup()
-  expect wholes.join(", ") == expected
+  var spans = find_all(line).map(find => "{line[find.part_of.start..find.part_of.end]}")
+  spans.dedup()
+  expect spans.join(", ") == expected
 }
 
 const awkward_pieces: List<Text> = [

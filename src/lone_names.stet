@@ -24,9 +24,8 @@ fn LoneName.rank(self) -> (Int, Int, Int, Int) {
 // The names are in order, and none overlaps another, or anything that's found without a list.
 pub data LoneNames { readings: List<Decoded>, names: List<LoneName> }
 
-// `wholes` are what's found without a list, in the usual reading.
-pub fn find_all(list: NameList, line: [u8], take usual: Decoded, wholes: [Span]) -> LoneNames {
-  taken = wholes.map(whole => usual.line_span(whole))
+// `taken` has the spans of the line that are taken by what's found without a list.
+pub fn find_all(list: NameList, line: [u8], take usual: Decoded, taken: [Span]) -> LoneNames {
   readings = decoding.for_list(line, usual)
   var names = List<LoneName>()
   for reading, decoded in readings {
@@ -58,12 +57,12 @@ fn loses_backslash(line: [u8], name: LoneName, names: [LoneName], taken: [Span])
       or names.get(names.partition_point(it => it.in_line.start < end))?.in_line.start == end)
 }
 
-// Of names that overlap, keeps the one that ranks first.
+// Of names that overlap, chooses the one that ranks first.
 fn choose(names: [LoneName]) -> List<LoneName> {
   claim every winner in result { names.has(winner) }
   claim every i in 1..result.size { result[i - 1].in_line.end <= result[i].in_line.start }
 
-  // No name is left whole. It's kept, or else it begins inside one that is, and that outranks it.
+  // No name is left whole. It's chosen, or else it begins inside a chosen one that outranks it.
   claim every name in names {
     any winner in result { covers(winner, name) }
   }

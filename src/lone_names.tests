@@ -28,7 +28,7 @@ test "a name stands alone where no letter or digit touches it" {
   )
 }
 
-test "what's found without a list comes first, with all that's kept of it" {
+test "what's found without a list comes first, with the parts of it that aren't replaced" {
   expect_places(
     "user bob, user Bob Jones, user info, user home, user users, domain 1, domain co",
     """

@@ -1,17 +1,18 @@
-// Says what has to be replaced in a line, and where the line spells it.
+// Searches a line for what has to be replaced, and says where the line spells it. `hide` needs all
+// of that, and `suggest` needs each half by itself.
 import addr { Addr }
 import ./decoding { Decoded }
-import ./finder { Find }
+import ./finder { Find, Survey }
 import ./inventions { Kind }
 import ./kept { Kept, is_covered, matches }
-import ./lone_names
+import ./lone_names { LoneName, LoneNames }
 import ./name_list { NameList }
 import ./name_text { Span }
 
 // A name has no escapes, though the line may spell it with some.
 pub type Original = address(Addr) | name(Kind, List<u8>)
 
-// `part_of` is what a `keep` entry has to cover.
+// `part_of` is the find's, and all three positions are in the line.
 pub data Place { start: Int, end: Int, original: Original, part_of: Span }
   where part_of.start <= start and end <= part_of.end
 
@@ -30,22 +31,26 @@ pub fn find_all(list: NameList, line: [u8]) -> List<Place> {
 
   claim if list.keep_entries.is_empty() { result == found_in(list, line) }
 
-  var places = found_in(list, line)
-  if places.is_empty() { return places }
+  without_kept(list, line, found_in(list, line), place => place.part_of)
+}
 
-  kept = Kept.new(list, line)
-  places.retain(place => not kept.covers(place.part_of))
-  places
+// Returns the places of just the email addresses, IP addresses and home folders.
+pub fn find_unlisted(list: NameList, line: [u8]) -> List<Place> {
+  without_kept(list, line, Search.new(line).unlisted(), place => place.part_of)
+}
+
+// Returns just the listed names, each one whole.
+pub fn find_listed(list: NameList, line: [u8]) -> List<LoneName> {
+  without_kept(list, line, Search.new(line).listed(list).names, name => name.in_line)
 }
 
 // Returns all that would be replaced if nothing were kept.
 fn found_in(list: NameList, line: [u8]) -> List<Place> {
-  decoded = decoding.decode(line)
-  survey = finder.survey(decoded.text)
-  var places = survey.finds.map(find => place_of(decoded, find))
+  search = Search.new(line)
+  var places = search.unlisted()
   if list.names.is_empty() { return places }
 
-  lone = lone_names.find_all(list, line, decoded, survey.wholes)
+  lone = search.listed(list)
   for name in lone.names {
     reading = lone.readings[name.reading]
     places.extend(name.parts(reading.text).map(find => place_of(reading, find)))
@@ -53,6 +58,36 @@ fn found_in(list: NameList, line: [u8]) -> List<Place> {
 
   places.sort_by(place => place.start)
   places
+}
+
+// A line in its usual reading, with what's found there without a list.
+type Search { line: [u8], usual: Decoded, survey: Survey }
+
+fn Search.new(line: [u8]) -> Search {
+  usual = decoding.decode(line)
+  survey = finder.survey(usual.text)
+  Search { line, usual, survey }
+}
+
+fn Search.unlisted(self) -> List<Place> { @survey.finds.map(find => place_of(@usual, find)) }
+
+fn Search.listed(take self, list: NameList) -> LoneNames {
+  taken = @survey.taken.map(span => @usual.line_span(span))
+  lone_names.find_all(list, @line, take @usual, taken)
+}
+
+// Leaves out each thing whose span in the line is covered by one match of a `keep` entry.
+fn without_kept<T: Equal + Copy>(
+  list: NameList,
+  line: [u8],
+  take found: List<T>,
+  span_of: fn(T) -> Span,
+) -> List<T> {
+  if found.is_empty() { return found }
+
+  kept = Kept.new(list, line)
+  found.retain(it => not kept.covers(span_of(it)))
+  found
 }
 
 fn place_of(decoded: Decoded, find: Find) -> Place {
