@@ -66,9 +66,7 @@ fn hide(map: Path, list: NameList, edit input: Batches) {
   }
 
   var writer = map_file.Writer.open(map), line_count = 0
-  while next_batch(edit input) is some(batch) {
-    if refusals.first_in(batch) is some(refusal) { fail refused(refusal, line_count) }
-    line_count += batch.count(byte => byte == '\n')
+  while next_searchable_batch(edit input, edit line_count) is some(batch) {
     print(writer.hide(batch, list))
   }
 
@@ -95,16 +93,6 @@ fn warn_of_kept_stand_ins(edit writer: map_file.Writer, list: NameList) {
       )
     }
   }
-}
-
-fn refused(refusal: Refusal, earlier_lines: Int) -> Failure {
-  reason = match refusal.format {
-    :encoded(name) => "is {name}, so convert it to UTF-8 text first"
-    :mapping_file => "starts a mapping file, which must never be sent"
-  }
-
-  line_number = earlier_lines + refusal.lines_before + 1
-  Failure { exit_code: bad_input, message: "line {line_number} of the log {reason}" }
 }
 
 fn restore(map: Path, edit input: Batches) {
@@ -157,19 +145,17 @@ fn suggest(map: Path, take list: NameList, edit input: Batches) {
   }
 
   // A name may stand alone before the line that shows it to be one, so the log is searched twice.
-  var kept = List<List<u8>>(), line_count = 0
-  while next_batch(edit input) is some(batch) {
-    if refusals.first_in(batch) is some(refusal) { fail refused(refusal, line_count) }
-    line_count += batch.count(byte => byte == '\n')
+  var piped_batches = List<List<u8>>(), line_count = 0
+  while next_searchable_batch(edit input, edit line_count) is some(batch) {
     draft.learn_log(batch)
-    if not input.can_rewind() { kept.push(batch) }
+    if not input.can_rewind() { piped_batches.push(batch) }
   }
 
   if input.can_rewind() {
     input.rewind() catch e { fail Failure { exit_code: bad_input, message: "{e}" } }
     while next_batch(edit input) is some(batch) { draft.count(batch) }
   } else {
-    for batch in kept { draft.count(batch) }
+    for batch in piped_batches { draft.count(batch) }
   }
 
   print(draft.text())
@@ -187,6 +173,24 @@ fn read_list(listing: Listing) -> NameList {
 
     fail Failure { exit_code: bad_input, message }
   }
+}
+
+// Like `next_batch`, but refuses what can't be searched. `line_count` counts the lines so far.
+fn next_searchable_batch(edit input: Batches, edit line_count: Int) -> List<u8>? {
+  batch = try next_batch(edit input)
+  if refusals.first_in(batch) is some(refusal) { fail refused(refusal, line_count) }
+  line_count += batch.count(byte => byte == '\n')
+  batch
+}
+
+fn refused(refusal: Refusal, earlier_lines: Int) -> Failure {
+  reason = match refusal.format {
+    :encoded(name) => "is {name}, so convert it to UTF-8 text first"
+    :mapping_file => "starts a mapping file, which must never be sent"
+  }
+
+  line_number = earlier_lines + refusal.lines_before + 1
+  Failure { exit_code: bad_input, message: "line {line_number} of the log {reason}" }
 }
 
 fn next_batch(edit input: Batches) -> List<u8>? {
