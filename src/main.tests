@@ -11,14 +11,105 @@ const log = "alice@acme.com from 81.2.69.142\n"
 const hidden_log = "cora.stanton@harborbay.com from 73.48.47.80\n"
 const not_private = "map isn't private, so run chmod 600 on it first"
 
-// The machine starts with a log, and an empty mapping whose key is known.
-fn with_tool(scene: fn()) {
-  empty_map = map_format.new_file([7; 16])
-  scenarios.run(main, autostart: false, files: [("log", log), ("map", empty_map[..])], () => {
+// A mapping file that's in use. Its key wouldn't give most of these names the same stand-ins.
+const known_map = """
+  standin-map-1 07070707070707070707070707070707 1f429070
+  user alice cora.stanton f2a495e5
+  user news ida.holt 7f4e865c
+  user corp maya.ortega 263d2424
+  user CORP MAYA.ORTEGA 8563f99e
+  user admin hugo.weber d1e74f19
+  user ADMIN HUGO.WEBER 2405fa26
+  user john%20smith daria.oliveira 9b2fb53a
+  user John%20Smith Daria.Oliveira 0928a915
+  user john omar.reyes aa68e5d9
+  user jos%C3%A9 vera.yilmaz 3530d560
+  user david ravi.novak 5080b648
+  user %E5%BC%A0%E4%B8%89 nora.blake 8823fc15
+  user %E6%9D%8E%E5%9B%9B lars.costa e53abd64
+  label acme harborbay 47ba506d
+  label mail quillvale b9326292
+  address 81.2.69.142 73.48.47.80 457c1772
+  address 10.0.0.1 10.83.190.31 b93b9827
+  address 2a00:1450::200e 310f:c112:9a31:d5eb:2904:6c7c:f1af:b8ea 249a4d09
+  saved 9b2d9097 9803ccfa
+  user tom enzo.kendall 1da9336e
+  user nancy ingrid.maddox 8450f19f
+  user rob oscar.petrov 2cc70000
+  user root rafael.mehta 22c6a748
+  user cora clara.thorne 3893f526
+  user bob bruno.ibarra 0af73b01
+  user bob.jones derek.romano 719a1651
+  user bob%20jones boris.jansen 8aa91e75
+  user %C3%A9mile elena.ellison 23ac97ed
+  user a maya.gallo 628f5efa
+  user j theo.rossi 64b29993
+  user acme.com selma.vaughn 8c88c689
+  user acme.de kenji.palmer 964929db
+  user corp.local vera.adler b3a62072
+  user dev-return-7-alice diego.foster fa351c54
+  user srs0 silas.greer ec111aef
+  user SRS0 SILAS.GREER 3420b00a
+  user hhh hazel.rowland 4b9f2507
+  user HHH HAZEL.ROWLAND 25fc32ad
+  user tt tessa.lambert 1523ffc7
+  user TT TESSA.LAMBERT 55e3da97
+  user serial-getty sofia.garner 93dc1c6a
+  user feed fiona.lowell 440c4b7f
+  user feed-reader felix.ramsey 8027b29a
+  label lists mapletech 4b38d50e
+  label relay ravenport a8e4c703
+  label mx marblegoods c10ab150
+  label web01 willowdock 58607821
+  label tom fernworks 4d900f01
+  label tty1 topazline 62d98d24
+  label service sprucelabs bfd3564b
+  label eu emberlink 4f4d45b8
+  label status cedarvale 22a6b678
+  saved 362b74a4 5da4b13f
+
+  """
+
+// The machine starts with the files `log`, `list` and `map`, and the last is private.
+fn with_files(map: Str, list: Str, scene: fn()) {
+  scenarios.run(main, autostart: false, files: [("log", log), ("list", list), ("map", map)], () => {
     set_mode("map", 0o600)
     scene()
   })
 }
+
+// The mapping is empty, and its key is known.
+fn with_tool(scene: fn()) { with_files(map_format.new_file([7; 16]), "", scene) }
+
+fn with_known_map(list: Str, scene: fn()) { with_files(known_map, list, scene) }
+
+// Each line is hidden as the text beside it, and comes back without the list. `added` has all the
+// originals that `known_map` gains, and `unescaped` each spelling that doesn't come back as it was.
+fn expect_hidden(
+  lines: [(Text, Text)],
+  list: Str = "",
+  added: [Text] = [],
+  unescaped: [(Text, Text)] = [],
+) {
+  end = each("\n", "")
+  options = if list.is_empty() { each("", "--names list") } else { "--names list" }
+  (original, hidden) =
+    (lines.map(it => it.0).join("\n") + end, lines.map(it => it.1).join("\n") + end)
+  var restored = copy original
+  for (spelling, name) in unescaped { restored = restored.replace(spelling, name) }
+
+  with_known_map(list, () => {
+    expect run_command("hide -m map {options}", input: original) == CommandResult { stdout: hidden }
+    expect run_command("restore -m map", input: hidden) == CommandResult { stdout: restored }
+
+    map = read_file("map") else ""
+    expect map.starts_with(known_map) and (map == known_map) == added.is_empty()
+    pairs = map[known_map.size..].lines().filter(line => not line.starts_with("saved"))
+    expect pairs.map(pair => "{pair.split(' ').list()[1]}") == added
+  })
+}
+
+fn unchanged(lines: [Text]) -> List<(Text, Text)> { lines.map(line => (line, line)) }
 
 // The change is synced, so that a power cut doesn't undo it.
 fn set_mode(path: Path, mode: Int) {
@@ -219,11 +310,11 @@ test "an option that's given twice is refused, and nothing is printed or saved" 
     ("-m new restore -m map", "--map"),
     ("-m new -m map suggest", "--map"),
   )
-  with_list("user alice", () => {
+  with_known_map("user alice", () => {
     write_file("keep", "keep home/feed")
     result = run_command(arguments, input: "alice opened /home/feed and /home/eve\n")
     expect result.exit_code == 2 and result.stdout.is_empty() and result.stderr.contains(option)
-    expect read_file("map") == "{known_people}\n" and read_file("new") is none
+    expect read_file("map") == known_map and read_file("new") is none
   })
 }
 
@@ -365,94 +456,56 @@ test "a run stops if its mapping file loses a line meanwhile" with scenarios {
   })
 }
 
-const known_names = """
-  standin-map-1 07070707070707070707070707070707 1f429070
-  user alice cora.stanton f2a495e5
-  user tom enzo.kendall 1da9336e
-  user nancy ida.holt d20c5980
-  user rob omar.reyes 5a01de26
-  user acme.com selma.vaughn 8c88c689
-  user dev-return-7-alice ravi.novak c512f59a
-  user srs0 hugo.weber 55824d4b
-  user SRS0 HUGO.WEBER af6e58f1
-  user hhh nora.blake 797c97d4
-  user HHH NORA.BLAKE 13646708
-  user tt lars.costa 928a57d6
-  user TT LARS.COSTA 35f6dfd2
-  user a maya.gallo 628f5efa
-  user j theo.rossi 64b29993
-  user corp.local vera.adler b3a62072
-  user acme.de kenji.palmer 964929db
-  user bob.jones derek.romano 719a1651
-  label acme harborbay 47ba506d
-  label lists mapletech 4b38d50e
-  label relay quillvale 34c54763
-  saved d95a4c15 18508b78
-  """
-
-// With a mapping file that has all of the log's names, the log is hidden and comes back, and the
-// file doesn't change.
-fn expect_known(lines: [Text], hidden_lines: [Text]) {
-  (original, hidden) = (lines.join("\n") + "\n", hidden_lines.join("\n") + "\n")
-  with_tool(() => {
-    write_file("map", "{known_names}\n")
-    set_mode("map", 0o600)
-    expect run_command("hide -m map", input: original) == CommandResult { stdout: hidden }
-    expect run_command("restore -m map", input: hidden) == CommandResult { stdout: original }
-    expect read_file("map") == "{known_names}\n"
-  })
-}
-
 test "a bounce address doesn't show its owner" with scenarios {
-  expect_known(
-    [
+  expect_hidden([
+    (
       "from=<dev-return-7-alice=acme.com@lists.org>, size=512",
+      "from=<diego.foster=selma.vaughn@mapletech.org>, size=512",
+    ),
+    (
       "from=<SRS0=HHH=TT=acme.com=alice@relay.net>",
+      "from=<SILAS.GREER=HAZEL.ROWLAND=TESSA.LAMBERT=selma.vaughn=cora.stanton@ravenport.net>",
+    ),
+    (
       `{"from":"\u003cdev-return-7-alice=acme.com@lists.org\u003e"}`,
+      `{"from":"\u003cdiego.foster=selma.vaughn@mapletech.org\u003e"}`,
+    ),
+    (
       "to=alice@acme.com to=<alice@acme.com> <to=alice@acme.com failed> <a=b>",
-    ],
-    [
-      "from=<ravi.novak=selma.vaughn@mapletech.org>, size=512",
-      "from=<HUGO.WEBER=NORA.BLAKE=LARS.COSTA=selma.vaughn=cora.stanton@quillvale.net>",
-      `{"from":"\u003cravi.novak=selma.vaughn@mapletech.org\u003e"}`,
       "to=cora.stanton@harborbay.com to=<cora.stanton@harborbay.com> "
         + "<to=cora.stanton@harborbay.com failed> <a=b>",
-    ],
-  )
+    ),
+  ])
 }
 
 test "a home folder one level down doesn't show its user" with scenarios {
-  expect_known(
-    [
-      "/home/acme.com/alice/.bashrc",
+  expect_hidden([
+    ("/home/acme.com/alice/.bashrc", "/home/selma.vaughn/cora.stanton/.bashrc"),
+    (
       "PWD=/home/corp.local/tom ; HOME=/home/acme.de/nancy/src",
-      "/home/a/alice/notes.txt",
+      "PWD=/home/vera.adler/enzo.kendall ; HOME=/home/kenji.palmer/ingrid.maddox/src",
+    ),
+    ("/home/a/alice/notes.txt", "/home/maya.gallo/cora.stanton/notes.txt"),
+    (
       "/home/j/notes.txt /home/bob.jones/notes.txt",
-    ],
-    [
-      "/home/selma.vaughn/cora.stanton/.bashrc",
-      "PWD=/home/vera.adler/enzo.kendall ; HOME=/home/kenji.palmer/ida.holt/src",
-      "/home/maya.gallo/cora.stanton/notes.txt",
       "/home/theo.rossi/notes.txt /home/derek.romano/notes.txt",
-    ],
-  )
+    ),
+  ])
 }
 
 test "a backup's listing doesn't show its users" with scenarios {
-  expect_known(
-    [
-      "home/alice/",
+  expect_hidden([
+    ("home/alice/", "home/cora.stanton/"),
+    (
       "tar: home/alice/notes.txt: file changed as we read it",
-      `rsync: open "Users/tom/Desktop/a.txt" failed`,
-      "home/acme.com/nancy/.profile",
-    ],
-    [
-      "home/cora.stanton/",
       "tar: home/cora.stanton/notes.txt: file changed as we read it",
+    ),
+    (
+      `rsync: open "Users/tom/Desktop/a.txt" failed`,
       `rsync: open "Users/enzo.kendall/Desktop/a.txt" failed`,
-      "home/selma.vaughn/ida.holt/.profile",
-    ],
-  )
+    ),
+    ("home/acme.com/nancy/.profile", "home/selma.vaughn/ingrid.maddox/.profile"),
+  ])
 }
 
 test "what only looks like a backup's listing stays as it is" with scenarios {
@@ -461,63 +514,20 @@ test "what only looks like a backup's listing stays as it is" with scenarios {
     "GET smart-home/devices/7 myhome/alice/x go_home/a/b",
     "GET /api/users/17/posts <a=b>",
   ]
-  expect_known(lines, lines)
+  expect_hidden(unchanged(lines))
 }
 
 test "an Azure account isn't taken for somebody else" with scenarios {
-  expect_known(
-    [
-      `logon AzureAD\tom@acme.com ok`,
+  expect_hidden([
+    (`logon AzureAD\tom@acme.com ok`, `logon AzureAD\enzo.kendall@harborbay.com ok`),
+    (
       `user="MicrosoftAccount\nancy@acme.com"`,
-      `azuread\rob@acme.com`,
-      `{"user":"AzureAD\\tom@acme.com"}`,
-      `INFO\ttom@acme.com`,
-    ],
-    [
-      `logon AzureAD\enzo.kendall@harborbay.com ok`,
-      `user="MicrosoftAccount\ida.holt@harborbay.com"`,
-      `azuread\omar.reyes@harborbay.com`,
-      `{"user":"AzureAD\\enzo.kendall@harborbay.com"}`,
-      `INFO\tenzo.kendall@harborbay.com`,
-    ],
-  )
-}
-
-const known_people = """
-  standin-map-1 07070707070707070707070707070707 1f429070
-  user alice cora.stanton f2a495e5
-  user tom enzo.kendall 1da9336e
-  user bob omar.reyes 3cb3e24a
-  user bob.jones derek.romano 719a1651
-  user bob%20jones ravi.novak 878b5400
-  user cora ida.holt 8059f3d4
-  user root hugo.weber 20e9493a
-  user acme.com selma.vaughn 8c88c689
-  label acme harborbay 47ba506d
-  label mx quillvale c246c2b5
-  label web01 mapletech 2f8b2e6c
-  label tom fernworks 4d900f01
-  saved 272fe123 aac48223
-  """
-
-fn with_list(list: Str, scene: fn()) {
-  with_tool(() => {
-    write_file("map", "{known_people}\n")
-    set_mode("map", 0o600)
-    write_file("list", list)
-    scene()
-  })
-}
-
-// The log is hidden, and comes back without the list. A name comes back without its escapes.
-fn expect_listed(list: Str, lines: [Text], hidden_lines: [Text]) {
-  (original, hidden) = (lines.join("\n") + "\n", hidden_lines.join("\n") + "\n")
-  with_list(list, () => {
-    expect run_command("hide -m map --names list", input: original)
-      == CommandResult { stdout: hidden }
-    expect run_command("restore -m map", input: hidden)
-      == CommandResult { stdout: original.replace("Bob%20Jones", "Bob Jones") }
-  })
+      `user="MicrosoftAccount\ingrid.maddox@harborbay.com"`,
+    ),
+    (`azuread\rob@acme.com`, `azuread\oscar.petrov@harborbay.com`),
+    (`{"user":"AzureAD\\tom@acme.com"}`, `{"user":"AzureAD\\enzo.kendall@harborbay.com"}`),
+    (`INFO\ttom@acme.com`, `INFO\tenzo.kendall@harborbay.com`),
+  ])
 }
 
 test "what only looks like a listed name stays as it is" with scenarios {
@@ -527,34 +537,41 @@ test "what only looks like a listed name stays as it is" with scenarios {
     "the admin is root",
   ]
   list = "# Customers\n\nuser alice  # the admin\n  domain   acme.com  \nuser zo\n"
-  expect_listed(list, lines, lines)
+  expect_hidden(unchanged(lines), list)
 }
 
 test "a listed user is hidden where it stands alone" with scenarios {
-  expect_listed(
-    "user bob\nuser ALICE\nuser Bob Jones\nuser bob.jones\nuser cora\n",
+  list = "user bob\nuser ALICE\nuser Bob Jones\nuser bob.jones\nuser cora\n"
+  expect_hidden(
     [
-      "sshd[123]: Accepted publickey for alice from 81.2.69.142 port 52144",
-      "sudo: alice : PWD=/home/alice ; USER=root",
-      "Alice ALICE alice-laptop backup_alice.tar alice@laptop malice",
-      "From: Bob Jones <bob.jones@acme.com>",
-      "bob.jones, bob and cora wrote to alice@acme.com and tom",
+      (
+        "sshd[123]: Accepted publickey for alice from 81.2.69.142 port 52144",
+        "sshd[123]: Accepted publickey for cora.stanton from 73.48.47.80 port 52144",
+      ),
+      (
+        "sudo: alice : PWD=/home/alice ; USER=root",
+        "sudo: cora.stanton : PWD=/home/cora.stanton ; USER=root",
+      ),
+      (
+        "Alice ALICE alice-laptop backup_alice.tar alice@laptop malice",
+        "Cora.Stanton CORA.STANTON cora.stanton-laptop backup_cora.stanton.tar cora.stanton@laptop "
+          + "malice",
+      ),
+      ("From: Bob Jones <bob.jones@acme.com>", "From: Boris.Jansen <derek.romano@harborbay.com>"),
+      (
+        "bob.jones, bob and cora wrote to alice@acme.com and tom",
+        "derek.romano, bruno.ibarra and clara.thorne wrote to cora.stanton@harborbay.com and tom",
+      ),
     ],
-    [
-      "sshd[123]: Accepted publickey for cora.stanton from 73.48.47.80 port 52144",
-      "sudo: cora.stanton : PWD=/home/cora.stanton ; USER=root",
-      "Cora.Stanton CORA.STANTON cora.stanton-laptop backup_cora.stanton.tar cora.stanton@laptop "
-        + "malice",
-      "From: Ravi.Novak <derek.romano@harborbay.com>",
-      "derek.romano, omar.reyes and ida.holt wrote to cora.stanton@harborbay.com and tom",
-    ],
+    list,
+    added: ["Alice", "ALICE", "Bob%20Jones"],
   )
 }
 
 test "a reply about listed names is translated without the list" with scenarios {
-  reply = "Ask Ravi.Novak why CORA.STANTON uses cora.stanton-laptop at 73.48.47.80.\n"
-    + "Delete backup_cora.stanton.tar, and tell ida.holt.\n"
-  with_list("user alice\nuser Bob Jones", () => {
+  reply = "Ask Boris.Jansen why CORA.STANTON uses cora.stanton-laptop at 73.48.47.80.\n"
+    + "Delete backup_cora.stanton.tar, and tell clara.thorne.\n"
+  with_known_map("user alice\nuser Bob Jones", () => {
     _ = run_command("hide -m map --names list", input: "ALICE, Bob Jones, 81.2.69.142")
     expect run_command("restore -m map", input: reply) == CommandResult {
       stdout: "Ask Bob Jones why ALICE uses alice-laptop at 81.2.69.142.\n"
@@ -564,48 +581,51 @@ test "a reply about listed names is translated without the list" with scenarios 
 }
 
 test "a listed domain is hidden as it is after an @" with scenarios {
-  expect_listed(
-    "user acme.com\ndomain acme\ndomain acme.com\ndomain web01\ndomain tom\nuser tom\n",
+  list = "user acme.com\ndomain acme\ndomain acme.com\ndomain web01\ndomain tom\nuser tom\n"
+  expect_hidden(
     [
-      "web01 postfix: to=<tom@mx.acme.com>, relay=mx.acme.com[81.2.69.142]:25",
-      "https://acme.com/login /etc/nginx/acme.com.conf",
-      "at com.acme.Billing for ACME on mx",
-      "tom opened /home/acme.com/tom/ on tom.acme.com.",
+      (
+        "web01 postfix: to=<tom@mx.acme.com>, relay=mx.acme.com[81.2.69.142]:25",
+        "willowdock postfix: to=<enzo.kendall@marblegoods.harborbay.com>, "
+          + "relay=marblegoods.harborbay.com[73.48.47.80]:25",
+      ),
+      (
+        "https://acme.com/login /etc/nginx/acme.com.conf",
+        "https://harborbay.com/login /etc/nginx/harborbay.com.conf",
+      ),
+      ("at com.acme.Billing for ACME on mx", "at com.harborbay.Billing for HARBORBAY on mx"),
+      (
+        "tom opened /home/acme.com/tom/ on tom.acme.com.",
+        "enzo.kendall opened /home/selma.vaughn/enzo.kendall/ on fernworks.harborbay.com.",
+      ),
     ],
-    [
-      "mapletech postfix: to=<enzo.kendall@quillvale.harborbay.com>, "
-        + "relay=quillvale.harborbay.com[73.48.47.80]:25",
-      "https://harborbay.com/login /etc/nginx/harborbay.com.conf",
-      "at com.harborbay.Billing for HARBORBAY on mx",
-      "enzo.kendall opened /home/selma.vaughn/enzo.kendall/ on fernworks.harborbay.com.",
-    ],
+    list,
+    added: ["ACME"],
   )
 }
 
 test "a listed name is hidden among colors and escapes" with scenarios {
-  expect_listed(
-    "user alice\nuser tom\nuser Bob Jones\n",
+  list = "user alice\nuser tom\nuser Bob Jones\n"
+  expect_hidden(
     [
-      `{"msg":"failed\nalice","who":"CORP\\tom"}`,
-      `Account: CORP\tom`,
-      `INFO\ttom`,
-      "GET /find?q=for%20alice&by=Bob%20Jones",
-      "user \u{1b}[1malice\u{1b}[0m left",
-      "用户alice登录",
+      (
+        `{"msg":"failed\nalice","who":"CORP\\tom"}`,
+        `{"msg":"failed\ncora.stanton","who":"CORP\\enzo.kendall"}`,
+      ),
+      (`Account: CORP\tom`, `Account: CORP\enzo.kendall`),
+      (`INFO\ttom`, `INFO\tenzo.kendall`),
+      ("GET /find?q=for%20alice&by=Bob%20Jones", "GET /find?q=for%20cora.stanton&by=Boris.Jansen"),
+      ("user \u{1b}[1malice\u{1b}[0m left", "user \u{1b}[1mcora.stanton\u{1b}[0m left"),
+      ("用户alice登录", "用户cora.stanton登录"),
     ],
-    [
-      `{"msg":"failed\ncora.stanton","who":"CORP\\enzo.kendall"}`,
-      `Account: CORP\enzo.kendall`,
-      `INFO\tenzo.kendall`,
-      "GET /find?q=for%20cora.stanton&by=Ravi.Novak",
-      "user \u{1b}[1mcora.stanton\u{1b}[0m left",
-      "用户cora.stanton登录",
-    ],
+    list,
+    added: ["Bob%20Jones"],
+    unescaped: [("Bob%20Jones", "Bob Jones")],
   )
 }
 
 test "a bad list is refused before anything is printed or saved" with scenarios {
-  with_list("user alice\n\nperson tom\n", () => {
+  with_known_map("user alice\n\nperson tom\n", () => {
     expect run_command("hide -m new --names list log")
       == failure(2, "line 3 of list isn't `user NAME`, `domain NAME` or `keep TEXT`")
     expect run_command("hide -m new --names x log") == failure(2, `"x": no such file or folder`)
@@ -614,7 +634,7 @@ test "a bad list is refused before anything is printed or saved" with scenarios 
 }
 
 test "a listed name is hidden as soon as its line is whole" with scenarios {
-  with_list("user alice", () => {
+  with_known_map("user alice", () => {
     process = start_command("hide -m map --names list")
     process.type_text("for alice\nfor ali")
     expect becomes_true(1s, () => process.stdout() == "for cora.stanton\n")
@@ -625,22 +645,22 @@ test "a listed name is hidden as soon as its line is whole" with scenarios {
 
 test "suggest drafts a list from the mapping file and all of the log" with scenarios {
   text = """
-    Accepted publickey for nancy from 81.2.69.142
+    Accepted publickey for gail from 81.2.69.142
     Alice ran sudo as root on mx.acme.com
     alice asked ACME about https://acme.com/login
     Bob Jones and cora met dave
-    sent to nancy@globex.org from /home/tom/notes.txt
+    sent to gail@globex.org from /home/tom/notes.txt
 
     """
-  with_list("user Bob Jones\nuser cora\n", () => {
+  with_known_map("user Bob Jones\nuser cora\n", () => {
     write_file("log", text)
     expect run_command("suggest -m map --names list {each("-", "log")}", input: text)
       == CommandResult {
-        stdout: "domain acme.com # 2\nuser alice # 2\ndomain acme # 1\nuser nancy # 1\n"
+        stdout: "domain acme.com # 2\nuser alice # 2\ndomain acme # 1\nuser gail # 1\n"
           + "user root # 1\n",
       }
 
-    expect read_file("map") == "{known_people}\n"
+    expect read_file("map") == known_map
   })
 }
 
@@ -666,7 +686,7 @@ test "suggest warns of a missing mapping file, and makes none" with scenarios {
 
 test "suggest reads a mapping file that's torn or isn't private, and leaves it so" with scenarios {
   with_tool(() => {
-    torn = "{known_people}\nuser eve id"
+    torn = "{known_map}user eve id"
     write_file("map", torn)
     set_mode("map", 0o644)
     expect run_command("suggest -m map", input: "eve tom") == CommandResult {
@@ -686,8 +706,8 @@ test "suggest refuses what hide refuses" with scenarios {
     ("-m map nowhere", "", 2),
     ("-m map", "ok\nPK\u{3}\u{4}", 2),
   )
-  with_list("person tom", () => {
-    write_file("damaged", "{known_people}\n".replace("acme", "acne"))
+  with_known_map("person tom", () => {
+    write_file("damaged", known_map.replace("acme", "acne"))
     result = run_command("suggest {options}", input: input)
     expect result.exit_code == exit_code and result.stdout.is_empty()
     expect result.stderr == run_command("hide {options}", input: input).stderr
@@ -703,35 +723,7 @@ test "runs with lists share a mapping file with each other and with suggest" wit
   })
 }
 
-const known_services = """
-  standin-map-1 07070707070707070707070707070707 1f429070
-  user alice cora.stanton f2a495e5
-  user bob omar.reyes 3cb3e24a
-  user serial-getty ida.holt d953ed12
-  user feed-reader ravi.novak 1a1fe110
-  user feed enzo.kendall 751170a9
-  user bob%20jones derek.romano 070035a1
-  label acme harborbay 47ba506d
-  label tty1 quillvale 67ccc9a8
-  label service mapletech d1dfb203
-  label eu fernworks 0c010ed9
-  label status cedarvale 22a6b678
-  saved f9b26643 602774f1
-  """
-
 const harmless = "keep getty@tty1.service\nkeep Chrome/120.0.0.0\nkeep home/feed  # a route\n"
-
-// The log is hidden, and comes back without the list.
-fn expect_kept(list: Str, lines: [Text], hidden_lines: [Text]) {
-  (original, hidden) = (lines.join("\n") + "\n", hidden_lines.join("\n") + "\n")
-  with_list(list, () => {
-    write_file("map", "{known_services}\n")
-    set_mode("map", 0o600)
-    expect run_command("hide -m map --names list", input: original)
-      == CommandResult { stdout: hidden }
-    expect run_command("restore -m map", input: hidden) == CommandResult { stdout: original }
-  })
-}
 
 test "what's kept is printed as written, and isn't added to the mapping file" with scenarios {
   text = """
@@ -742,61 +734,77 @@ test "what's kept is printed as written, and isn't added to the mapping file" wi
     Started \u{1b}[1mgetty\u{1b}[0m@tty1.service
 
     """
-  with_list("{harmless}\n  keep   support@vendor.com  \n", () => {
+  empty_map = map_format.new_file([7; 16])
+  with_files(empty_map, "{harmless}\n  keep   support@vendor.com  \n", () => {
     expect run_command("hide -m map --names list", input: text) == CommandResult { stdout: text }
-    expect read_file("map") == "{known_people}\n"
+    expect read_file("map") == empty_map
   })
 }
 
 test "what's beside kept text is still hidden" with scenarios {
-  expect_kept(
-    "{harmless}keep support@vendor.com\n",
+  list = "{harmless}keep support@vendor.com\n"
+  expect_hidden(
     [
-      `81.2.69.142 "GET /home/feed?u=alice%40acme.com" Chrome/120.0.0.0`,
-      "getty@tty1.service: chdir /home/alice/feed",
-      "alice@acme.com,support@vendor.com,bob@acme.com",
+      (
+        `81.2.69.142 "GET /home/feed?u=alice%40acme.com" Chrome/120.0.0.0`,
+        `73.48.47.80 "GET /home/feed?u=cora.stanton%40harborbay.com" Chrome/120.0.0.0`,
+      ),
+      (
+        "getty@tty1.service: chdir /home/alice/feed",
+        "getty@tty1.service: chdir /home/cora.stanton/feed",
+      ),
+      (
+        "alice@acme.com,support@vendor.com,bob@acme.com",
+        "cora.stanton@harborbay.com,support@vendor.com,bruno.ibarra@harborbay.com",
+      ),
     ],
-    [
-      `73.48.47.80 "GET /home/feed?u=cora.stanton%40harborbay.com" Chrome/120.0.0.0`,
-      "getty@tty1.service: chdir /home/cora.stanton/feed",
-      "cora.stanton@harborbay.com,support@vendor.com,omar.reyes@harborbay.com",
-    ],
+    list,
   )
 }
 
 test "what's only partly covered is replaced in full" with scenarios {
-  expect_kept(
-    "{harmless}keep acme.com\nkeep alice@acme\nkeep 81.2.69\n",
-    ["serial-getty@tty1.service /home/feed-reader/x", "bob@acme.com alice@acme.com 81.2.69.142"],
+  list = "{harmless}keep acme.com\nkeep alice@acme\nkeep 81.2.69\n"
+  expect_hidden(
     [
-      "ida.holt@quillvale.mapletech /home/ravi.novak/x",
-      "omar.reyes@harborbay.com cora.stanton@harborbay.com 73.48.47.80",
+      (
+        "serial-getty@tty1.service /home/feed-reader/x",
+        "sofia.garner@topazline.sprucelabs /home/felix.ramsey/x",
+      ),
+      (
+        "bob@acme.com alice@acme.com 81.2.69.142",
+        "bruno.ibarra@harborbay.com cora.stanton@harborbay.com 73.48.47.80",
+      ),
     ],
+    list,
   )
 }
 
 test "a listed name is replaced everywhere but in kept text" with scenarios {
-  expect_kept(
-    "user feed\nuser bob\nuser bob jones\ndomain acme.com\n"
-      + "keep home/feed\nkeep status.acme.com\nkeep ask bob\n",
+  list = "user feed\nuser bob\nuser bob jones\ndomain acme.com\n"
+    + "keep home/feed\nkeep status.acme.com\nkeep ask bob\n"
+  expect_hidden(
     [
-      "feed opened /home/feed and home/feed",
-      "status.acme.com eu.status.acme.com acme.com",
-      "ask bob, or ask bob jones, or tell bob",
-      "feed can't open /home/feed. Is status.acme.com or eu.status.acme.com down?",
+      ("feed opened /home/feed and home/feed", "fiona.lowell opened /home/feed and home/feed"),
+      (
+        "status.acme.com eu.status.acme.com acme.com",
+        "status.acme.com emberlink.cedarvale.harborbay.com harborbay.com",
+      ),
+      (
+        "ask bob, or ask bob jones, or tell bob",
+        "ask bob, or ask boris.jansen, or tell bruno.ibarra",
+      ),
+      (
+        "feed can't open /home/feed. Is status.acme.com or eu.status.acme.com down?",
+        "fiona.lowell can't open /home/feed. Is status.acme.com or "
+          + "emberlink.cedarvale.harborbay.com down?",
+      ),
     ],
-    [
-      "enzo.kendall opened /home/feed and home/feed",
-      "status.acme.com fernworks.cedarvale.harborbay.com harborbay.com",
-      "ask bob, or ask derek.romano, or tell omar.reyes",
-      "enzo.kendall can't open /home/feed. Is status.acme.com or "
-        + "fernworks.cedarvale.harborbay.com down?",
-    ],
+    list,
   )
 }
 
 test "a keep entry with no text is refused" with scenarios {
-  with_list("user alice\nkeep home/feed\nkeep  # nothing\n", () => {
+  with_known_map("user alice\nkeep home/feed\nkeep  # nothing\n", () => {
     expect run_command("{each("hide", "suggest")} -m new --names list", input: "alice\n")
       == failure(2, "line 3 of list isn't `user NAME`, `domain NAME` or `keep TEXT`")
     expect read_file("new") is none
@@ -810,56 +818,21 @@ test "suggest neither learns from kept text nor counts it" with scenarios {
     alice opened /home/alice/Alice in Wonderland.txt
 
     """
-  with_list("keep user@1000.service\nkeep alice in wonderland\n", () => {
+  with_known_map("keep user@1000.service\nkeep alice in wonderland\n", () => {
     result = run_command("suggest -m {each("new", "map")} --names list", input: text)
     expect result.exit_code == 0 and result.stdout == "user alice # 2\n"
   })
 }
 
-const known_staff = """
-  standin-map-1 07070707070707070707070707070707 1f429070
-  user alice cora.stanton f2a495e5
-  user corp maya.ortega 263d2424
-  user CORP MAYA.ORTEGA 8563f99e
-  user acme.com selma.vaughn 8c88c689
-  user a clara.thorne e790bd35
-  user john%20smith daria.oliveira 9b2fb53a
-  user John%20Smith Daria.Oliveira 0928a915
-  user bob%20jones derek.romano 070035a1
-  user Bob%20Jones Derek.Romano bb0dad25
-  user %C3%A9mile vera.yilmaz f36d5b93
-  label acme harborbay 47ba506d
-  saved f1852aff 39e0f8d8
-  """
-
-fn with_staff(list: Str, scene: fn()) {
-  with_list(list, () => {
-    write_file("map", "{known_staff}\n")
-    set_mode("map", 0o600)
-    scene()
-  })
-}
-
-// Each line is hidden as the text beside it, and comes back, though a name has no escapes then.
-fn expect_staff(list: Str, lines: [(Text, Text)]) {
-  (original, hidden) = (lines.map(it => it.0).join("\n"), lines.map(it => it.1).join("\n"))
-  with_staff(list, () => {
-    expect run_command("hide -m map --names list", input: original)
-      == CommandResult { stdout: hidden }
-    expect run_command("restore -m map", input: hidden)
-      == CommandResult { stdout: original.replace(`b\040J`, "b J").replace(`\303\251`, "é") }
-  })
-}
-
 test "a home folder after a colon or a one-letter folder doesn't show its user" with scenarios {
-  expect_staff("", [
+  expect_hidden([
     ("PATH=/usr/bin:/home/CORP/alice/bin", "PATH=/usr/bin:/home/MAYA.ORTEGA/cora.stanton/bin"),
     ("jar:file:/home/acme.com/alice/app.jar", "jar:file:/home/selma.vaughn/cora.stanton/app.jar"),
     (
       "x:*:1001:1001:Staff:/home/CORP/alice:/bin/bash",
       "x:*:1001:1001:Staff:/home/MAYA.ORTEGA/cora.stanton:/bin/bash",
     ),
-    ("/u/home/a/alice/x", "/u/home/clara.thorne/cora.stanton/x"),
+    ("/u/home/a/alice/x", "/u/home/maya.gallo/cora.stanton/x"),
     ("rsync nas:/home/alice backup/today", "rsync nas:/home/cora.stanton backup/today"),
     ("C:/Users/John Smith/x", "C:/Users/Daria.Oliveira/x"),
     ("/c/Users/John Smith/x", "/c/Users/Daria.Oliveira/x"),
@@ -867,16 +840,21 @@ test "a home folder after a colon or a one-letter folder doesn't show its user" 
 }
 
 test "strace's octal escapes let no original through" with scenarios {
-  expect_staff("user alice\nuser Bob Jones\n", [
-    (`"from\01181.2.69.142\012"`, `"from\01173.48.47.80\012"`),
-    (`"from\081.2.69.142\0"`, `"from\073.48.47.80\0"`),
-    (`"user\0alice\0"`, `"user\0cora.stanton\0"`),
-    (`open "/mnt/Bob\040Jones/x"`, `open "/mnt/Derek.Romano/x"`),
-    (`"open /home/\303\251mile\0"`, `"open /home/vera.yilmaz\0"`),
-    (`"\0alice@acme.com\0pw"`, `"\0cora.stanton@harborbay.com\0pw"`),
-    (`"C:\dump\101.2.3.4"`, `"C:\dump\108.220.109.75"`),
-    (`"\\172.16.0.1\share"`, `"\\172.30.223.135\share"`),
-  ])
+  expect_hidden(
+    [
+      (`"from\01181.2.69.142\012"`, `"from\01173.48.47.80\012"`),
+      (`"from\081.2.69.142\0"`, `"from\073.48.47.80\0"`),
+      (`"user\0alice\0"`, `"user\0cora.stanton\0"`),
+      (`open "/mnt/Bob\040Jones/x"`, `open "/mnt/Boris.Jansen/x"`),
+      (`"open /home/\303\251mile\0"`, `"open /home/elena.ellison\0"`),
+      (`"\0alice@acme.com\0pw"`, `"\0cora.stanton@harborbay.com\0pw"`),
+      (`"C:\dump\101.2.3.4"`, `"C:\dump\108.220.109.75"`),
+      (`"\\172.16.0.1\share"`, `"\\172.30.223.135\share"`),
+    ],
+    list: "user alice\nuser Bob Jones\n",
+    added: ["Bob%20Jones", "101.2.3.4", "172.16.0.1"],
+    unescaped: [(`Bob\040Jones`, "Bob Jones"), (`\303\251mile`, "émile")],
+  )
 }
 
 test "an address after a host's number or a date isn't shown" with scenarios {
@@ -884,9 +862,8 @@ test "an address after a host's number or a date isn't shown" with scenarios {
     "flows.eth0.IP.bytes", "flows.web01.IP.bytes", "node3.IP.nip.io", "dump.2027-01-06.IP.pcap",
     "dump.2027-01-16.IP.pcap", "ipIP", "from IP.25", "host-IP.25",
   ]
-  expect_staff(
-    "",
-    templates.map(line => (line.replace("IP", "81.2.69.142"), line.replace("IP", "73.48.47.80"))),
+  expect_hidden(
+    templates.map(line => (line.replace("IP", "81.2.69.142"), line.replace("IP", "73.48.47.80")))
   )
 }
 
@@ -896,7 +873,7 @@ test "what only looks like a path, an escape or an address stays as it is" with 
     `write(1, "a\0b\011c\040d\012", 8)`,
     "oid 1.3.6.1.4.1 v1.2.3.4",
   ]
-  expect_known(lines, lines)
+  expect_hidden(unchanged(lines))
 }
 
 fn clash_warning(line_number: Int) -> Text {
@@ -904,7 +881,7 @@ fn clash_warning(line_number: Int) -> Text {
 }
 
 test "hide warns of kept text that restore would give to a customer" with scenarios {
-  with_staff("keep support@vendor.com\nkeep cora.stanton@vendor.com\nkeep home/feed\n", () => {
+  with_known_map("keep support@vendor.com\nkeep cora.stanton@vendor.com\nkeep home/feed\n", () => {
     kept = "wrote to cora.stanton@vendor.com and support@vendor.com\n"
     expect run_command("hide -m map --names list", input: "alice@acme.com {kept}")
       == CommandResult { stdout: "cora.stanton@harborbay.com {kept}", stderr: clash_warning(2) }
@@ -978,16 +955,16 @@ test "hide warns once of each keep entry that restore would change, and of no ot
 }
 
 test "an empty log gets the warning too, but suggest gives none" with scenarios {
-  with_staff("keep harborbay%2Ecom\n\nkeep harborbay.com", () => {
+  with_known_map("keep harborbay%2Ecom\n\nkeep harborbay.com", () => {
     expect run_command("hide -m map --names list")
       == CommandResult { stderr: clash_warning(1) + clash_warning(3) }
     expect run_command("suggest -m map --names list") == CommandResult {}
-    expect read_file("map") == "{known_staff}\n"
+    expect read_file("map") == known_map
   })
 }
 
 test "hide still ends well if its mapping file goes after the last line, and warns" with scenarios {
-  with_staff("keep harborbay.com", () => {
+  with_known_map("keep harborbay.com", () => {
     process = start_command("hide -m map --names list")
     process.type_text(log)
     expect becomes_true(1s, () => process.stdout() == hidden_log)
