@@ -84,6 +84,13 @@ test "what can't be searched is refused without its first bytes, or after plain 
   })
 }
 
+test "a mapping file is refused as a log" with scenarios {
+  with_known_map("", () => {
+    expect run_command("hide -m map", input: known_map)
+      == failure(2, "line 1 of the log starts a mapping file, which must never be sent")
+  })
+}
+
 test "a long run stops at the line that it can't search" with scenarios {
   with_tool(() => {
     process = start_command("hide -m map")

@@ -95,19 +95,19 @@ pub fn set_mode(path: Path, mode: Int) {
 }
 
 // Each line is hidden as the text beside it, and comes back without the list. `added` has all the
-// originals that `known_map` gains, and `unescaped` each spelling that doesn't come back as it was.
+// originals that `known_map` gains, and `respelled` each spelling that doesn't come back as it was.
 pub fn expect_hidden(
   lines: [(Text, Text)],
   list: Str = "",
   added: [Text] = [],
-  unescaped: [(Text, Text)] = [],
+  respelled: [(Text, Text)] = [],
 ) {
   end = each("\n", "")
   options = if list.is_empty() { each("", "--names list") } else { "--names list" }
   (original, hidden) =
     (lines.map(it => it.0).join("\n") + end, lines.map(it => it.1).join("\n") + end)
   var restored = copy original
-  for (spelling, name) in unescaped { restored = restored.replace(spelling, name) }
+  for (spelling, name) in respelled { restored = restored.replace(spelling, name) }
 
   with_known_map(list, () => {
     expect run_command("hide -m map {options}", input: original) == CommandResult { stdout: hidden }

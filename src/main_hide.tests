@@ -1,6 +1,8 @@
 // What `hide` finds without a list, and how `restore` translates it.
 import server/scenarios { CommandResult, read_file, run_command }
-import ./main_helpers { expect_hidden, failure, hidden_log, log, unchanged, with_tool }
+import ./main_helpers {
+  expect_hidden, failure, hidden_log, log, unchanged, with_known_map, with_tool,
+}
 
 test "a reply is translated back" with scenarios {
   with_tool(() => {
@@ -9,6 +11,53 @@ test "a reply is translated back" with scenarios {
     expect run_command("restore -m x log") == failure(1, `"x": no such file or folder`)
     expect read_file("x") is none
   })
+}
+
+test "a reply is translated wherever a stand-in starts" with scenarios {
+  (reply, expected) = each(
+    (
+      "Block 73.48.47.0/24 and ::ffff:73.48.47.80, but not 73.48.46.0/24 or 8.8.8.8.",
+      "Block 81.2.69.0/24 and ::ffff:81.2.69.142, but not 73.48.46.0/24 or 8.8.8.8.",
+    ),
+    ("[310f:c112:9a31:d5eb:2904:6c7c:f1af:b8ea]:443", "[2a00:1450::200e]:443"),
+    (
+      `q=%2510.83.190.31 "\010.83.190.31" "\073.48.47.80" ip73.48.47.80`,
+      `q=%2510.0.0.1 "\010.0.0.1" "\081.2.69.142" ip81.2.69.142`,
+    ),
+    (
+      "Cora.Stanton's mail, not decora.stanton's or 173.48.47.80's",
+      "alice's mail, not decora.stanton's or 173.48.47.80's",
+    ),
+    ("用户nora.blakelars.costa登录", "用户张三李四登录"),
+  )
+  with_known_map("", () => {
+    expect run_command("restore -m map", input: reply) == CommandResult { stdout: expected }
+  })
+}
+
+test "an address gets its stand-in however it's written" with scenarios {
+  expect_hidden(
+    [
+      (
+        "81.2.69.142 81.2.69.143 081.002.069.142:80 ::ffff:81.2.69.142",
+        "73.48.47.80 73.48.47.81 73.48.47.80:80 ::ffff:73.48.47.80",
+      ),
+      (
+        "[2a00:1450::200e]:443 2A00:1450:0:0:0:0:0:200E",
+        "[310f:c112:9a31:d5eb:2904:6c7c:f1af:b8ea]:443 310f:c112:9a31:d5eb:2904:6c7c:f1af:b8ea",
+      ),
+      (
+        "alice+news@mail.acme.co.uk alice@10.0.0.1 ***@acme.com",
+        "cora.stanton+ida.holt@quillvale.harborbay.co.uk cora.stanton@10.83.190.31 "
+          + "***@harborbay.com",
+      ),
+    ],
+    added: ["81.2.69.143", "::ffff:81.2.69.142"],
+    respelled: [
+      ("081.002.069.142", "81.2.69.142"),
+      ("2A00:1450:0:0:0:0:0:200E", "2a00:1450::200e"),
+    ],
+  )
 }
 
 test "an address after a host's number or a date isn't shown" with scenarios {
@@ -53,6 +102,21 @@ test "an Azure account isn't taken for somebody else" with scenarios {
     (`azuread\rob@acme.com`, `azuread\oscar.petrov@harborbay.com`),
     (`{"user":"AzureAD\\tom@acme.com"}`, `{"user":"AzureAD\\enzo.kendall@harborbay.com"}`),
     (`INFO\ttom@acme.com`, `INFO\tenzo.kendall@harborbay.com`),
+  ])
+}
+
+test "the start of a path decides how many words and names its home folder has" with scenarios {
+  expect_hidden([
+    (
+      `C:\Users\john smith\Desktop ~alice/bin /home/.ecryptfs/alice/.Private`,
+      `C:\Users\daria.oliveira\Desktop ~cora.stanton/bin /home/.ecryptfs/cora.stanton/.Private`,
+    ),
+    ("C:/Users/ADMIN/Desktop", "C:/Users/HUGO.WEBER/Desktop"),
+    ("C:/home/CORP/alice", "C:/home/MAYA.ORTEGA/cora.stanton"),
+    ("mac:/Users/john smith/x", "mac:/Users/daria.oliveira/x"),
+    ("nas:/home/John Smith/x", "nas:/home/Daria.Oliveira/x"),
+    ("nas:/home/CORP/John Smith/x", "nas:/home/MAYA.ORTEGA/Daria.Oliveira/x"),
+    ("nas:/home/john smith/x", "nas:/home/omar.reyes smith/x"),  // This is a known limit.
   ])
 }
 
@@ -101,6 +165,33 @@ test "a backup's listing doesn't show its users" with scenarios {
   ])
 }
 
+test "originals are hidden among escapes, wildcards and colors" with scenarios {
+  expect_hidden(
+    [
+      (
+        "LIKE '%81.2.69.142%' OR LIKE '%david@acme.com%'",
+        "LIKE '%73.48.47.80%' OR LIKE '%ravi.novak@harborbay.com%'",
+      ),
+      (
+        "next=%252Fhome%252Falice&to=jos%C3%A9%2540acme.com",
+        "next=%252Fhome%252Fcora.stanton&to=vera.yilmaz%2540harborbay.com",
+      ),
+      (
+        `{"log":"{\"m\":\"hi\\nalice@acme.com\"}"}`,
+        `{"log":"{\"m\":\"hi\\ncora.stanton@harborbay.com\"}"}`,
+      ),
+      (`"\010.0.0.1" #012alice@acme.com`, `"\010.83.190.31" #012cora.stanton@harborbay.com`),
+      (
+        "al\u{1b}[1mice@acme.com 200\u{1b}[0m81.2.69.142",
+        "cora.stanton\u{1b}[1m@harborbay.com 200\u{1b}[0m73.48.47.80",
+      ),
+      ("用户张三李四登录", "用户nora.blakelars.costa登录"),
+    ],
+    list: "user 张三\nuser 李四\n",
+    respelled: [("jos%C3%A9", "josé"), ("al\u{1b}[1mice", "alice\u{1b}[1m")],
+  )
+}
+
 test "strace's octal escapes let no original through" with scenarios {
   expect_hidden(
     [
@@ -115,8 +206,21 @@ test "strace's octal escapes let no original through" with scenarios {
     ],
     list: "user alice\nuser Bob Jones\n",
     added: ["Bob%20Jones", "101.2.3.4", "172.16.0.1"],
-    unescaped: [(`Bob\040Jones`, "Bob Jones"), (`\303\251mile`, "émile")],
+    respelled: [(`Bob\040Jones`, "Bob Jones"), (`\303\251mile`, "émile")],
   )
+}
+
+test "what identifies nobody stays as it is, under a new key" with scenarios {
+  text = """
+    listen 0.0.0.0:80 127.0.0.1 [::1]:443 mask 255.255.255.0
+    mdns 224.0.0.251 ff02::fb
+    05:57:12.345 00:1a:2b:3c:4d:5e std::vector Face::add lodash@4.17.21 @pytest.fixture ~/bin
+
+    """
+  with_tool(() => {
+    result = run_command("hide -m new", input: text)
+    expect result.exit_code == 0 and result.stdout == text
+  })
 }
 
 test "what only looks like a backup's listing stays as it is" with scenarios {

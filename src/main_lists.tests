@@ -70,7 +70,7 @@ test "a listed name is hidden among colors and escapes" with scenarios {
     ],
     list,
     added: ["Bob%20Jones"],
-    unescaped: [("Bob%20Jones", "Bob Jones")],
+    respelled: [("Bob%20Jones", "Bob Jones")],
   )
 }
 

@@ -6,7 +6,9 @@ import server/scenarios {
   CommandResult, becomes_true, check_concurrent, main_host, power_loss, read_file, run_command,
   start_command, write_file,
 }
-import ./main_helpers { failure, hidden_log, log, rivals, set_mode, with_tool }
+import ./main_helpers {
+  failure, hidden_log, known_map, log, rivals, set_mode, with_files, with_tool,
+}
 import ./map_format
 
 const not_private = "map isn't private, so run chmod 600 on it first"
@@ -40,6 +42,13 @@ test "a file that isn't a sound mapping is refused, and left alone" with scenari
     write_file("map", damaged)
     expect run_command("hide -m map log") == failure(1, "map is damaged at line 3")
     expect read_file("map") == damaged
+  })
+}
+
+test "restore refuses a mapping file with a changed byte" with scenarios {
+  with_files(known_map.replace("label acme", "label acne"), "", () => {
+    expect run_command("restore -m map", input: "cora.stanton\n")
+      == failure(1, "map is damaged at line 15")
   })
 }
 
