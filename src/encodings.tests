@@ -2,6 +2,7 @@
 // encoders here follow those programs, and share nothing with src/escapes.stet.
 import addr { Addr }
 import ./addresses { SecretKey }
+import ./helpers { spelled }
 import ./hiding
 import ./list_format
 import ./mapping { Mapping }
@@ -128,7 +129,7 @@ const tabbed_pieces: List<Text> = [
 
 test "an octal escape that begins with 0 counts wherever a tab's does" (picks: List<u8>) {
   octal = octal_gaps[each(0..octal_gaps.size)]
-  line = picks.map(pick => tabbed_pieces[Int(pick) % tabbed_pieces.size]).join("")
+  line = spelled(picks, tabbed_pieces)
 
   // Where it's read as a letter, the t of home/\t\tom is a folder of initials, which a 0 never is.
   may_be_plain = [`\d`, `\\`, `\thome/`].any(piece => line.contains(piece))

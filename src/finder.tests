@@ -1,3 +1,5 @@
+import ./helpers { spelled }
+
 // Returns the line with brackets around each find.
 fn marked(line: Str) -> Text {
   var text = "", at = 0
@@ -218,8 +220,7 @@ const awkward_pieces: List<Text> = [
 ]
 
 test "the finds are in order, whatever the line holds" (picks: List<u8>, noise: List<u8>) {
-  line =
-    concat([picks.map(pick => awkward_pieces[Int(pick) % awkward_pieces.size]).join(""), noise])
+  line = concat([spelled(picks, awkward_pieces), noise])
   var at = 0
   for find in find_all(line) {
     expect at <= find.start < find.end <= line.size

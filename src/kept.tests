@@ -1,20 +1,4 @@
-import ./list_format
-import ./places
-
-// Each example has «» around what is still replaced.
-fn expect_places(entries: Str, examples: Str) {
-  list = list_format.read(entries.replace(", ", "\n"))
-  for example in examples.lines() {
-    line = example.replace("«", "").replace("»", "")
-    var marked = "", at = 0
-    for place in places.find_all(list, line) {
-      marked.add("{line[at..place.start]}«{line[place.start..place.end]}»")
-      at = place.end
-    }
-
-    expect marked + line[at..] == example
-  }
-}
+import ./helpers { expect_places }
 
 test "an entry matches where it stands alone, in any capitals" {
   expect_places(
@@ -31,8 +15,8 @@ test "an email address is kept only as a whole" {
     "keep al@x.com, keep bob@x, keep eve, keep y.org, keep @z.org",
     """
       al@x.com. <al@x.com> /home/al@x.com/a ***@z.org
-      «al»@«x».«com».«shop» «al»@«x».com.au «a»+«al»@«x».com <«to»=«al»@«x».com> «a.al»@«x».com
-      «bob»@«x».com «eve»@«y».org ***@«y».org «eve»@«z».org
+      «al»@⟨x⟩.⟨com⟩.⟨shop⟩ «al»@⟨x⟩.com.au «a»+«al»@⟨x⟩.com <«to»=«al»@⟨x⟩.com> «a.al»@⟨x⟩.com
+      «bob»@⟨x⟩.com «eve»@⟨y⟩.org ***@⟨y⟩.org «eve»@⟨z⟩.org
       """,
   )
 }
@@ -61,7 +45,7 @@ test "a listed name is kept along with its ending and the parts that it takes al
   expect_places(
     "domain acme.com, user al+news, keep acme.com, keep mx.acme, keep al, keep www.acme.com",
     """
-      acme.com www.acme.com «mx».«acme».com «a».«www».«acme».com «al»+«news»
+      acme.com www.acme.com ⟨mx⟩.⟨acme⟩.com ⟨a⟩.⟨www⟩.⟨acme⟩.com «al»+«news»
       """,
   )
 }
@@ -70,7 +54,7 @@ test "matches may overlap, but they don't add up" {
   expect_places(
     "user bob, user al eve, keep a b, keep b bob, keep b, keep x al, keep eve x, keep y bob y bob",
     """
-      a b bob, x «al eve» x, y bob y bob y bob y «bob-x»@«x».com
+      a b bob, x «al eve» x, y bob y bob y bob y «bob-x»@⟨x⟩.com
       """,
   )
   expect_places("keep from 10.0.0.1 to al@x.com, keep to", "from 10.0.0.1 to al@x.com «10.0.0.1»")
@@ -100,5 +84,5 @@ test "an entry matches through colors and escapes" {
 }
 
 test "a match that reads a backslash another way still has to cover all of what's found" {
-  expect_places("keep al@x.com", `"\nal@x.com" C:\Windows\«nal»@«x».com`)
+  expect_places("keep al@x.com", `"\nal@x.com" C:\Windows\«nal»@⟨x⟩.com`)
 }

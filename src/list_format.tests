@@ -1,3 +1,4 @@
+import ./helpers { spelled }
 import ./tokens
 
 // Returns each entry that the text begins with, as the list first spelled it.
@@ -61,7 +62,7 @@ test "any other line is refused, by its number" {
 
 test "any name that's written reads back the same" (picks: List<u8>, noise: List<u8>) {
   pieces: List<Text> = ["a", "#", "%", "23", "41", " ", "\u{a0}", "\n", "\u{1b}", "é", "\u{feff}"]
-  name = concat([picks.map(pick => pieces[Int(pick) % pieces.size]).join(""), noise])
+  name = concat([spelled(picks, pieces), noise])
   if name.is_empty() { return }
   expect read("{write_entry(:user, name)} # 2\n").names == [name]
 }

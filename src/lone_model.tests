@@ -3,6 +3,7 @@
 import unicode
 import ./addresses { SecretKey }
 import ./drafts { Draft }
+import ./helpers { picked, spelled }
 import ./hiding
 import ./list_format
 import ./mapping { Mapping }
@@ -12,12 +13,6 @@ import ./restoring { Restorer }
 
 // A ^ is a terminal's escape byte.
 fn words(text: Str) -> List<Text> { text.split('|').map(word => word.replace("^", "\u{1b}")) }
-
-fn spelled(picks: [u8], pieces: [Text]) -> Text { picked(picks, pieces).join("") }
-
-fn picked(picks: [u8], entries: [Text]) -> List<Text> {
-  picks.map(pick => entries[Int(pick) % entries.size])
-}
 
 const plain_pieces =
   words("bob|BOB|Bob Jones|jones|acme|Acme.com|.acme.com|.co.uk|mx|É|7|张|三|.|.| | |-|_|\n")

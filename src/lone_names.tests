@@ -1,21 +1,4 @@
-import ./list_format
-import ./places
-
-// Each example has ⟨⟩ around a label that is replaced, and «» around anything else.
-fn expect_places(entries: Str, examples: Str) {
-  list = list_format.read(entries.replace(", ", "\n"))
-  for example in examples.lines() {
-    line = example.replace("«", "").replace("»", "").replace("⟨", "").replace("⟩", "")
-    var marked = "", at = 0
-    for place in places.find_all(list, line) {
-      (open, close) = if place.original is :name(:label, _) { ("⟨", "⟩") } else { ("«", "»") }
-      marked.add("{line[at..place.start]}{open}{line[place.start..place.end]}{close}")
-      at = place.end
-    }
-
-    expect marked + line[at..] == example
-  }
-}
+import ./helpers { expect_places }
 
 test "a name stands alone where no letter or digit touches it" {
   expect_places(

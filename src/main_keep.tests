@@ -3,6 +3,7 @@ import io
 import server/scenarios {
   CommandResult, becomes_true, main_host, read_file, run_command, start_command, write_file,
 }
+import ./helpers { picked }
 import ./main_helpers {
   expect_hidden, failure, hidden_log, known_map, log, with_files, with_known_map, with_tool,
 }
@@ -133,10 +134,6 @@ const clashing_logs: List<Text> = [
 ]
 
 type Picks = List<u8> where it.size <= 6
-
-fn picked(picks: Picks, choices: [Text]) -> List<Text> {
-  picks.map(pick => choices[Int(pick) % choices.size])
-}
 
 fn log_of(picks: Picks) -> Text {
   picked(picks, clashing_logs).map(line => "{line}\n").join("")

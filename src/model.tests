@@ -4,6 +4,7 @@ import addr { Addr }
 import unicode
 import server/scenarios { CommandResult, run_command }
 import ./addresses { SecretKey }
+import ./helpers { spelled }
 import ./hiding
 import ./main
 import ./mapping { Mapping }
@@ -297,10 +298,7 @@ const awkward_pieces: List<Text> = [
 ]
 
 test "no neighboring text lets an original through" (left: List<u8>, right: List<u8>) {
-  noise = [left, right].map(picks => {
-    picks.map(pick => awkward_pieces[Int(pick) % awkward_pieces.size]).join("")
-  })
-
+  noise = [left, right].map(picks => spelled(picks, awkward_pieces))
   original = each(
     "zqx@zqx.com",
     "/home/zqx/x",
@@ -419,10 +417,6 @@ test "= parts a username as + does, if the address fills its brackets" (picks: L
   hidden = hiding.hide(edit mapping, line)
   expect restorer.restore(mapping, hidden).utf8_lossy() == line
   expect hidden.replace("=", "+") == hiding.hide(edit mapping, line.replace("=", "+"))
-}
-
-fn spelled(picks: [u8], pieces: [Text]) -> Text {
-  picks.map(pick => pieces[Int(pick) % pieces.size]).join("")
 }
 
 table Parent | path: Str {

@@ -1,3 +1,4 @@
+import ./helpers { spelled }
 import ./hiding
 import ./list_format
 
@@ -127,7 +128,7 @@ test "stand-ins that have run together come back, if the later names need no gap
   var mapping = Mapping.new(key), restorer = Restorer.new()
   var original = copy before, hidden = hiding.hide(edit mapping, before)
   for (is_user, pick) in kinds {
-    name = names[Int(pick) % names.size]
+    name = spelled([pick], names)
     original.add(name)
     hidden.extend(mapping.name_stand_in(if is_user { :user } else { :label }, name))
   }
