@@ -2,6 +2,19 @@
 import ./list_format
 import ./places
 
+// Usernames for tests to draw from.
+pub table User | text: Str {
+  alice        | "alice"
+  capital      | "Alice"
+  dotted       | "alice.b"
+  nancy        | "nancy"
+  accented     | "zoë"
+  foreign      | "émile"
+  service      | "_svc"
+  hex          | "face"
+  invented     | "cora.stanton"
+}
+
 // Returns one of the choices for each drawn number.
 pub fn picked(picks: [u8], choices: [Text]) -> List<Text> {
   picks.map(pick => choices[Int(pick) % choices.size])

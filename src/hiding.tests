@@ -1,3 +1,6 @@
+import ./helpers { spelled }
+import ./restoring { Restorer }
+
 fn hidden(text: Str) -> Text {
   var mapping = Mapping.new([7; 16])
   hide(edit mapping, text).utf8_lossy()
@@ -132,4 +135,55 @@ test "what only looks like an escape" {
   }
 
   expect hidden("fe80::1%41") == hidden("fe80::1") + "%41"
+}
+
+const awkward_pieces: List<Text> = [
+  "a",
+  "Bob",
+  "7",
+  "25",
+  "com",
+  "é",
+  "张",
+  ".",
+  ":",
+  "::",
+  "@",
+  "+",
+  "-",
+  "_",
+  "'",
+  "\"",
+  " ",
+  "[",
+  "/",
+  `\`,
+  `\n`,
+  "%",
+  "%40",
+  "%20",
+  "#012",
+  "\u{1b}[",
+  "~",
+  "/home/",
+  `C:\Users\`,
+  "10.0.0.1",
+  "2001:db8::1",
+  "acme.com",
+]
+
+test "no neighboring text lets an original through" (left: List<u8>, right: List<u8>) {
+  noise = [left, right].map(picks => spelled(picks, awkward_pieces))
+  original = each(
+    "zqx@zqx.com",
+    "/home/zqx/x",
+    "home/zqx/x",
+    `C:\Users\zqx\x`,
+    "81.2.69.142",
+    "2a00:1450::200e",
+  )
+  var mapping = Mapping.new([7; 16]), restorer = Restorer.new()
+  hidden = hide(edit mapping, "{noise[0]} {original} {noise[1]}")
+  expect not ["zqx", "81.2.69.142", "2a00:1450"].any(part => hidden.contains(part))
+  expect restorer.restore(mapping, hidden).contains(original)
 }

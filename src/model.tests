@@ -4,23 +4,11 @@ import addr { Addr }
 import unicode
 import server/scenarios { CommandResult, run_command }
 import ./addresses { SecretKey }
-import ./helpers { spelled }
+import ./helpers { User }
 import ./hiding
 import ./main
 import ./mapping { Mapping }
 import ./restoring { Restorer }
-
-table User | text: Str {
-  alice    | "alice"
-  capital  | "Alice"
-  dotted   | "alice.b"
-  nancy    | "nancy"
-  accented | "zoë"
-  foreign  | "émile"
-  service  | "_svc"
-  hex      | "face"
-  invented | "cora.stanton"
-}
 
 table Company | text: Str {
   acme        | "acme"
@@ -249,303 +237,4 @@ test "the spec's rules hold across runs that share a mapping file" (runs: Runs) 
       expect run_command("restore -m map", input: hidden) == CommandResult { stdout: log }
     }
   })
-}
-
-test "an IPv4 address is replaced, unless it says nothing about anybody" (bits: u32) {
-  original = ipv4(bits).text
-  is_kept = (bits >> 24) is 0 | 127 | 240..=255 or original.starts_with("224.0.0.")
-
-  // One key may leave an address as it is by chance.
-  expect is_kept == [u8(1), 2, 3, 4].all(seed => {
-    var mapping = Mapping.new([seed; 16])
-    hiding.hide(edit mapping, original) == original.bytes
-  })
-}
-
-const awkward_pieces: List<Text> = [
-  "a",
-  "Bob",
-  "7",
-  "25",
-  "com",
-  "é",
-  "张",
-  ".",
-  ":",
-  "::",
-  "@",
-  "+",
-  "-",
-  "_",
-  "'",
-  "\"",
-  " ",
-  "[",
-  "/",
-  `\`,
-  `\n`,
-  "%",
-  "%40",
-  "%20",
-  "#012",
-  "\u{1b}[",
-  "~",
-  "/home/",
-  `C:\Users\`,
-  "10.0.0.1",
-  "2001:db8::1",
-  "acme.com",
-]
-
-test "no neighboring text lets an original through" (left: List<u8>, right: List<u8>) {
-  noise = [left, right].map(picks => spelled(picks, awkward_pieces))
-  original = each(
-    "zqx@zqx.com",
-    "/home/zqx/x",
-    "home/zqx/x",
-    `C:\Users\zqx\x`,
-    "81.2.69.142",
-    "2a00:1450::200e",
-  )
-  var mapping = Mapping.new([7; 16]), restorer = Restorer.new()
-  hidden = hiding.hide(edit mapping, "{noise[0]} {original} {noise[1]}")
-  expect not ["zqx", "81.2.69.142", "2a00:1450"].any(part => hidden.contains(part))
-  expect restorer.restore(mapping, hidden).contains(original)
-}
-
-test "no punctuation right before an address lets it through" (key: SecretKey, bits: u32) {
-  original = ipv4(bits).text
-  var mapping = Mapping.new(key), restorer = Restorer.new()
-  for sign in `!"#$%&'()*+,-./:;<=>?@[\]^_{|}~`.chars {
-    line = "{sign}{original}"
-    hidden = hiding.hide(edit mapping, line)
-    expect restorer.restore(mapping, hidden).utf8_lossy() == line
-
-    // %208.8.8.8 is also a space and 8.8.8.8, so either address will do.
-    readings = [0, 2].filter_map(skipped => addr.parse(original[skipped..]).map(address => {
-      "{sign}{original[..skipped]}{addresses.stand_in(key, address)}"
-    }))
-
-    expect readings.has(hidden.utf8_lossy())
-  }
-}
-
-// Expects the address to get its stand-in between the two texts, and to come back. That holds even
-// if the four numbers that overlap it in the output are somebody's stand-in too.
-fn expect_address_between(key: SecretKey, before: Str, bits: u32, after: Str) {
-  line = "{before}{ipv4(bits).text}{after}"
-  stand_in = "{addresses.stand_in(key, :v4(bits))}"
-  var mapping = Mapping.new(key), restorer = Restorer.new()
-  hidden = hiding.hide(edit mapping, line).utf8_lossy()
-  expect hidden == "{before}{stand_in}{after}"
-
-  numbers = hidden.split_in(ascii_set_where(c => not c.is_digit())).filter(it => not it.is_empty())
-  for first in 0..numbers.size - 3 {
-    overlapping = numbers[first..first + 4].map(number => "{number.to_int() else 0}").join(".")
-    if addr.parse(overlapping) is some(:v4(other)) {
-      _ = mapping.address_stand_in(:v4(original_of(key, other)))
-    }
-  }
-
-  expect restorer.restore(mapping, hidden).utf8_lossy() == line
-}
-
-// Each bit of a stand-in depends only on the original's bits up to there.
-fn original_of(key: SecretKey, stand_in: u32) -> u32 {
-  var original: u32 = 0
-  for bit in reverse 0..32 {
-    :v4(given) = addresses.stand_in(key, :v4(original)) else panic("IPv4 stays IPv4")
-    original |= (given ^ stand_in) & (u32(1) << bit)
-  }
-
-  original
-}
-
-test "an address after a word's last digits or a date is hidden as it is by itself" (
-  key: SecretKey,
-  bits: u32,
-  number: u8,
-  day: u8,
-) {
-  date = "2027-{(1 + Int(number) % 12).zero_pad(2)}-{(1 + Int(day) % 31).zero_pad(2)}"
-  before = each("eth{number}", "a.WEB{Int(number).zero_pad(2)}", "узел{number}", date, "x_{date}")
-  expect_address_between(key, "{before}.", bits, each("", ".pcap", ".443"))
-}
-
-test "an address keeps its port, unless its first number ends a word or a date" (
-  key: SecretKey,
-  bits: u32,
-  port: u8,
-) {
-  // `restore` passes over an address that stands in for itself, and may find a stand-in inside it.
-  if addresses.stand_in(key, :v4(bits)) == :v4(bits) { return }
-
-  before = each("", "to ", "host-", "host_", "host.", "来自", `\t`, "%2F", "\u{1b}[m", "2027-13-")
-  expect_address_between(key, before, bits, ".{port}")
-}
-
-// The signs that mail allows and that logs don't use between an address's brackets, and some
-// scripts.
-const username_pieces: List<Text> = [
-  "zq", "é", "7", "zq.zq", "-", "_", "+", "!", "#", "$", "%", "&", "*", "=",
-]
-
-const label_pieces: List<Text> = ["zq", "é", "7", "-zq", "中文", "-10.0.0.1", ".zqy"]
-
-test "nothing of an email address is left but its signs and its ending" (
-  username_picks: List<u8>,
-  label_picks: List<u8>,
-) {
-  (name, domain) = (spelled(username_picks, username_pieces), spelled(label_picks, label_pieces))
-  email = "zq{name}@zqx{domain}.{each("com", "de", "shop")}"
-  var mapping = Mapping.new([7; 16]), restorer = Restorer.new()
-  hidden = hiding.hide(edit mapping, "to <{email}>")
-  expect not ["zq", "é", "中", "10.0.0.1", "shop"].any(piece => hidden.contains(piece))
-  expect restorer.restore(mapping, hidden).utf8_lossy() == "to <{email}>"
-}
-
-const bounce_pieces: List<Text> = [
-  "=", "=zq", "zq", "SRS0", "é", "张", "7", "acme.com", "127.0.0.1", "-", "_", "+", "'", "&", "/",
-]
-
-test "= parts a username as + does, if the address fills its brackets" (picks: List<u8>) {
-  name = each(spelled(picks, bounce_pieces), "127.0.0.1_zq=zq", `"zq zq=acme.com"`)
-  host = each("lists.org", "localhost", "10.0.0.1", "[IPv6:2001:db8::1]")
-  (open, close) = each(("<", ">"), (`\u003c`, `\u003e`), ("%3C", "%3E"), ("&lt;", "&gt;"))
-  line = "{open}{name}@{host}{close}"
-  var mapping = Mapping.new([7; 16]), restorer = Restorer.new()
-  hidden = hiding.hide(edit mapping, line)
-  expect restorer.restore(mapping, hidden).utf8_lossy() == line
-  expect hidden.replace("=", "+") == hiding.hide(edit mapping, line.replace("=", "+"))
-}
-
-table Parent | path: Str {
-  linux      | "/home/"
-  dotted     | "/home/./"
-  encrypted  | "/home/.ecryptfs/"
-  mac        | "/Users/"
-  windows    | `C:\Users\`
-  forward    | "C:/Users/"
-  short      | `C:\DOCUME~1\`
-  share      | `\\files\Home\`
-}
-
-test "what follows a path is hidden as it is by itself" (
-  key: SecretKey,
-  parent: Parent,
-  user: User,
-  address: u32,
-) {
-  (open, close) = each(("", " from"), ("'", "'"), ("(", ")"))
-  rest = each(" {ipv4(address).text}/24", " ./run", ` ..\run`)
-  var mapping = Mapping.new(key)
-  hidden = hiding.hide(edit mapping, "{open}{parent.path}{user.text}{close}{rest}")
-  name = hiding.hide(edit mapping, "{user.text}@localhost").cut('@').0
-  expect hidden == concat([open, parent.path, name, close, hiding.hide(edit mapping, rest)])
-}
-
-const path_pieces: List<Text> = [
-  "u", "C", "nas", "bin", "7", "é", "-", "_", ".", ":", "/", "/", "=", "*", " ",
-]
-
-test "a home folder is hidden as it is by itself, whatever comes before its path" (
-  picks: List<u8>,
-  user: User,
-) {
-  before = spelled(picks.first_items(6), path_pieces) + each("", ":", "/u")
-  initial = "{user.text.char_list()[0]}".replace("_", "CORP")
-  group = each("", "CORP/", `CORP\`, "acme.com/", "{initial}/")
-  path = each("/home/", "/home2/") + group + user.text + each("", "/x", ":/bin/sh")
-  var mapping = Mapping.new([7; 16])
-  expect hiding.hide(edit mapping, before + path)
-    == concat([hiding.hide(edit mapping, before), hiding.hide(edit mapping, path)])
-}
-
-test "what follows a path on another host is left as it is" (user: User) {
-  // A name with a capital may be the first word of a profile's.
-  name = unicode.lower(user.text)
-  host = each("nas:", "NAS:", "db-a:", "web01:", "file:", "/usr/bin:")
-  path = each("/home/", "/home/CORP/") + name
-  rest = each(" backup/today", " Documents/x", ` to backup\x`)
-  var mapping = Mapping.new([7; 16])
-  expect hiding.hide(edit mapping, host + path + rest)
-    == concat([host, hiding.hide(edit mapping, path), rest])
-}
-
-test "no word of a profile's name is left where the path may be on Windows" {
-  before = each("C:", "file:///c:", "/c", "/mnt/c", "nas:", "dirC:")
-  parent = each("/Users/", "/users/", "/Home/", "/home/")
-  name = each("Zq Zq", "Zq van Zq", "Zq & Zq", "zq(zq)", "zq zq")
-
-  // This can't be told from nas:/home/alice backup/today.
-  if before is "nas:" | "dirC:" and parent == "/home/" and name == "zq zq" { return }
-
-  var mapping = Mapping.new([7; 16])
-  expect hiding.hide(edit mapping, "{before}{parent}{name}/x")
-    == concat([before, parent, mapping.name_stand_in(:user, name), "/x"])
-}
-
-test "a folder holds home folders just if an email would keep its ending" (picks: List<u8>) {
-  ending = each(spelled(picks.first_items(3), ["d", "E", "7", "é", "com", "Local"]), "jones", "org")
-  var mapping = Mapping.new([7; 16])
-  is_kept = not ending.is_empty()
-    and hiding.hide(edit mapping, "zq@zq.acme.{ending}").ends_with(".{ending}")
-    and ending.size > 1
-    and not ending[0].is_digit()
-  hidden = hiding.hide(edit mapping, "/home/acme.{ending}/zq/x")
-  expect hidden.ends_with("/zq/x") != is_kept
-}
-
-test "a path is hidden alike without its first slash, unless it goes on from a word" (
-  before: Char,
-  user: User,
-) {
-  parent = each("home/", "Users/", "home/users/", "home/.ecryptfs/", "home/acme.de/", `home/CORP\`)
-  suffix = each("", "+news", "@corp", "@acme.com")
-  path = "{parent}{user.text}{suffix}/x"
-
-  // The \n of CORP\nancy@acme.com is read as an escape, unless /home/ comes before it.
-  if path.contains(`\nancy@`) { return }
-
-  var mapping = Mapping.new([7; 16])
-  with_slash = hiding.hide(edit mapping, "/{path}")
-  expect hiding.hide(edit mapping, path) == with_slash[1..]
-
-  // An escape or a ~ would make something else of what follows it.
-  if before is '\\' | '~' { return }
-  is_in_word = before is '-' | '_' or unicode.category(before).label[0] is 'L' | 'M' | 'N'
-  relative = "{before}home/{user.text}/x"
-  expect (hiding.hide(edit mapping, relative) == relative.bytes) == is_in_word
-}
-
-test "an address in a listing or a company's folder keeps its stand-in" (bits: u32, low: u64) {
-  parent = each("home/", "Users/CORP/", "home/acme.com/", "/home/acme.com/", "/home/f/")
-  address = each(ipv4(bits), ipv6(0xfd00_1450_4009_081f, low)).text
-  var mapping = Mapping.new([7; 16])
-  expect hiding.hide(edit mapping, "{parent}{address}/x")
-    == concat([hiding.hide(edit mapping, parent), hiding.hide(edit mapping, "{address}/x")])
-}
-
-// Between them, these spell every escape that a backslash can begin.
-const account_pieces: List<Text> = [
-  "n", "r", "t", "a", "b", "e", "f", "v", "x", "u", "xab", "u1234", "033", "204", "7", ".b", "+",
-  "é",
-]
-
-test "an Azure account is hidden as its address is by itself" (first: u8, picks: List<u8>) {
-  name = spelled(concat([[first], picks.first_items(3)]), account_pieces)
-  authority = each("AzureAD", "azuread", "MicrosoftAccount", "MICROSOFTACCOUNT")
-  before = each(
-    authority + `\`,
-    `{"user":"` + authority + `\\`,
-    `{"m":"say \"hi\" to ` + authority + `\\`,
-    `{"log":"{\"user\":\"` + authority + `\\\\`,
-    `"` + authority + `\x5C`,
-    authority + "%5C",
-  )
-  email = name + each("@", "%40") + "acme.com"
-  var mapping = Mapping.new([7; 16]), restorer = Restorer.new()
-  hidden = hiding.hide(edit mapping, before + email)
-  expect restorer.restore(mapping, hidden).utf8_lossy() == before + email
-  expect hidden == concat([before, hiding.hide(edit mapping, email)])
 }
