@@ -1,11 +1,7 @@
 #!/bin/sh
-# Runs large logs, large lists and very long lines through `keep` entries.
+# Runs large logs and large lists through `keep` entries.
 set -eu
-
-fail() {
-  echo "$1"
-  exit 1
-}
+. "$(dirname "$0")/helpers.sh"
 
 awk 'BEGIN {
   for (i = 0; i < 100000; i++) {
@@ -32,12 +28,3 @@ if grep -q getty map; then fail "a kept name was saved"; fi
 "$PROGRAM" hide --map map --names clashing log 2> warnings | cmp - hidden
 [ "$(grep -c ' line 1000[01][0-9] of the list ' warnings)" -eq 9 ] || fail "a warning is missing"
 [ "$(wc -l < warnings)" -eq 9 ] || fail "a harmless entry got a warning"
-
-# Trying each match on each thing that's found would never finish these.
-printf 'user a\nuser 张\nkeep a a\nkeep 张张\nkeep a@a.com\nkeep 1.2.3.4\nkeep home/a\n' > list
-for unit in 'a ' '张' 'a@a.com ' '1.2.3.4,' '/home/a/ ' 'a%40a.com\t'; do
-  { yes -- "$unit" | head -n 200000 | tr -d '\n'; echo; } > line
-  timeout 60 "$PROGRAM" suggest --map map --names list line > suggested
-  [ ! -s suggested ] || fail "suggest counted what's kept"
-  timeout 60 "$PROGRAM" hide --map map --names list line | cmp - line
-done

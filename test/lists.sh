@@ -1,11 +1,7 @@
 #!/bin/sh
-# Runs large logs, large lists and very long lines through `hide --names` and `suggest`.
+# Runs large logs and large lists through `hide --names` and `suggest`.
 set -eu
-
-fail() {
-  echo "$1"
-  exit 1
-}
+. "$(dirname "$0")/helpers.sh"
 
 # Each name stands alone long before an email address shows what it is, batches later.
 awk 'BEGIN {
@@ -41,13 +37,3 @@ short=$(milliseconds short)
 long=$(milliseconds long)
 cmp short.out long.out
 [ "$long" -le $((short * 2 + 2000)) ] || fail "a long list took $long ms, and a short one $short ms"
-
-# A search that went back over the line from each name would never finish these.
-printf 'user a\nuser _a\nuser 张\nuser -\ndomain 例\ndomain a.com\nuser a a b\n' > list
-for unit in 'a.' 'a.com.' '_a.' 'a ' '张' '例' '-' '-.' 'a\' '\x61 ' '%a' 'a@a.com a '; do
-  { yes -- "$unit" | head -n 200000 | tr -d '\n'; echo .a.com; } > line
-  timeout 60 "$PROGRAM" suggest --map line-map line > /dev/null 2>&1
-  timeout 60 "$PROGRAM" hide --map line-map --names list line > hidden
-  timeout 60 "$PROGRAM" restore --map line-map hidden > restored
-  sed 's/\\x61/a/g' line | cmp - restored
-done

@@ -1,11 +1,7 @@
 #!/bin/sh
 # Tries the built program, $PROGRAM, on real files and pipes. It runs in an empty folder.
 set -eu
-
-fail() {
-  echo "$1"
-  exit 1
-}
+. "$(dirname "$0")/helpers.sh"
 
 cat > log <<'END'
 login alice@acme.com from 81.2.69.142
