@@ -25,8 +25,9 @@ pub fn Draft.learn_mapping(edit self, mapping: Mapping) {
 // `text` has to end where a line does.
 pub fn Draft.learn_log(edit self, text: [u8]) {
   for line in text.split_inclusive('\n') {
-    for place in places.find_unlisted(@list, line) {
-      if place.original is :name(kind, name) { @learn(kind, name) }
+    (decoded, finds) = places.find_unlisted(@list, line)
+    for find in finds {
+      if find.what is :name(kind) { @learn(kind, decoded.text[find.start..find.end]) }
     }
   }
 }

@@ -34,9 +34,11 @@ pub fn find_all(list: NameList, line: [u8]) -> List<Place> {
   without_kept(list, line, found_in(list, line), place => place.part_of)
 }
 
-// Returns the places of just the email addresses, IP addresses and home folders.
-pub fn find_unlisted(list: NameList, line: [u8]) -> List<Place> {
-  without_kept(list, line, Search.new(line).unlisted(), place => place.part_of)
+// Returns just the email addresses, IP addresses and home folders, with the text that has them.
+pub fn find_unlisted(list: NameList, line: [u8]) -> (Decoded, List<Find>) {
+  Search { usual, survey, .. } = take Search.new(line)
+  finds = without_kept(list, line, take survey.finds, find => usual.line_span(find.part_of))
+  (usual, finds)
 }
 
 // Returns just the listed names, each one whole.
@@ -47,7 +49,7 @@ pub fn find_listed(list: NameList, line: [u8]) -> List<LoneName> {
 // Returns all that would be replaced if nothing were kept.
 fn found_in(list: NameList, line: [u8]) -> List<Place> {
   search = Search.new(line)
-  var places = search.unlisted()
+  var places = search.survey.finds.map(find => place_of(search.usual, find))
   if list.names.is_empty() { return places }
 
   lone = search.listed(list)
@@ -69,8 +71,6 @@ fn Search.new(line: [u8]) -> Search {
   Search { line, usual, survey }
 }
 
-fn Search.unlisted(self) -> List<Place> { @survey.finds.map(find => place_of(@usual, find)) }
-
 fn Search.listed(take self, list: NameList) -> LoneNames {
   taken = @survey.taken.map(span => @usual.line_span(span))
   lone_names.find_all(list, @line, take @usual, taken)
@@ -83,7 +83,7 @@ fn without_kept<T: Equal + Copy>(
   take found: List<T>,
   span_of: fn(T) -> Span,
 ) -> List<T> {
-  if found.is_empty() { return found }
+  if found.is_empty() or list.keep_entries.is_empty() { return found }
 
   kept = Kept.new(list, line)
   found.retain(it => not kept.covers(span_of(it)))
