@@ -41,21 +41,22 @@ pub table PathStyle | may_be_windows: Bool | second_name: SecondName {
 pub type NameForm = username | one_word_profile | profile
 
 // Whether a name may have spaces. Where the style leaves that in doubt, its first letter decides.
-table name_form(style: PathStyle, is_second: Bool, has_capital: Bool) -> NameForm {
-  :unix or :relative | _     | _     => :username
+fn name_form(line: [u8], start: Int, style: PathStyle, is_second: Bool) -> NameForm {
+  if not style.may_be_windows { return :username }
+
   // Taking just the Bob of nas:/home/CORP/Bob Jones/x would leave half of a listed name.
-  _                  | true  | true  => :profile
-  _                  | true  | false => :username
+  if is_capital_at(line, start) { return :profile }
+  if is_second { return :username }
+
   // In nas:/home/alice backup/today, the space ends the path.
-  :colon_home        | false | false => :one_word_profile
-  _                  | false | _     => :profile
+  if style == :colon_home { :one_word_profile } else { :profile }
 }
 
 // Where a home folder's name begins.
 pub data Home { start: Int, style: PathStyle, form: NameForm }
 
 fn Home.new(line: [u8], start: Int, style: PathStyle, is_second: Bool = false) -> Home {
-  Home { start, style, form: name_form(style, is_second, is_capital_at(line, start)) }
+  Home { start, style, form: name_form(line, start, style, is_second) }
 }
 
 // Reads what comes before the username, such as /home/, home/, \Users\ or the ~ of ~alice/.
@@ -85,7 +86,10 @@ fn parent_at(line: [u8], start: Int) -> Home? {
 
   if not separators.has(line[start]) { return none }
 
+  // Most folders are none of those below, and their first letter rules them out quickly.
   rest = line[start + 1..]
+  if rest.first()?.lower_ascii() is not some('h' | 'u' | 'd') { return none }
+
   style = style_at(line, start)
   size = if rest.starts_with("home")
       or style.may_be_windows and rest.starts_with_no_case_ascii("home") {
